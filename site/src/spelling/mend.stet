@@ -7,12 +7,40 @@ pub type Mend =
   | exchange(at: Size, letter: Letter)
   | swap(at: Size)  // The letter at `at` changes places with the next.
 
+pub fn Mend.at(self) -> Size {
+  match self {
+    :pluck(at) | :insert(at, _) | :exchange(at, _) | :swap(at) => at
+  }
+}
+
+// The letter that has to be found for the word.
+pub fn Mend.missing(self) -> Letter? {
+  match self {
+    :insert(_, letter) | :exchange(_, letter) => letter
+    else => none
+  }
+}
+
 pub fn Mend.fits(self, word: [Letter]) -> Bool {
   match self {
     :pluck(at) | :exchange(at, _) => at < word.size
     :insert(at, _) => at <= word.size
     :swap(at) => at + 1 < word.size
   }
+}
+
+pub fn Mend.applied_to(self, written: Word) -> Word {
+  require @fits(written)
+
+  var word = written
+  match self {
+    :pluck(at) => _ = word.remove(at)
+    :insert(at, letter) => word.insert(at, letter)
+    :exchange(at, letter) => word[at] = letter
+    :swap(at) => word.swap(at, at + 1)
+  }
+
+  word
 }
 
 // A word as it was written, and what to do about it.
@@ -26,13 +54,7 @@ pub fn Fix.spare(self) -> Letter? {
   }
 }
 
-// The letter that has to be found for the word.
-pub fn Fix.missing(self) -> Letter? {
-  match @mend {
-    :insert(_, letter) | :exchange(_, letter) => letter
-    else => none
-  }
-}
+pub fn Fix.missing(self) -> Letter? { @mend.missing() }
 
 pub fn Fix.mended(self) -> Word {
   // Apart from the spare letter and the missing one, it's made of the very same pasta.
@@ -41,15 +63,7 @@ pub fn Fix.mended(self) -> Word {
       == @written.count(other => other == letter) + one_if(@missing() == letter)
   }
 
-  var word = @written
-  match @mend {
-    :pluck(at) => _ = word.remove(at)
-    :insert(at, letter) => word.insert(at, letter)
-    :exchange(at, letter) => word[at] = letter
-    :swap(at) => word.swap(at, at + 1)
-  }
-
-  word
+  @mend.applied_to(@written)
 }
 
 spec fn one_if(condition: Bool) -> Int {

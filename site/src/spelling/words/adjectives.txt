@@ -4,16 +4,16 @@ attractive automatic awful awkward bad bald basic beautiful big bitter black bla
 blind blond blue blunt bold brave brief bright brilliant brisk broad brown busy calm capable
 careful careless casual cautious central certain charming cheap cheerful chief chilly civil classic
 clean clear clever close cloudy clumsy coarse cold colossal comfortable comic common complete
-complex confident conscious considerable consistent constant content continual continuous
+complex compliant confident conscious considerable consistent constant content continual continuous
 convenient cool correct cosy cozy crazy creamy creative crisp critical crooked cross crucial cruel
 curious current cute damp dangerous dark dead deaf dear decent deep definite deliberate delicate
 delicious delightful dense desperate different difficult dim direct dirty discreet dismal distant
 distinct dizzy doubtful dramatic dreadful dull dumb dusty dutiful eager earnest easy economic
 effective efficient electric elegant enormous enthusiastic entire equal especial essential eternal
-even eventual evident evil exact excellent exceptional excessive expensive extraordinary extreme
-faint fair faithful false familiar famous fantastic fashionable fat fearful feeble fierce final
-financial fine firm flat fluffy foggy fond foolish formal former fortunate foul frank frantic free
-frequent fresh frightful funny furious general generous gentle genuine glad gloomy glorious
+even eventual evident evil exact excellent exceptional excessive expensive external extraordinary
+extreme faint fair faithful false familiar famous fantastic fashionable fat fearful feeble fierce
+final financial fine firm flat fluffy foggy fond foolish formal former fortunate foul frank frantic
+free frequent fresh frightful funny furious general generous gentle genuine glad gloomy glorious
 gorgeous graceful gradual grand grateful gray great greedy green grey grim gross grumpy guilty
 handsome handy happy hard harmless harsh hasty healthy hearty heavy helpful helpless heroic hideous
 high historical hoarse hollow honest hopeful hopeless horrible horrid hot huge humble humorous
