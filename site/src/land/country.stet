@@ -1,0 +1,80 @@
+// The soup at work: it reads a word, and finds places in the bowl for the letters that must move.
+import random { Rng }
+import shading { Vec2 }
+import ../spelling/alphabet { Word }
+import ../spelling/dictionary { Dictionary }
+import ../spelling/mend { Fix }
+import ../spelling/speller
+import ./bowl { Bowl, Correction, Writer }
+import ./grid { Plot }
+import ./ranges { Ranges }
+import ./serving { Layout }
+import ./shore
+
+// A word is `short` if the soup knows what it lacks, but no shore has that letter.
+pub type Outcome = right | unsure | short | corrected(Correction)
+
+pub type Country {
+  pub readonly bowl: Bowl,
+  pub readonly whirlpool: Vec2,
+  dictionary: Dictionary,
+  ranges: Ranges,
+  rng: Rng,
+}
+
+pub fn Country.new(take rng: Rng) -> Country {
+  layout = Layout.new(edit rng)
+  served = layout.serve(edit rng)
+  Country {
+    bowl: served,
+    whirlpool: layout.whirlpool,
+    dictionary: Dictionary.english(),
+    ranges: Ranges.new(layout.reserved()),
+    rng,
+  }
+}
+
+// Corrects a word that has floated up at `place`, if the soup is sure of it.
+pub fn Country.proofread(
+  edit self,
+  word: Word,
+  place: Vec2,
+  writer: Writer,
+  second: Int,
+) -> Outcome {
+  // The land only changes for a word that isn't in the dictionary, and then that word is mended
+  // into one that is.
+  claim match result {
+    :corrected(correction) => @bowl.corrections == old @bowl.corrections + [correction]
+      and correction.fix.written == word
+      and not @dictionary.knows(word)
+      and @dictionary.knows(correction.fix.mended())
+    else => identical(@bowl, old @bowl)
+  }
+
+  match speller.judge(word, @dictionary) {
+    :right => :right
+    :unsure => :unsure
+    :wrong(fix) => {
+      correction = @plan(fix, place, writer, second) else return :short
+      if not @bowl.correct(correction) { return :short }
+      :corrected(correction)
+    }
+  }
+}
+
+fn Country.plan(edit self, fix: Fix, place: Vec2, writer: Writer, second: Int) -> Correction? {
+  var quarried_at: Plot? = none, stranded_at: Plot? = none
+  if fix.missing() is some(letter) {
+    quarried_at = try shore.nearest_with(letter, grid.plot_at(place), @bowl)
+  }
+
+  if fix.spare() is some(letter) {
+    stranded_at = match writer {
+      :diner => @ranges.landing(letter, @bowl, edit @rng)
+      :guest => ranges.guest_landing(@bowl, edit @rng)
+    }
+  }
+
+  Correction { fix, writer, second, stranded_at, quarried_at }
+}

@@ -1,0 +1,49 @@
+import shading { vec2 }
+import ../spelling/alphabet { word_of }
+
+fn write(edit country: Country, word: Str, writer: Writer = :diner) -> Outcome {
+  country.proofread(word_of(word), vec2(30, 0), writer, 0)
+}
+
+fn changed_plots(country: Country) -> List<Plot> {
+  var plots = List<Plot>()
+  for plot in 0..grid.plot_count {
+    if country.bowl.rise(plot) != 0 { plots.push(plot) }
+  }
+
+  plots
+}
+
+test "spare Ls raise a mountain out of the sea" {
+  var country = Country.new(random.new(each(0..3)))
+  for _ in 0..250 { expect write(edit country, "untill") is :corrected(_) }
+  raised = changed_plots(country)
+  expect raised.sum(plot => country.bowl.rise(plot)) == 250
+  expect raised.all(plot => country.bowl.piles[plot].last() == 'l')
+  expect raised.all(plot => grid.distance_squared(plot, raised[0]) < 16 * 16)
+  expect raised.any(plot => country.bowl.height(plot) >= 6)
+}
+
+test "missing Es let the sea into the land" {
+  var country = Country.new(random.new(each(0..3)))
+  for _ in 0..250 { expect write(edit country, "lovly") is :corrected(_) }
+  dug = changed_plots(country)
+  expect dug.sum(plot => country.bowl.rise(plot)) == -250
+  expect dug.count(plot => country.bowl.served[plot].size == 15 and not country.bowl.is_dry(plot))
+    > 10
+}
+
+test "a word floats by unmended once no shore has its letter" {
+  var country = Country.new(random.new(1))
+  while write(edit country, "lovly") is :corrected(_) {}
+  expect write(edit country, "lovly") == :short
+  expect country.bowl.corrections.size > 500
+}
+
+test "the guest's very first spare letter is dry land, on the guest's own shoal" {
+  var country = Country.new(random.new(each(0..8)))
+  expect write(edit country, "verry", :guest) is :corrected(_)
+  [plot] = changed_plots(country) else panic("one letter moved")
+  expect country.bowl.is_dry(plot)
+  expect (grid.center(plot) - serving.guest_shoal).length() < 5
+}

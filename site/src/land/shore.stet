@@ -1,0 +1,36 @@
+// Where a missing letter is quarried.
+import ../spelling/alphabet { Letter }
+import ./bowl { Bowl }
+import ./grid { Plot, distance_squared }
+
+// A shore is either side of the waterline, so a bay gets deeper as well as longer.
+pub fn is_shore(soup: Bowl, plot: Plot) -> Bool {
+  grid.neighbors(plot).any(neighbor => soup.is_dry(neighbor) != soup.is_dry(plot))
+}
+
+// The nearest shore that has the letter, or none if no shore has it.
+pub fn nearest_with(letter: Letter, from: Plot, soup: Bowl) -> Plot? {
+  claim if result is some(found) { is_shore(soup, found) and soup.piles[found].has(letter) }
+  claim every plot: Plot {
+    if is_shore(soup, plot) and soup.piles[plot].has(letter) {
+      result is some(found) and distance_squared(from, found) <= distance_squared(from, plot)
+    }
+  }
+
+  var nearest: Plot? = none
+  for plot in 0..grid.plot_count {
+    invariant every seen in 0..plot {
+      if is_shore(soup, seen) and soup.piles[seen].has(letter) {
+        nearest is some(best) and distance_squared(from, best) <= distance_squared(from, seen)
+      }
+    }
+
+    if nearest is some(best) and distance_squared(from, best) <= distance_squared(from, plot) {
+      continue
+    }
+
+    if is_shore(soup, plot) and soup.piles[plot].has(letter) { nearest = plot }
+  }
+
+  nearest
+}
