@@ -36,9 +36,9 @@ separate serious severe shabby shallow sharp sheer shiny short shy sick signific
 simple sincere skilful sleepy slight slim slow sly smart smooth snug social soft soggy solemn solid
 sore sour special specific spectacular spicy splendid stale steady steep stern sticky stiff stormy
 stout straight strange strict strong stubborn stupid subtle successful sudden sufficient suitable
-sunny superb sure surprising suspicious sweet swift tasty technical tender tense terrible terrific
-thankful thick thin thirsty thorough thoughtful tidy tight timid tiny total tough traditional
-tragic tremendous triumphant typical ultimate uncomfortable unexpected unfair unfortunate unhappy
-unique unnecessary unpleasant unusual urgent useful useless usual utter vague vain valuable various
-vast vigorous violent virtual visible vital vivid warm weak weary weird wet white wicked wide wild
-windy wise wistful witty wonderful wrong young
+sullen sunny superb sure surprising suspicious sweet swift tasty technical tender tense terrible
+terrific thankful thick thin thirsty thorough thoughtful tidy tight timid tiny total tough
+traditional tragic tremendous triumphant typical ultimate uncomfortable unexpected unfair
+unfortunate unhappy unique unnecessary unpleasant unusual urgent useful useless usual utter vague
+vain valuable various vast vigorous violent virtual visible vital vivid warm weak weary weird wet
+white wicked wide wild windy wise wistful witty wonderful wrong young

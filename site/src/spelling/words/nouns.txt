@@ -41,9 +41,9 @@ fairy family fan fare farmer fashion fate father fault favorite favourite feast 
 feeling fellow fence ferret ferry festival fever fiddle field fiend fig finger fireplace firework
 fishmonger fjord flag flame flannel flavor flavour flea fleet flight flock floor flower flute foal
 folk food fool football forehead foreigner forest fork fort fortnight fortune fountain fox frame
-friday friend friendship frog front frontier fruit function fund funeral funnel fur future gale
-gallery gallon game gap garage garden gardener gas gate generation ghost giant gift giraffe girl
-glacier glass glove goal goat god gooseberry government governor gown grade grain grandfather
+friday friend friendship fritter frog front frontier fruit function fund funeral funnel fur future
+gale gallery gallon game gap garage garden gardener gas gate generation ghost giant gift giraffe
+girl glacier glass glove goal goat god gooseberry government governor gown grade grain grandfather
 grandma grandmother grandpa granny grape grave grocer ground group grove guest guitar gulf gull gun
 gutter guy habit hair hall ham hammock hamper handful handkerchief harbor harbour hare harp hat
 headache heart hearth heath heaven hedge hedgehog heel height hell helmet hen herb herd heron
@@ -74,39 +74,39 @@ pedal pelican pen pencil penguin peninsula penny pepper performance period perso
 pheasant philosopher photo photograph phrase piano picnic picture pie piece pier pig pigeon pill
 pillar pillow pilot pine pint pipe pirate pit pizza plane planet plank plate platform player
 pleasure plum plumber pocket poem poet pointer pole policy pond pony poodle pool poppy population
-porch port porter portion portrait position possession possibility postcard poster postmistress pot
-pound powder power prayer president pressure price priest prince princess principle prison
-privilege prize problem procession product profession professor program programme project property
-proposal pub pudding puddle pumpkin pupil puppet puppy purpose purse quality quantity quarter quay
-queen quest queue quilt rabbit radio radish raffle raft rag rail railway rainbow range raspberry
-rat rate ray reader receipt recipe reef referee reference regatta region rehearsal relation
-relationship relative religion reputation resident resource response responsibility restaurant
-rhyme rhythm rib ribbon riddle rider ridge rifle rim rite ritual rival river road robber robe robin
-robot rocket rod role roof room root rope rose route routine rug ruler rumor rumour runner sack
-saddle sailor saint salad salary sale sample sand sandal sandwich sardine saturday sauce saucepan
-saucer sausage scale scandal scar scene scent schedule scheme school science scientist scone scrap
-screen sea seagull season seat secret secretary section seed sentence sergeant sermon servant
-service session shadow shawl sheet shell shepherd sheriff shield shilling shirt shoal shoe shore
-shoulder shovel shower shrimp side sieve signal signature singer sir sister site situation size
-skeleton skill skin skipper skirt sky sleeve sleigh slipper slope snack snail snake society sock
-sofa soil soldier sole solicitor solution son song soul soup source souvenir space spade spaniel
-sparrow speaker speech spelling sphere spice spider spine spirit sponge spoon spoonful sport sprout
-square squirrel stable stage stair staircase stake stall standard star statement station statue
-status steak steamer steeple stem stocking stomach stone stool storm story stove stranger strap
-straw strawberry stream street strength string stripe structure student style subject submarine
-success sugar suggestion suitcase suite sum summer summit sun sunday sunset super supper surface
-surgeon swan sweater sword symbol system table tablecloth tail tailor tale talent tank tape target
-tart task tax taxi tea teacher team teapot teaspoon technology telegram telephone telescope
-television temper temperature temple tenant tent term terrace terrier territory text theater
-theatre theme theory thimble thing thistle thought thousand thread threat threshold throat throne
-thumb thursday ticket tide tiger tile timetable tin title toad toe toffee toilet ton tone tongue
-tool top topic torch tortoise tourist tournament towel tower town toy tractor tradition tram tray
-treasure tree trial triangle tribe trifle trolley trombone trophy truck trumpet trunk truth tub
-tuba tube tuesday tulip tune tunnel turkey turnip turtle twig twin typo tyre umbrella uncle uniform
-union unit universe university user vacation vacuum valley van variety vase vegetable vehicle veil
-vein verb verse version vessel vest vet vicar victim victory video villa village villain vine
-violin vision visitor voice volume vowel voyage wage wagon waist waistcoat waiter waitress wall
-wallet walnut walrus war ward wardrobe wasp way weakness weapon weasel web wedding wednesday weed
-week weekend weight whale wheel wheelbarrow whelk whirlpool whisker widow wig willow windmill
-window wine wing winner winter wire wit witch witness wizard wood word worker world worm wrist
-writer yacht yard year youth zone zoo
+porch port porter portion portrait position possession possibility postcard poster postmistress
+postscript pot pound powder power prayer president pressure price priest prince princess principle
+prison privilege prize problem procession product profession professor program programme project
+property proposal pub pudding puddle pumpkin pupil puppet puppy purpose purse quality quantity
+quarter quay queen quest queue quilt rabbit radio radish raffle raft rag rail railway rainbow range
+raspberry rat rate ray reader receipt recipe reef referee reference regatta region rehearsal
+relation relationship relative religion reputation resident resource response responsibility
+restaurant rhyme rhythm rib ribbon riddle rider ridge rifle rim rite ritual rival river road robber
+robe robin robot rocket rod role roof room root rope rose route routine rug ruler rumor rumour
+runner sack saddle sailor saint salad salary sale sample sand sandal sandwich sardine saturday
+sauce saucepan saucer sausage scale scandal scar scene scent schedule scheme school science
+scientist scone scrap screen sea seagull season seat second secret secretary section seed sentence
+sergeant sermon servant service session shadow shawl sheet shell shepherd sheriff shield shilling
+shirt shoal shoe shore shoulder shovel shower shrimp side sieve signal signature singer sir sister
+site situation size skeleton skill skin skipper skirt sky sleeve sleigh slipper slope snack snail
+snake society sock sofa soil soldier sole solicitor solution son song soul soup source souvenir
+space spade spaniel sparrow speaker speech spelling sphere spice spider spine spirit sponge spoon
+spoonful sport sprout square squirrel stable stage stair staircase stake stall standard star
+statement station statue status steak steamer steeple stem stocking stomach stone stool storm story
+stove stranger strap straw strawberry stream street strength string stripe structure student style
+subject submarine success sugar suggestion suitcase suite sum summer summit sun sunday sunset super
+supper surface surgeon swan sweater sword symbol system table tablecloth tail tailor tale talent
+tank tape target tart task tax taxi tea teacher team teapot teaspoon technology telegram telephone
+telescope television temper temperature temple tenant tent term terrace terrier territory text
+theater theatre theme theory thimble thing thistle thought thousand thread threat threshold throat
+throne thumb thursday ticket tide tiger tile timetable tin title toad toe toffee toilet ton tone
+tongue tool top topic torch tortoise tourist tournament towel tower town toy tractor tradition tram
+tray treasure tree trial triangle tribe trifle trolley trombone trophy truck trumpet trunk truth
+tub tuba tube tuesday tulip tune tunnel turkey turnip turtle twig twin typo tyre umbrella uncle
+uniform union unit universe university user vacation vacuum valley van variety vase vegetable
+vehicle veil vein verb verse version vessel vest vet vicar victim victory video villa village
+villain vine violin vision visitor voice volume vowel voyage wage wagon waist waistcoat waiter
+waitress wall wallet walnut walrus war ward wardrobe wasp way weakness weapon weasel web wedding
+wednesday weed week weekend weight whale wheel wheelbarrow whelk whirlpool whisker widow wig willow
+windmill window wine wing winner winter wire wit witch witness wizard wood word worker world worm
+wrist writer yacht yard year youth zone zoo

@@ -53,31 +53,32 @@ other others otherwise ought our ours ourselves out outdoors outer outside over 
 overhead overheard overnight oxen paid panic panicked parallel paris parmesan parsley past pasta
 patience paul peace pence penelope people per percent percy perhaps permission permit permitted
 peter phil philip phillip plastic plenty plus poetry police policeman polly pork porridge postman
-potato potatoes poverty prefer preferred prefers presence pride prior progress proof public
-publicly purple pyjamas quarrel quarrelled quarrelling quarrels quit quite quiz rachel ran rang
-rather reality rebel refer referred referring refers regardless reggie regret regrets regretted
-relevant relief research rhubarb rice richard rid ridden risen robert rode roger rome rubber
-rubbish rum rung rupert russia rust safety said sake sally salmon sam same sang sank sara sarah sat
-saw scarf scarves scenery scissors scotland scott seaside seaweed security seen seldom self senior
-sent september series seven seventeen seventh seventy several shaken shall shame she sheep shelf
-shelves sherry shone shook shot should shown shrank shrunk sideways sight silence silk silly silver
-simon since single six sixteen sixth sixty slept slid slippery small smaller smallest smelt so soap
-sold some somebody someday somehow someone something sometime sometimes somewhat somewhere soon
-sooner sophie sorrow sorry sought south southern spaghetti spain spanish spat species spectacles
-sped spelt spent spilt spinach spite spoke spoken sprang spun staff stanley steel stella stephen
-steve still stole stolen stood struck stuck stung submit submitted such sung sunk sunlight sunshine
-susan swam swept swollen swore sworn swum swung sympathy syrup taken tall taller tallest taught
-teeth ten tennis tenth than that the thee their theirs them themselves then there therefore these
-they thief thieves third thirteen thirty this thomas those thou though three threw through
-throughout thrown thus thy thyme till tim to tobacco today together told tom tomato tomatoes tommy
-tomorrow tonight too took tooth tore torn toward towards traffic transfer transferred travel
-traveled traveler traveling travelled traveller travelling travels treacle trod trousers trout true
-truly twelfth twelve twentieth twenty twice two tying ugly unable unaware under underground
-underneath understood underwater undo undone unknown unless unlike unlikely until unto unwell up
-uphill upon upper upright upset upside upstairs upward upwards us vanilla velvet versus very via
-vinegar volcano wales wallpaper walter wanna warmth was wax we wealth weather weekly well went wept
-were west western what whatever wheat when whenever where whereas wherever whether which whichever
-while whilst whiskey whisky who whoever whole wholly whom whose why wife wilderness wilfred will
-william willing winifred wisdom with withdrew within without wives woke woken wolf wolves woman
-women won wooden wool woollen woolly wore worn worse worst worth worthy would wove wow written
-wrote ye yeah yellow yes yesterday yet you your yours yourself yourselves zero
+potato potatoes pottery poverty prefer preferred prefers presence priceless pride prior progress
+proof public publicly purple pyjamas quarrel quarrelled quarrelling quarrels quit quite quiz rachel
+ran rang rather reality rebel refer referred referring refers regardless reggie regret regrets
+regretted relevant relief research rhubarb rice richard rid ridden risen robert rode roger rome
+rubber rubbish rum rung rupert russia rust safety said sake sally salmon sam same sang sank sara
+sarah sat saw scarf scarves scenery scissors scotland scott seaside seaweed security seen seldom
+self senior sent september series seven seventeen seventh seventy several shaken shall shame she
+sheep shelf shelves sherry shone shook shot should shown shrank shrunk sideways sight silence silk
+silly silver simon since single six sixteen sixth sixty slept slid slippery small smaller smallest
+smelt so soap sold some somebody someday somehow someone something sometime sometimes somewhat
+somewhere soon sooner sophie sorrow sorry sought south southern spaghetti spain spanish spat
+species spectacles sped spelt spent spilt spinach spite spoke spoken sprang spun staff stanley
+steel stella stephen steve still stole stolen stood struck stuck stung submit submitted such sung
+sunk sunlight sunshine susan swam swept swollen swore sworn swum swung sympathy syrup taken tall
+taller tallest taught teeth ten tennis tenth than that the thee their theirs them themselves then
+there therefore these they thief thieves third thirteen thirty this thomas those thou though three
+threw through throughout thrown thus thy thyme till tim to tobacco today together told tom tomato
+tomatoes tommy tomorrow tonight too took tooth tore torn toward towards traffic transfer
+transferred travel traveled traveler traveling travelled traveller travelling travels treacle trod
+trousers trout true truly twelfth twelve twentieth twenty twice two tying ugly unable unaware under
+underground underneath understood underwater undo undone unknown unless unlike unlikely until unto
+unwell up uphill upon upper upright upset upside upstairs upward upwards us vanilla velvet versus
+very via vinegar volcano wales wallpaper walter wanna warmth was wax we wealth weather weekly well
+went wept were west western what whatever wheat when whenever where whereas wherever whether which
+whichever while whilst whiskey whisky who whoever whole wholly whom whose why wife wilderness
+wilfred will william willing winifred wisdom with withdrew within without wives wobbly woke woken
+wolf wolves woman women won wooden wool woollen woolly wore worn worse worst worth worthy would
+wove wow written wrote ye yeah yellow yes yesterday yet yodelling you your yours yourself
+yourselves zero

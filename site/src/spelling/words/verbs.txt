@@ -4,17 +4,17 @@ agree aid aim alarm allow alter amaze amount amuse anchor announce annoy answer 
 appeal appear applaud apply appoint appreciate approach approve argue arm arrange arrest arrive ask
 assemble assist associate assume assure astonish attach attack attempt attend attract avoid await
 award back baffle bake balance ban bang bank bar bare bargain bark base bat bathe batter battle
-beam beg behave believe bellow belong benefit blame blast blaze blend bless blink block bloom blush
-board boast bob boil bolt bomb book bore borrow bother bounce bow box breakfast breathe brew bruise
-brush bubble bump burn burrow bury butter button buzz calculate call camp cap capture care carry
-carve cause cease celebrate challenge change charge charm chart chase chat chatter cheat check
-cheer chew chill chip choke chop chuckle circle cite claim clap clean clear click climb clip close
-coil collapse collect color colour comb combine comfort command comment communicate compare compete
-compile complain complete comply compose compute conceal conceive concentrate concern conclude
-conduct confess confirm confiscate confuse congratulate connect consider consist construct consult
-contact contain continue contract contribute convert convince cook cool cope copy correct cough
-count cover crack crash crawl creak create credit crop cross crowd crumble crush cry cuddle cure
-curl curse cycle damage dance dare dash dazzle debate deceive decide declare decline decode
+beam beg behave believe bellow belong benefit bewilder blame blast blaze blend bless blink block
+bloom blush board boast bob boil bolt bomb book bore borrow bother bounce bow box breakfast breathe
+brew bruise brush bubble bump burn burrow bury butter button buzz calculate call camp cap capture
+care carry carve cause cease celebrate challenge change charge charm chart chase chat chatter cheat
+check cheer chew chill chip choke chop chuckle circle cite claim clap clean clear click climb clip
+close coil collapse collect color colour comb combine comfort command comment communicate compare
+compete compile complain complete comply compose compute conceal conceive concentrate concern
+conclude conduct confess confirm confiscate confuse congratulate connect consider consist construct
+consult contact contain continue contract contribute convert convince cook cool cope copy correct
+cough count cover crack crash crawl creak create credit crop cross crowd crumble crush cry cuddle
+cure curl curse cycle damage dance dare dash dazzle debate deceive decide declare decline decode
 decorate decrease defeat defend define delay delete delight deliver demand demolish demonstrate
 deny depart depend descend describe desert deserve design desire destroy detect determine develop
 die differ dine dip direct disagree disappear disappoint disapprove discard discover discuss
@@ -50,8 +50,8 @@ recognise recognize recommend record recover reduce reflect refuse regard regist
 reject rejoice relate relax release relieve rely remain remark remember remind remove rent repair
 repeat replace reply report represent request require rescue resemble reserve resign resist resolve
 respect respond rest restore result resume retain retire retreat retrieve return reveal reverse
-review revise reward rinse rip ripple risk roam roar roast rob rock roll rot row rub ruin rule
-rumble rush sail salt salute satisfy save scan scare scatter scold score scrape scratch scream
+review revise reward rinse rip ripen ripple risk roam roar roast rob rock roll rot row rub ruin
+rule rumble rush sail salt salute satisfy save scan scare scatter scold score scrape scratch scream
 screw scribble scrub seal search seem seize select sense separate serve settle sew shade shape
 share shatter shave shelter shift ship shiver shock shop shout shove show shriek shrug shuffle sigh
 sign simmer sin sip skate sketch ski skip slam slap slice slip slurp smash smell smile smoke
@@ -63,7 +63,7 @@ suggest suit sulk supply support suppose surprise surrender surround survey surv
 swap sway switch tackle tag talk tame tangle tap taste tease tempt tend terrify test thank thaw
 threaten thrill thrive thunder tick tickle tidy tie time tip tire toast topple toss touch tour tow
 trace track trade trail train translate trap treat tremble trick trickle trim trip trot trouble
-trust try tuck tug tumble turn twist type unite unlock unpack update urge use utter value vanish
-vary venture view visit volunteer vote waddle wade wag wait walk waltz wander want warm warn wash
-waste watch water wave weigh welcome whip whirl whisk whisper whistle wink wipe wish wobble wonder
-work worry wound wrap wreck wrestle wriggle yawn yell yield zip zoom
+trust try tuck tug tumble turn twist twitch type unite unlock unpack update urge use utter value
+vanish vary venture view visit volunteer vote waddle wade wag wait walk waltz wander want warm warn
+wash waste watch water wave weigh welcome whip whirl whisk whisper whistle wink wipe wish wobble
+wonder work worry wound wrap wreck wrestle wriggle yawn yell yield zip zoom
