@@ -2,6 +2,8 @@
 
 pub const letter_count = 26
 
+const punctuation = `.,;:!?()"'“”‘’…`
+
 pub type Letter = u8 where 'a' <= it <= 'z'
 pub type Word = List<Letter>
 
@@ -19,6 +21,19 @@ pub fn capital(letter: Letter) -> Text { "{Char(letter)}".upper_ascii() }
 // There's no pasta for digits, accents or punctuation, so those are left out.
 pub fn word_of(text: Str) -> Word { text.lower_ascii().bytes.filter_map(byte => Letter.of(byte)) }
 
+// The word in a piece of text, if that's just a word with perhaps some punctuation around it. The
+// soup can't be sure of anything else, such as "we'll", "café" or "2nd".
+pub fn plain_word(text: Str) -> Word? {
+  word = word_of(text)
+  if word.is_empty() { return none }
+  (before, after) = text.lower_ascii().cut_text(text_of(word))
+  for mark in "{before}{try after}".chars {
+    if not punctuation.contains("{mark}") { return none }
+  }
+
+  word
+}
+
 pub fn text_of(word: [Letter]) -> Text {
   var text = ""
   for letter in word { text.push(letter) }
@@ -31,4 +46,6 @@ pub fn capitalized(text: Str) -> Text {
 }
 
 expect text_of(word_of("Don't, Zoë!")) == "dontzo"
+expect plain_word("“Untill!”") == word_of("untill")
+expect ["we'll", "café", "2nd", "...", ""].all(text => plain_word(text) is none)
 expect ["untill", "", "élan"].map(text => capitalized(text)) == ["Untill", "", "élan"]
