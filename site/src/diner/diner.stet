@@ -1,17 +1,19 @@
 // The diner, who writes his news a word at a time, and trades one bad habit for another.
 import random { Rng }
 import ../land/bowl { Bowl }
-import ../spelling/alphabet { Letter, capitalized, plain_word, text_of }
+import ../spelling/alphabet { Letter, capitalized, plain_word, text_of, word_of }
 import ./habit { Effect, Habit }
 import ./news { News }
 
 // He always has a habit for each of these, and replaces them in turn.
 const weak_spots: List<Effect> = [:raises, :digs, :raises, :stirs, :raises, :digs]
 
+const drafts_a_sentence = 5
+
 // So that the letter can go on for ever, he only takes up a habit that the bowl can afford. It
 // needs room for the letters that he'll add, and enough ashore of those that he'll leave out.
-const most_raised = 14_000
-const most_raised_of_one = 4000
+const most_raised = 16_000
+const most_raised_of_one = 6000
 const least_to_dig = 900
 
 pub data Lesson { learned: Habit, picked_up: Habit }
@@ -38,8 +40,25 @@ pub fn Diner.new(take rng: Rng, soup: Bowl) -> Diner {
 
 // The next word as he spells it, with its capital and its punctuation.
 pub fn Diner.next_word(edit self) -> Text {
-  if @unwritten.is_empty() { @think_of(@news.sentence(edit @rng)) }
+  if @unwritten.is_empty() {
+    sentence = @compose()
+    @think_of(sentence)
+  }
+
   @spell(@unwritten.pop() else panic("a sentence has words"))
+}
+
+// He has a fatal fondness for the words that he can't spell.
+fn Diner.compose(edit self) -> Text {
+  drafts = List.filled_by(drafts_a_sentence, _ => @news.sentence(edit @rng))
+  drafts.max_by(draft => @difficulty(draft)) else panic("he always makes a draft")
+}
+
+// The share of a sentence's words that he'd get wrong.
+fn Diner.difficulty(self, sentence: Str) -> F64 {
+  words = sentence.words().list().map(word => word_of(word))
+  hard = words.count(word => @habits.any(habit => habit.misspell(word) is not none))
+  F64(hard) / F64(words.size)
 }
 
 fn Diner.think_of(edit self, sentence: Str) {

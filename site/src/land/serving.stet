@@ -12,7 +12,7 @@ pub const guest_waters: F32 = 30
 pub const guest_shoal = vec2(0, 42.5)
 
 const bank_height = 3
-const sea_depth = 4
+const sea_depth = 3
 
 // All the Es lie in one branching seam, and these letters have a short one each.
 const lesser_seams = word_of("lstrpnaihm")

@@ -1,0 +1,103 @@
+// Where words float up. The sea is the page: a pen sweeps across it line by line, and skips the
+// land. A page takes longer than a word stays afloat, so no word comes up under another.
+import shading { Vec2, vec2 }
+import ../land/bowl { Bowl }
+import ../land/grid
+import ../land/serving { guest_waters }
+
+// `size` is the width of each letter.
+pub data Spot { center: Vec2, size: F32 }
+
+// The space between words, in letters. It leaves room for the soup to add one.
+const word_gap: F32 = 1.4
+
+// `hands` has the size of the letters on each page in turn, and `leading` is the height of a line,
+// in letters. `credit` is the time that has passed and that the pen hasn't yet used.
+pub type Pen {
+  top_left: Vec2,
+  area: Vec2,
+  page_seconds: F32,
+  hands: List<F32>,
+  leading: F32,
+  page: Int = 0,
+  line: Int = 0,
+  across: F32 = 0,
+  credit: F32 = 0,
+}
+
+// He starts in a large, careful hand, and it shrinks whenever he gets carried away.
+pub fn Pen.for_diner() -> Pen {
+  Pen {
+    top_left: vec2(-grid.radius, -45),
+    area: vec2(2 * grid.radius, 45 + guest_waters),
+    page_seconds: 9,
+    hands: [2.9, 2.9, 2.3, 1.8, 1.5, 1.3, 1.2, 1.15, 1.15, 1.15, 1.15, 1.15, 1.15, 1.2, 1.5, 2.1],
+    leading: 2.4,
+  }
+}
+
+pub fn Pen.for_guest() -> Pen {
+  Pen {
+    top_left: vec2(-30, guest_waters),
+    area: vec2(60, 7.5),
+    page_seconds: 7,
+    hands: [2.3],
+    leading: 1.6,
+  }
+}
+
+// A pen that has nothing to write can't save up its time.
+pub fn Pen.wait(edit self, seconds: F32) { @credit = min(@credit, 0) + seconds }
+
+// Moves on to open water that has room for this many letters, or returns none if the pen can't get
+// there yet.
+pub fn Pen.find_room(edit self, letters: Size, soup: Bowl) -> Spot? {
+  while @credit > 0 {
+    // A word that's too long for a line is written smaller.
+    size = min(@hand(), @area.x * 0.6 / (F32(letters) + word_gap))
+    width = (F32(letters) + word_gap) * size
+    down = (F32(@line) + 0.5) * @area.y / F32(@line_count())
+    spot = Spot { center: @top_left + vec2(@across + width / 2, down), size }
+    if @across + width > @area.x {
+      @start_line()
+    } else if spot.is_open_water(letters, soup) {
+      @move(width)
+      return spot
+    } else {
+      @move(1)
+    }
+  }
+
+  none
+}
+
+fn Pen.hand(self) -> F32 { @hands[@page % @hands.size] }
+
+fn Pen.line_count(self) -> Int { (@area.y / (@hand() * @leading)).to_int_clamped(1, 100) }
+
+fn Pen.move(edit self, distance: F32) {
+  @across += distance
+  @credit -= @page_seconds * distance / (@area.x * F32(@line_count()))
+}
+
+fn Pen.start_line(edit self) {
+  @move(@area.x - @across)
+  (@across, @line) = (0, @line + 1)
+  if @line == @line_count() { (@line, @page) = (0, @page + 1) }
+}
+
+// The middle of a letter, in a word that has `letters` of them.
+pub fn Spot.slot(self, index: Int, letters: Size) -> Vec2 {
+  @center + vec2((F32(index) - F32(letters - 1) / 2) * @size, 0)
+}
+
+fn Spot.is_open_water(self, letters: Size, soup: Bowl) -> Bool {
+  for index in 0..=letters {
+    for edge in [vec2(0, -0.6), vec2(0, 0.6)] {
+      corner = @slot(index, letters + 1) + edge * @size
+      if corner.length() > grid.radius - 2 or soup.is_dry(grid.plot_at(corner)) { return false }
+    }
+  }
+
+  true
+}

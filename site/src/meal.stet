@@ -1,0 +1,85 @@
+// The whole meal, with nothing about how it's drawn. Time passes, the diner and the guest write,
+// and the soup corrects them.
+import random
+import ./diner/diner { Diner }
+import ./diner/pen { Pen, Spot }
+import ./land/bowl { Writer }
+import ./land/country { Country, Outcome }
+import ./spelling/alphabet { Word, plain_word, word_of }
+
+pub const seconds_afloat = 6.5
+const seconds_a_lesson = 170.0
+
+// A word that's on the surface. `text` is just what was written, and `letters` are its pasta.
+pub data Floater {
+  text: Text,
+  letters: Word,
+  spot: Spot,
+  writer: Writer,
+  outcome: Outcome,
+  risen_at: F64,
+}
+
+// `next_word` is the diner's, and is waiting for room, as the guest's are in `guest_words`.
+pub type Meal {
+  pub readonly country: Country,
+  pub readonly diner: Diner,
+  pub readonly afloat: List<Floater> = [],
+  pub readonly seconds: F64 = 0,
+  pub readonly word_count: Int = 0,
+  next_word: Text,
+  guest_words: Deque<Text> = Deque(),
+  diner_pen: Pen = Pen.for_diner(),
+  guest_pen: Pen = Pen.for_guest(),
+}
+
+pub fn Meal.new(seed: Int) -> Meal {
+  served = Country.new(random.stream(seed, 0))
+  var seated = Diner.new(random.stream(seed, 1), served.bowl)
+  next_word = seated.next_word()
+  Meal { country: served, diner: seated, next_word }
+}
+
+pub fn Meal.take_dictation(edit self, text: Str) {
+  for word in text.words() {
+    if not word_of(word).is_empty() { @guest_words.push_back(word) }
+  }
+}
+
+pub fn Meal.step(edit self, seconds: F64) {
+  @seconds += seconds
+  now = @seconds
+  @afloat.retain(floater => now - floater.risen_at < seconds_afloat)
+  if now >= F64(@diner.lessons.size + 1) * seconds_a_lesson { @diner.learn(@country.bowl) }
+
+  @let_guest_write(F32(seconds))
+
+  // He's polite enough to wait while the guest has words in the bowl.
+  if not @afloat.any(floater => floater.writer == :guest) { @let_diner_write(F32(seconds)) }
+}
+
+fn Meal.let_guest_write(edit self, seconds: F32) {
+  @guest_pen.wait(seconds)
+  while @guest_words.first() is some(word) {
+    spot = @guest_pen.find_room(word_of(word).size, @country.bowl) else return
+    @float_up(@guest_words.pop_front() else return, spot, :guest)
+  }
+}
+
+fn Meal.let_diner_write(edit self, seconds: F32) {
+  @diner_pen.wait(seconds)
+  while @diner_pen.find_room(word_of(@next_word).size, @country.bowl) is some(spot) {
+    following = @diner.next_word()
+    @float_up(replace(edit @next_word, following), spot, :diner)
+  }
+}
+
+fn Meal.float_up(edit self, take text: Text, spot: Spot, writer: Writer) {
+  outcome = match plain_word(text) {
+    some(word) => @country.proofread(word, spot.center, writer, @seconds.to_int_clamped())
+    none => :unsure
+  }
+
+  @afloat.push(Floater { letters: word_of(text), text, spot, writer, outcome, risen_at: @seconds })
+  @word_count += 1
+}
