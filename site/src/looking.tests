@@ -1,0 +1,45 @@
+// Helpers for the tests that open the page and look at the picture.
+import shading { Vec2 }
+import test_tabs { BrowserTab, TestColor, css, open_blank_tab, wait }
+
+// The window is as high as this so that a plot is five pixels wide.
+const width = 1100
+const height = 580
+const frames_a_second = 4
+
+pub fn open_page(address: Str) -> BrowserTab {
+  tab = open_blank_tab()
+  tab.add_gpu()
+  tab.resize(width, height)
+  tab.set_frame_rate(frames_a_second)
+  tab.visit(address)
+  tab
+}
+
+// Drawing in software is slow, so only the last frame is drawn.
+pub fn skip(tab: BrowserTab, time: Duration) {
+  frame = 1s / frames_a_second
+  tab.set_gpu_drawing(false)
+  wait(time - frame)
+  tab.set_gpu_drawing(true)
+  wait(frame)
+}
+
+pub fn pixel_of(place: Vec2) -> (F64, F64) {
+  (F64(width) / 2 + F64(place.x) * 5, F64(height) / 2 + F64(place.y) * 5)
+}
+
+pub fn color_at(tab: BrowserTab, place: Vec2) -> TestColor {
+  (x, y) = pixel_of(place)
+  tab.color_at(css("canvas"), x, y)
+}
+
+pub fn is_soup(color: TestColor) -> Bool { color.r > 130 and color.g < color.r / 2 }
+
+pub fn is_pasta(color: TestColor) -> Bool {
+  color.r > 130 and color.r >= color.g > color.r * 2 / 3 and color.b < color.g
+}
+
+pub fn is_china(color: TestColor) -> Bool { color.r > 200 and color.b > 190 }
+
+pub fn is_blue(color: TestColor) -> Bool { color.b > color.r + 15 }
