@@ -32,7 +32,7 @@ task play {
     now = await Window.next_frame()
 
     // A hidden tab gets no frames, so the gap is limited.
-    dinner.step(min((now - last_frame) / 1000, 0.25))
+    dinner.advance(min((now - last_frame) / 1000, 0.25))
     last_frame = now
     graphics.resize_to_display(canvas)
     size = vec2(F32(canvas.width) / F32(max(canvas.height, 1)), 1) * 116

@@ -9,6 +9,7 @@ import ./spelling/alphabet { Word, plain_word, word_of }
 
 pub const seconds_afloat = 6.5
 const seconds_a_lesson = 170.0
+const ticks_a_second = 16.0
 
 // A word that's on the surface. `text` is just what was written, and `letters` are its pasta.
 pub data Floater {
@@ -27,6 +28,7 @@ pub type Meal {
   pub readonly afloat: List<Floater> = [],
   pub readonly seconds: F64 = 0,
   pub readonly word_count: Int = 0,
+  ticks: Int = 0,
   next_word: Text,
   guest_words: Deque<Text> = Deque(),
   diner_pen: Pen = Pen.for_diner(),
@@ -46,28 +48,36 @@ pub fn Meal.take_dictation(edit self, text: Str) {
   }
 }
 
-pub fn Meal.step(edit self, seconds: F64) {
+// Things happen in ticks of a fixed length, so a seed gives the same country at any frame rate.
+pub fn Meal.advance(edit self, seconds: F64) {
   @seconds += seconds
-  now = @seconds
+  while F64(@ticks + 1) / ticks_a_second <= @seconds { @tick() }
+}
+
+fn Meal.tick_time(self) -> F64 { F64(@ticks) / ticks_a_second }
+
+fn Meal.tick(edit self) {
+  @ticks += 1
+  now = @tick_time()
   @afloat.retain(floater => now - floater.risen_at < seconds_afloat)
   if now >= F64(@diner.lessons.size + 1) * seconds_a_lesson { @diner.learn(@country.bowl) }
 
-  @let_guest_write(F32(seconds))
+  @let_guest_write()
 
   // He's polite enough to wait while the guest has words in the bowl.
-  if not @afloat.any(floater => floater.writer == :guest) { @let_diner_write(F32(seconds)) }
+  if not @afloat.any(floater => floater.writer == :guest) { @let_diner_write() }
 }
 
-fn Meal.let_guest_write(edit self, seconds: F32) {
-  @guest_pen.wait(seconds)
+fn Meal.let_guest_write(edit self) {
+  @guest_pen.wait(1 / ticks_a_second)
   while @guest_words.first() is some(word) {
     spot = @guest_pen.find_room(word_of(word).size, @country.bowl) else return
     @float_up(@guest_words.pop_front() else return, spot, :guest)
   }
 }
 
-fn Meal.let_diner_write(edit self, seconds: F32) {
-  @diner_pen.wait(seconds)
+fn Meal.let_diner_write(edit self) {
+  @diner_pen.wait(1 / ticks_a_second)
   while @diner_pen.find_room(word_of(@next_word).size, @country.bowl) is some(spot) {
     following = @diner.next_word()
     @float_up(replace(edit @next_word, following), spot, :diner)
@@ -76,10 +86,18 @@ fn Meal.let_diner_write(edit self, seconds: F32) {
 
 fn Meal.float_up(edit self, take text: Text, spot: Spot, writer: Writer) {
   outcome = match plain_word(text) {
-    some(word) => @country.proofread(word, spot.center, writer, @seconds.to_int_clamped())
+    some(word) => @country.proofread(word, spot.center, writer, @tick_time().to_int_clamped())
     none => :unsure
   }
 
-  @afloat.push(Floater { letters: word_of(text), text, spot, writer, outcome, risen_at: @seconds })
+  @afloat.push(Floater {
+    letters: word_of(text),
+    text,
+    spot,
+    writer,
+    outcome,
+    risen_at: @tick_time(),
+  })
+
   @word_count += 1
 }

@@ -1,9 +1,5 @@
 import ./land/serving
 
-fn run_for(edit meal: Meal, seconds: Int) {
-  for _ in 0..seconds * 4 { meal.step(0.25) }
-}
-
 fn Floater.overlaps(self, other: Floater) -> Bool {
   apart = (@spot.center - other.spot.center).abs()
   width = F32(@letters.size + 1) * @spot.size + F32(other.letters.size + 1) * other.spot.size
@@ -14,17 +10,17 @@ test "no word comes up under another" {
   var meal = Meal.new(each(1, 2))
   for second in 0..200 {
     if second == 100 { meal.take_dictation("a verry long letter ".repeat(10)) }
-    run_for(edit meal, 1)
+    meal.advance(1)
     for k, floater in meal.afloat {
       expect not meal.afloat[..k].any(other => floater.overlaps(other))
     }
   }
 }
 
-test "the same seed gives the same country" {
+test "the same seed gives the same country, however time is sliced" {
   var first = Meal.new(5), second = Meal.new(5)
-  run_for(edit first, 60)
-  run_for(edit second, 60)
+  first.advance(60)
+  for _ in 0..3601 { second.advance(1.0 / 60.0) }
   expect first.country.bowl.corrections.size > 50
   expect first.country.bowl.piles == second.country.bowl.piles
 }
@@ -32,18 +28,18 @@ test "the same seed gives the same country" {
 test "the guest's words come up in the south, and the diner waits for them to sink" {
   var meal = Meal.new(1)
   meal.take_dictation("Untill, 42 we'll xyzzy soup")
-  run_for(edit meal, 5)
+  meal.advance(5)
   expect meal.afloat.map(floater => floater.text) == ["Untill,", "we'll", "xyzzy", "soup"]
   expect meal.afloat.map(floater => floater.outcome) is [:corrected(_), :unsure, :unsure, :right]
   expect meal.afloat.all(floater => floater.spot.center.y > serving.guest_waters)
 
-  run_for(edit meal, 10)
+  meal.advance(10)
   expect meal.afloat.size > 3 and meal.afloat.all(floater => floater.writer == :diner)
 }
 
 test "a word that's too long for a line doesn't hold up the next" {
   var meal = Meal.new(1)
   meal.take_dictation("{"ab".repeat(150)} verry")
-  run_for(edit meal, 5)
+  meal.advance(5)
   expect meal.country.bowl.corrections.size == 1
 }

@@ -6,7 +6,7 @@ import ./habit { Effect, Habit }
 import ./news { News }
 
 // He always has a habit for each of these, and replaces them in turn.
-const weak_spots: List<Effect> = [:raises, :digs, :raises, :stirs, :raises, :digs]
+const weak_spots: List<Effect> = [:raises, :digs, :raises, :raises, :stirs, :digs, :raises]
 
 const drafts_a_sentence = 5
 
@@ -54,11 +54,13 @@ fn Diner.compose(edit self) -> Text {
   drafts.max_by(draft => @difficulty(draft)) else panic("he always makes a draft")
 }
 
-// The share of a sentence's words that he'd get wrong.
+// The share of a sentence's words that he'd get wrong. Those that raise land count double.
 fn Diner.difficulty(self, sentence: Str) -> F64 {
   words = sentence.words().list().map(word => word_of(word))
-  hard = words.count(word => @habits.any(habit => habit.misspell(word) is not none))
-  F64(hard) / F64(words.size)
+  slips = words.map(word => @habits.filter(habit => habit.misspell(word) is not none))
+  wrong = slips.count(habits => not habits.is_empty())
+  raising = slips.count(habits => habits.any(habit => habit.effect() == :raises))
+  F64(wrong + raising) / F64(words.size)
 }
 
 fn Diner.think_of(edit self, sentence: Str) {

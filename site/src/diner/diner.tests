@@ -29,5 +29,5 @@ test "each lesson trades one habit for one that he didn't have" {
     expect diner.habits.filter(one => not before.has(one)) == [lesson.picked_up]
   }
 
-  expect diner.lessons[..6].map(lesson => lesson.learned) == first.habits
+  expect diner.lessons[..7].map(lesson => lesson.learned) == first.habits
 }

@@ -51,10 +51,10 @@ fn out_at(bearing: F32, distance: F32) -> Vec2 {
 
 fn Layout.lay_great_seam(edit self, edit rng: Rng) {
   bank = @banks[0]
-  trunk = winding_seam('e', bank.coast(pi), bank.heading, 9, 2.3, edit rng)
-  for k in 2..8 {
+  trunk = winding_seam('e', bank.coast(pi), bank.heading, 8, 2.3, edit rng)
+  for k in 2..trunk.size {
     heading = bank.heading.rotate(direction(if k % 2 == 0 { 1.0 } else { -1.0 }))
-    @seams.append(winding_seam('e', trunk[k].from, heading, 2 + rng.below(2), 1.2, edit rng))
+    @seams.append(winding_seam('e', trunk[k].from, heading, 2, 1.4, edit rng))
   }
 
   @seams.append(trunk)
@@ -63,9 +63,9 @@ fn Layout.lay_great_seam(edit self, edit rng: Rng) {
 fn Layout.lay_lesser_seams(edit self, edit rng: Rng) {
   for k, letter in rng.sample(lesser_seams, lesser_seams.size) {
     bank = @banks[k % @banks.size]
-    mouth = bank.coast(F32(k / @banks.size) * 1.3 - 2)
+    mouth = bank.coast(F32(k / @banks.size) * 1.45 - 2.2)
     inland = (bank.center - mouth).normalize_or_zero()
-    @seams.append(winding_seam(letter, mouth, inland, 2, 1.3, edit rng))
+    @seams.append(winding_seam(letter, mouth, inland, 1, 1.5, edit rng))
   }
 }
 
