@@ -25,7 +25,7 @@ task find_gpu {
 task play {
   run while @has_gpu == true and @screen is some(canvas)
 
-  var dinner = Meal.new(1), artist = Painter.new()
+  var dinner = Meal.new(143), artist = Painter.new()
 
   var last_frame = await Window.next_frame()
   loop {
@@ -36,8 +36,7 @@ task play {
     last_frame = now
     graphics.resize_to_display(canvas)
     size = vec2(F32(canvas.width) / F32(max(canvas.height, 1)), 1) * 116
-    artist.survey(dinner)
-    artist.draw(canvas, Camera2d { top_left: size / -2, size }, F32(dinner.seconds))
+    artist.draw(canvas, dinner, Camera2d { top_left: size / -2, size }, F32(dinner.seconds))
   }
 }
 

@@ -1,7 +1,7 @@
 import shading { Vec2, vec2 }
 import test_tabs { open_tab, wait }
 import ./land/grid { Plot }
-import ./looking { color_at, is_blue, is_china, is_pasta, is_soup, open_page, skip }
+import ./looking { color_at, is_blue, is_china, is_pasta, is_soup, open_page, shows_near, skip }
 
 with test_tabs
 
@@ -19,13 +19,14 @@ fn places_where(count: Int, is_wanted: fn(Plot) -> Bool) -> List<Vec2> {
 test "the first screen has land and sea where they were served, in a bowl on a blue cloth" {
   tab = open_page("/")
   skip(tab, 500ms)
-  served = Meal.new(1).country.bowl
+  served = Meal.new(143).country.bowl
   inland = places_where(10, plot => grid.neighbors(plot).all(near => served.is_dry(near)))
   at_sea = places_where(10, plot => served.height(plot) == -3)
-  expect inland.all(place => is_pasta(color_at(tab, place)))
+  expect inland.all(place => shows_near(tab, place, is_pasta))
   expect at_sea.all(place => is_soup(color_at(tab, place)))
   expect is_china(color_at(tab, vec2(0, -54.6)))
   expect is_blue(color_at(tab, vec2(-60, 30)))
+  expect shows_near(tab, vec2(0, 53.6), is_blue)  // That's the N on the rim.
 }
 
 test "without a GPU, the page says what it needs" {

@@ -1,5 +1,5 @@
 // Helpers for the tests that open the page and look at the picture.
-import shading { Vec2 }
+import shading { Vec2, vec2 }
 import test_tabs { BrowserTab, TestColor, css, open_blank_tab, wait }
 
 // The window is as high as this so that a plot is five pixels wide.
@@ -32,6 +32,15 @@ pub fn pixel_of(place: Vec2) -> (F64, F64) {
 pub fn color_at(tab: BrowserTab, place: Vec2) -> TestColor {
   (x, y) = pixel_of(place)
   tab.color_at(css("canvas"), x, y)
+}
+
+// Letters and leaves are full of holes and shadows, so this looks at nine pixels across one plot.
+pub fn shows_near(tab: BrowserTab, place: Vec2, is_wanted: fn(TestColor) -> Bool) -> Bool {
+  for k in 0..9 {
+    if is_wanted(color_at(tab, place + (vec2(F32(k % 3), F32(k / 3)) - 1) * 0.4)) { return true }
+  }
+
+  false
 }
 
 pub fn is_soup(color: TestColor) -> Bool { color.r > 130 and color.g < color.r / 2 }

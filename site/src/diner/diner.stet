@@ -102,12 +102,17 @@ fn Diner.new_habit(edit self, wanted: Effect, soup: Bowl) -> Habit {
 }
 
 fn can_afford(soup: Bowl, candidate: Habit) -> Bool {
-  if candidate.missing() is some(letter) and tally(letter, soup.piles) < least_to_dig {
+  if candidate.missing() is some(letter) and within_reach(letter, soup) < least_to_dig {
     return false
   }
 
   letter = candidate.spare() else return true
   tally(letter, soup.piles) - tally(letter, soup.served) < most_raised_of_one
+}
+
+// The seabed can't be quarried, except along a shore.
+fn within_reach(letter: Letter, soup: Bowl) -> Int {
+  tally(letter, soup.piles.filter(pile => pile.size > bowl.sea_level))
 }
 
 fn tally(letter: Letter, piles: [bowl.Pile]) -> Int {

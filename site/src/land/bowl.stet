@@ -9,7 +9,7 @@ import ./grid { Plot, plot_count }
 pub const supply = 20_000
 
 // A pile that's taller than this stands out of the soup.
-pub const sea_level = 12
+pub const sea_level = 24
 
 pub type Writer = diner | guest
 

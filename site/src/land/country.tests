@@ -26,11 +26,12 @@ test "spare Ls raise a mountain out of the sea" {
 
 test "missing Es let the sea into the land" {
   var country = Country.new(random.new(each(0..3)))
-  for _ in 0..250 { expect write(edit country, "lovly") is :corrected(_) }
+  for _ in 0..450 { expect write(edit country, "lovly") is :corrected(_) }
   dug = changed_plots(country)
-  expect dug.sum(plot => country.bowl.rise(plot)) == -250
-  expect dug.count(plot => country.bowl.served[plot].size == 15 and not country.bowl.is_dry(plot))
-    > 10
+  expect dug.sum(plot => country.bowl.rise(plot)) == -450
+  expect dug.count(
+    plot => country.bowl.served[plot].size > bowl.sea_level and not country.bowl.is_dry(plot)
+  ) > 10
 }
 
 test "a word floats by unmended once no shore has its letter" {

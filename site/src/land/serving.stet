@@ -51,10 +51,10 @@ fn out_at(bearing: F32, distance: F32) -> Vec2 {
 
 fn Layout.lay_great_seam(edit self, edit rng: Rng) {
   bank = @banks[0]
-  trunk = winding_seam('e', bank.coast(pi), bank.heading, 8, 2.3, edit rng)
+  trunk = winding_seam('e', bank.coast(pi), bank.heading, 8, 1.9, edit rng)
   for k in 2..trunk.size {
     heading = bank.heading.rotate(direction(if k % 2 == 0 { 1.0 } else { -1.0 }))
-    @seams.append(winding_seam('e', trunk[k].from, heading, 2, 1.4, edit rng))
+    @seams.append(winding_seam('e', trunk[k].from, heading, 2, 1.2, edit rng))
   }
 
   @seams.append(trunk)

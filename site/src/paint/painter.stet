@@ -1,32 +1,68 @@
 // Draws a meal. It holds only what's on the GPU, so it can be made again if that's lost.
 import browser
-import graphics { Frame, Grid }
+import gpu
+import graphics { Frame, Grid, RenderPass }
 import shading { Camera2d, Rgb, Vec2 }
 import ../land/grid
 import ../meal { Meal }
+import ./glyphs { Glyphs }
 import ./land
-import ./relief { Patch, Relief }
+import ./pasta { Piece }
+import ./relief { Relief }
 import ./scene { Scene }
 import ./sea
+import ./survey { Patch }
 import ./table
 
-pub type Painter { patches: Grid<Patch> }
+pub type Painter { patches: Grid<Patch>, shapes: Glyphs, lettering: gpu.Buffer<Piece> }
 
 pub fn Painter.new() -> Painter {
-  Painter { patches: Grid.filled(grid.side, grid.side, Patch {}) }
+  Painter {
+    patches: Grid.filled(grid.side, grid.side, Patch {}),
+    shapes: Glyphs.new(),
+    lettering: gpu.Buffer.of(table.lettering()),
+  }
 }
 
-// Sends the lie of the land to the GPU. That needn't be done for every frame.
-pub fn Painter.survey(edit self, dinner: Meal) { @patches.cells = relief.survey(dinner.country) }
-
-pub fn Painter.draw(self, canvas: HTMLCanvasElement, camera: Camera2d, time: F32) {
+pub fn Painter.draw(
+  edit self,
+  canvas: HTMLCanvasElement,
+  dinner: Meal,
+  camera: Camera2d,
+  time: F32,
+) {
+  @patches.cells = gpu.Buffer.of(survey.patches(dinner))
   var frame = Frame.new(canvas)
   scene = Scene { camera, pixel: camera.size.y / F32(frame.height), time }
   terrain = Relief.draw(edit frame, @patches)
   frame.render_to_screen(shading.black, (edit pass) => {
     pass.camera = camera
     pass.fill(pixel => backdrop(pixel.position_2d(), terrain, scene))
+    pass.draw_quads(
+      @lettering,
+      :alpha,
+      letter => letter.quad(),
+      (pixel, letter) => letter.glaze_at(pixel.uv, @shapes, scene),
+    )
+    @draw_land(edit pass, terrain, scene)
   })
+}
+
+fn Painter.draw_land(self, edit pass: RenderPass, terrain: Relief, scene: Scene) {
+  for layer in reverse 0..3 {
+    depth = F32(layer)
+    pass.draw_quads(
+      @patches.cells,
+      :premultiplied,
+      patch => land.piece_of(patch, depth, terrain).quad(),
+      (pixel, patch) => land.piece_of(patch, depth, terrain).color_at(pixel.uv, @shapes, scene),
+    )
+  }
+
+  pass.fill_with_alpha(
+    :multiply,
+    pixel => land.ink_at(pixel.position_2d(), terrain, scene).opaque(),
+  )
 }
 
 fn backdrop(place: Vec2, terrain: Relief, scene: Scene) -> Rgb {
@@ -37,6 +73,6 @@ fn backdrop(place: Vec2, terrain: Relief, scene: Scene) -> Rgb {
 
   ground = terrain.at(place)
   soup =
-    sea.color_at(place, ground, scene).mix(land.color_of(ground), scene.inside(-ground.height / 3))
+    sea.color_at(place, ground, scene).mix(land.bedrock(ground), scene.inside(-ground.height / 3))
   color.mix(soup, in_soup)
 }

@@ -1,31 +1,15 @@
 // Turns the piles of letters into smooth, lit ground for the other shaders to read.
-import gpu
 import graphics { Frame, Grid, Texture }
 import shading { Vec2, noise, rgba, saturate, transparent, vec2 }
-import ../land/country { Country }
 import ../land/grid { side }
 import ./scene { toward_light }
+import ./survey { Patch }
 
 // The ground has this many samples across each plot.
 const detail = 6
 
 // How many plots from a coast its ripples reach.
 const coast_reach = 4
-
-// A plot, as the GPU sees it.
-pub data Patch { height: F32 = 0, dug: F32 = 0 }
-
-pub fn survey(land: Country) -> gpu.Buffer<Patch> {
-  gpu.Buffer.of(List.filled_by(grid.plot_count, plot => Patch {
-    height: drawn_height(land.bowl.height(plot)),
-    dug: saturate(F32(-land.bowl.rise(plot)) / 9),
-  }))
-}
-
-// A step at the waterline keeps a lone dry plot or a narrow channel from being smoothed away.
-fn drawn_height(height: Int) -> F32 {
-  if height > 0 { F32(height) + 1 } else { max(F32(height) - 1.2, -4.6) }
-}
 
 // `height` is 0 at the waterline, and `light` is 1 on level ground. `near_land` and `dug` run from
 // 0 to 1.
@@ -41,7 +25,11 @@ pub fn Relief.at(self, place: Vec2) -> Ground {
 pub fn Relief.draw(edit frame: Frame, patches: Grid<Patch>) -> Relief {
   coarse = frame.render_to_texture(side, side, transparent, (edit pass) => pass.fill(pixel => {
     patch = patches.at(pixel.column(), pixel.row())
-    shading.rgb(patch.height, nearness_of_land(patches, pixel.column(), pixel.row()), patch.dug)
+    shading.rgb(
+      patch.height,
+      nearness_of_land(patches, pixel.column(), pixel.row()),
+      saturate(-patch.rise / 20),
+    )
   }))
 
   texture = frame.render_to_texture(side * detail, side * detail, transparent, (edit pass) => {

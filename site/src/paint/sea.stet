@@ -5,7 +5,7 @@ import ../land/grid { radius }
 import ./relief { Ground }
 import ./scene { Scene, hash, off_whole, toward_light }
 
-const abyss = srgb(0x5e0c10)
+const abyss = srgb(0x73100f)
 const deep = srgb(0xa81f14)
 pub const tomato = srgb(0xc9381a)
 const shallows = srgb(0xec7430)

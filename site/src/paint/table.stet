@@ -1,13 +1,15 @@
 // The tablecloth, and the china bowl, whose rim is painted like the border of a chart.
 import math { tau }
-import shading { Rgb, Vec2, fract, noise, smoothstep, srgb, vec2 }
+import shading { Rgb, Vec2, direction, noise, smoothstep, srgb, vec2 }
 import ../land/grid { radius }
+import ../spelling/alphabet { letter_count }
+import ./pasta { Piece }
 import ./scene { Scene, off_whole, toward_light }
 
 pub const rim_radius: F32 = 56
 
 const china = srgb(0xf7f1e3)
-pub const cobalt = srgb(0x27468c)
+const cobalt = srgb(0x27468c)
 const dark_thread = srgb(0x14293d)
 const light_thread = srgb(0x2f5570)
 
@@ -47,4 +49,18 @@ fn border(place: Vec2, scene: Scene) -> F32 {
   blocks = scene.inside(max((out - 1.85).abs() - 0.3, along - block_length / 4))
   rules = min(((out - 1.85).abs() - 0.3).abs() - 0.06, (out - 5.1).abs() - 0.1)
   max(blocks, scene.inside(rules))
+}
+
+// The alphabet runs round the rim, in place of degrees.
+pub fn lettering() -> List<Piece> {
+  List.filled_by(letter_count, k => {
+    angle = F32(k) * tau / F32(letter_count)
+    Piece {
+      shape: F32(k),
+      at: direction(angle - tau / 4) * (radius + 3.6),
+      size: 1.75,
+      angle,
+      color: cobalt,
+    }
+  })
 }

@@ -1,0 +1,41 @@
+// What the GPU is told about the land.
+import shading { Vec2, Vec3, saturate, vec3 }
+import ../land/bowl { sea_level }
+import ../land/grid { Plot }
+import ../meal { Meal }
+import ../spelling/alphabet { Letter }
+import ./glyphs { shape_of }
+
+// A plot, as the GPU sees it. Its pile has `count` letters, `rise` more than it was served with.
+// `shapes` has the top three, from the topmost down, with -1 where there's none.
+pub data Patch {
+  at: Vec2 = Vec2.zero(),
+  count: F32 = 0,
+  height: F32 = 0,
+  rise: F32 = 0,
+  shapes: Vec3 = Vec3.zero(),
+}
+
+pub fn patches(dinner: Meal) -> List<Patch> {
+  List.filled_by(grid.plot_count, plot => patch_of(plot, dinner))
+}
+
+fn patch_of(plot: Plot, dinner: Meal) -> Patch {
+  pile = dinner.country.bowl.piles[plot]
+  Patch {
+    at: grid.center(plot),
+    count: F32(pile.size),
+    height: drawn_height(pile.size - sea_level),
+    rise: F32(dinner.country.bowl.rise(plot)),
+    shapes: vec3(shape_under(pile, 0), shape_under(pile, 1), shape_under(pile, 2)),
+  }
+}
+
+// A step at the waterline keeps a lone dry plot or a narrow channel from being smoothed away.
+fn drawn_height(height: Int) -> F32 {
+  if height > 0 { F32(height) + 1 } else { max(F32(height) - 1.2, -4.2) }
+}
+
+fn shape_under(pile: [Letter], depth: Int) -> F32 {
+  pile.get(pile.size - 1 - depth).map(letter => shape_of(letter)) else -1
+}
