@@ -1,9 +1,19 @@
-import shading { Vec2, vec2 }
+import shading { Vec2, direction, vec2 }
 import test_tabs { open_tab, wait }
 import ./land/grid { Plot }
 import ./looking { color_at, is_blue, is_china, is_pasta, is_soup, open_page, shows_near, skip }
 
+import ./paint/glyphs { shape_of }
+import ./paint/words
+
 with test_tabs
+
+// The page's meal, run separately, which says where things ought to be drawn.
+fn twin_at(seconds: F64) -> Meal {
+  var twin = Meal.new(143)
+  twin.advance(seconds - 0.25)
+  twin
+}
 
 // About `count` places, spread evenly over the plots that pass the test.
 fn places_where(count: Int, is_wanted: fn(Plot) -> Bool) -> List<Vec2> {
@@ -17,6 +27,7 @@ fn places_where(count: Int, is_wanted: fn(Plot) -> Bool) -> List<Vec2> {
 }
 
 test "the first screen has land and sea where they were served, in a bowl on a blue cloth" {
+  set_time_limit(120s)
   tab = open_page("/")
   skip(tab, 500ms)
   served = Meal.new(143).country.bowl
@@ -27,6 +38,22 @@ test "the first screen has land and sea where they were served, in a bowl on a b
   expect is_china(color_at(tab, vec2(0, -54.6)))
   expect is_blue(color_at(tab, vec2(-60, 30)))
   expect shows_near(tab, vec2(0, 53.6), is_blue)  // That's the N on the rim.
+}
+
+test "a word floats up in pasta, its spare letter crosses the sea, and the word sinks" {
+  set_time_limit(120s)
+  tab = open_page("/")
+  skip(tab, 6s)
+  cast = words.cast(twin_at(6))
+  stem = cast.pieces.first_where(piece => piece.shape == shape_of('i')) else panic("he wrote I")
+  spare =
+    cast.travelers.last_where(piece => piece.shape == shape_of('l')) else panic("he wrote untill")
+  upright = spare.at + vec2(-spare.size / 3, 0).rotate(direction(spare.angle))
+  expect is_pasta(color_at(tab, stem.at))
+  expect shows_near(tab, upright, is_pasta)
+
+  skip(tab, 3s)
+  expect is_soup(color_at(tab, stem.at))
 }
 
 test "without a GPU, the page says what it needs" {

@@ -1,6 +1,6 @@
 // Where words float up. The sea is the page: a pen sweeps across it line by line, and skips the
 // land. A page takes longer than a word stays afloat, so no word comes up under another.
-import shading { Vec2, vec2 }
+import shading { Vec2, smoothstep, vec2 }
 import ../land/bowl { Bowl }
 import ../land/grid
 import ../land/serving { guest_waters }
@@ -88,8 +88,16 @@ fn Pen.start_line(edit self) {
 
 // The middle of a letter, in a word that has `letters` of them.
 pub fn Spot.slot(self, index: Int, letters: Size) -> Vec2 {
-  @center + vec2((F32(index) - F32(letters - 1) / 2) * @size, 0)
+  ruled = @center + vec2((F32(index) - F32(letters - 1) / 2) * @size, 0)
+  ruled + vec2(0, sag_at(ruled))
 }
+
+// The current bends the diner's lines. It bends neighbors alike, so they stay clear of each other.
+fn sag_at(place: Vec2) -> F32 {
+  (place.x * 0.11 + place.y * 0.07).sin() * 2.6 * smoothstep(guest_waters, 5, place.y)
+}
+
+pub fn slope_at(place: Vec2) -> F32 { sag_at(place + vec2(0.5, 0)) - sag_at(place - vec2(0.5, 0)) }
 
 fn Spot.is_open_water(self, letters: Size, soup: Bowl) -> Bool {
   for index in 0..=letters {

@@ -39,7 +39,7 @@ pub fn tint_of(shape: F32, place: Vec2) -> Rgb {
 }
 
 // What shows between the letters.
-pub fn bedrock(ground: Ground) -> Rgb { color_of(crust, ground) * 0.8 }
+pub fn bedrock(ground: Ground) -> Rgb { color_of(crust, ground) }
 
 fn color_of(dough: Rgb, ground: Ground) -> Rgb {
   tint = beach
@@ -64,7 +64,7 @@ pub fn piece_of(patch: Patch, depth: F32, terrain: Relief) -> Piece {
   ground = terrain.at(at)
   dryness = smoothstep(-0.8, 0.4, ground.height)
   dough = if depth < patch.rise { tint_of(shape, patch.at) } else { lowland }
-  color = color_of(dough, ground) * (1.1 - depth.sqrt() * 0.3 - hash(seed + 13) * 0.12)
+  color = color_of(dough, ground) * (1.14 - depth.sqrt() * 0.2 - hash(seed + 13) * 0.12)
   Piece {
     shape,
     at,

@@ -13,6 +13,7 @@ import ./scene { Scene }
 import ./sea
 import ./survey { Patch }
 import ./table
+import ./words { Cast }
 
 pub type Painter { patches: Grid<Patch>, shapes: Glyphs, lettering: gpu.Buffer<Piece> }
 
@@ -45,6 +46,7 @@ pub fn Painter.draw(
       (pixel, letter) => letter.glaze_at(pixel.uv, @shapes, scene),
     )
     @draw_land(edit pass, terrain, scene)
+    @draw_words(edit pass, words.cast(dinner), scene)
   })
 }
 
@@ -62,6 +64,27 @@ fn Painter.draw_land(self, edit pass: RenderPass, terrain: Relief, scene: Scene)
   pass.fill_with_alpha(
     :multiply,
     pixel => land.ink_at(pixel.position_2d(), terrain, scene).opaque(),
+  )
+}
+
+fn Painter.draw_words(self, edit pass: RenderPass, cast: Cast, scene: Scene) {
+  pass.draw_quads(
+    gpu.Buffer.of(cast.wakes),
+    :alpha,
+    wake => wake.quad(),
+    (pixel, wake) => wake.color_at(pixel.uv),
+  )
+  pass.draw_quads(
+    gpu.Buffer.of(cast.eddies),
+    :alpha,
+    eddy => eddy.quad(),
+    (pixel, eddy) => eddy.color_at(pixel.position_2d(), scene),
+  )
+  pass.draw_quads(
+    gpu.Buffer.of(cast.pieces + cast.travelers),
+    :premultiplied,
+    piece => piece.quad(),
+    (pixel, piece) => piece.color_at(pixel.uv, @shapes, scene),
   )
 }
 

@@ -4,12 +4,12 @@ import ./glyphs { Glyphs, reach }
 import ./scene { Scene, toward_light }
 
 // These are in the units of the letters' grid.
-const dough_radius: F32 = 1.05
+const dough_radius: F32 = 1.15
 const letter_pitch: F32 = 9
 
 // Sauce clings to the edges of the dough.
 const sauce = rgb(0.8, 0.42, 0.2)
-const shadow_color = rgb(0.1, 0.012, 0.004)
+const shadow_color = rgb(0.16, 0.018, 0.004)
 
 // `size` is the width that it takes up in a word.
 pub data Piece { shape: F32, at: Vec2, size: F32, angle: F32, color: Rgb, opacity: F32 = 1 }
@@ -27,7 +27,7 @@ pub fn Piece.color_at(self, uv: Vec2, shapes: Glyphs, scene: Scene) -> Rgba {
   facing = stroke.offset.dot(light) / dough_radius
   edge = saturate(stroke.distance / dough_radius).powi(3)
   gleam = smoothstep(0.35, 0, (facing - 0.45).abs())
-  dough = @color.mix(@color * sauce, edge * 0.6) * (1 + facing * 0.2 + gleam * 0.14)
+  dough = @color.mix(@color * sauce, edge * 0.75) * (1 + facing * 0.2 + gleam * 0.14)
 
   blocker = shapes.nearest_stroke(@shape, uv + light * 0.045)
   shadow = smoothstep(dough_radius + 0.9, dough_radius - 0.5, blocker.distance) * 0.6

@@ -1,10 +1,11 @@
 // What the GPU is told about the land.
 import shading { Vec2, Vec3, saturate, vec3 }
-import ../land/bowl { sea_level }
+import ../land/bowl { Pile, sea_level }
 import ../land/grid { Plot }
 import ../meal { Meal }
 import ../spelling/alphabet { Letter }
 import ./glyphs { shape_of }
+import ./words
 
 // A plot, as the GPU sees it. Its pile has `count` letters, `rise` more than it was served with.
 // `shapes` has the top three, from the topmost down, with -1 where there's none.
@@ -17,16 +18,40 @@ pub data Patch {
 }
 
 pub fn patches(dinner: Meal) -> List<Patch> {
-  List.filled_by(grid.plot_count, plot => patch_of(plot, dinner))
+  soup = dinner.country.bowl
+  var all = List.filled_by(grid.plot_count, plot => patch_of(plot, soup.piles[plot], dinner))
+  for plot, pile in lagging_piles(dinner) { all[plot] = patch_of(plot, pile, dinner) }
+  all
 }
 
-fn patch_of(plot: Plot, dinner: Meal) -> Patch {
-  pile = dinner.country.bowl.piles[plot]
+// A correction changes the bowl at once, but its letters take a few seconds to be seen to move.
+// This has the piles that they're leaving or going to, as those should look for now.
+fn lagging_piles(dinner: Meal) -> Map<Plot, Pile> {
+  piles = dinner.country.bowl.piles
+  var shown = Map<Plot, Pile>()
+  for word in reverse dinner.afloat {
+    :corrected(correction) = word.outcome else continue
+    age = F32(dinner.seconds - word.risen_at)
+    if age < words.arrives and correction.stranded_at is some(plot) {
+      _ = shown.get_or_insert(plot, piles[plot]).pop()
+    }
+
+    if age < words.sets_off
+        and correction.quarried_at is some(plot)
+        and correction.fix.missing() is some(letter) {
+      shown.get_or_insert(plot, piles[plot]).push(letter)
+    }
+  }
+
+  shown
+}
+
+fn patch_of(plot: Plot, pile: [Letter], dinner: Meal) -> Patch {
   Patch {
     at: grid.center(plot),
     count: F32(pile.size),
     height: drawn_height(pile.size - sea_level),
-    rise: F32(dinner.country.bowl.rise(plot)),
+    rise: F32(pile.size - dinner.country.bowl.served[plot].size),
     shapes: vec3(shape_under(pile, 0), shape_under(pile, 1), shape_under(pile, 2)),
   }
 }
