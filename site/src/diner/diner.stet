@@ -8,7 +8,7 @@ import ./news { News }
 // He always has a habit for each of these, and replaces them in turn.
 const weak_spots: List<Effect> = [:raises, :digs, :raises, :raises, :stirs, :digs, :raises]
 
-const drafts_a_sentence = 5
+const drafts_a_sentence = 8
 
 // So that the letter can go on for ever, he only takes up a habit that the bowl can afford. It
 // needs room for the letters that he'll add, and enough ashore of those that he'll leave out.
@@ -50,7 +50,7 @@ pub fn Diner.next_word(edit self) -> Text {
 
 // He has a fatal fondness for the words that he can't spell.
 fn Diner.compose(edit self) -> Text {
-  drafts = List.filled_by(drafts_a_sentence, _ => @news.sentence(edit @rng))
+  drafts = @news.drafts(drafts_a_sentence, edit @rng)
   drafts.max_by(draft => @difficulty(draft)) else panic("he always makes a draft")
 }
 

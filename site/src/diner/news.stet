@@ -20,18 +20,28 @@ pub fn News.new() -> News {
   News { topics }
 }
 
-pub fn News.opening(self, edit rng: Rng) -> Text { @phrase("opening", edit rng) }
+pub fn News.opening(self, edit rng: Rng) -> Text { @fill(@pick("opening", edit rng), edit rng) }
 
-pub fn News.sentence(self, edit rng: Rng) -> Text { @phrase("sentence", edit rng) }
+// Several versions of one sentence, which differ in how its gaps are filled.
+pub fn News.drafts(self, count: Size, edit rng: Rng) -> List<Text> {
+  outline = @pick("sentence", edit rng)
+  List.filled_by(count, _ => @fill(outline, edit rng))
+}
 
-fn News.phrase(self, topic: Str, edit rng: Rng) -> Text {
-  phrases = @topics.get(topic.lower_ascii()) else panic("news.txt has a gap with no topic")
+fn News.pick(self, topic: Str, edit rng: Rng) -> Text {
+  phrases = @topics.get(topic) else panic("news.txt has a gap with no topic")
+  phrases[rng.below(phrases.size)]
+}
+
+fn News.fill(self, phrase: Str, edit rng: Rng) -> Text {
   var text = ""
-  for piece in phrases[rng.below(phrases.size)].split('}') {
+  for piece in phrase.split('}') {
     (words, gap) = piece.cut('{')
     text.add(words)
-    if gap is some(inner) { text.add(@phrase(inner, edit rng)) }
+    topic = gap else continue
+    filling = @fill(@pick(topic.lower_ascii(), edit rng), edit rng)
+    text.add(if topic == capitalized(topic) { capitalized(filling) } else { filling })
   }
 
-  if topic == capitalized(topic) { capitalized(text) } else { text }
+  text
 }

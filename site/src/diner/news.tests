@@ -20,7 +20,7 @@ test "every word of his news is in the soup's dictionary, and every gap has a to
 
 test "a sentence has a capital, an end and no gaps" (seed: u32) {
   var rng = random.new(seed)
-  sentence = News.new().sentence(edit rng)
+  sentence = News.new().drafts(1, edit rng)[0]
   expect sentence[0] is 'A'..='Z' and sentence[sentence.size - 1] is '.' | '?'
   expect not sentence.has('{') and not sentence.has('}')
 }
