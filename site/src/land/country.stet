@@ -6,6 +6,7 @@ import ../spelling/dictionary { Dictionary }
 import ../spelling/mend { Fix }
 import ../spelling/speller
 import ./bowl { Bowl, Correction, Writer }
+import ./chronicle { Chronicle }
 import ./grid { Plot }
 import ./ranges { Ranges }
 import ./serving { Layout }
@@ -17,6 +18,7 @@ pub type Outcome = right | unsure | short | corrected(Correction)
 pub type Country {
   pub readonly bowl: Bowl,
   pub readonly whirlpool: Vec2,
+  pub readonly chronicle: Chronicle = Chronicle.new(),
   dictionary: Dictionary,
   ranges: Ranges,
   rng: Rng,
@@ -58,6 +60,7 @@ pub fn Country.proofread(
     :wrong(fix) => {
       correction = @plan(fix, place, writer, second) else return :short
       if not @bowl.correct(correction) { return :short }
+      @chronicle.note(correction, @whirlpool)
       :corrected(correction)
     }
   }

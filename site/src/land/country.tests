@@ -48,3 +48,42 @@ test "the guest's very first spare letter is dry land, on the guest's own shoal"
   expect country.bowl.is_dry(plot)
   expect (grid.center(plot) - serving.guest_shoal).length() < 5
 }
+
+fn gazetteer(country: Country) -> List<Text> {
+  charted = country.chronicle.landmarks.filter(place => place.is_charted(country.bowl))
+  charted.map(place => "{place.name()}: {place.origin()}")
+}
+
+test "a place is named for the first word that made it, once it's large enough" {
+  var country = Country.new(random.new(1))
+  for word in ["untill", "lovly", "freind"] { _ = write(edit country, word) }
+  _ = write(edit country, "verry", :guest)
+  expect gazetteer(country) == ["Your Rock: 1 letter of yours"]
+
+  for _ in 0..59 {
+    for word in ["dreadfull", "lettr", "recieve"] { _ = write(edit country, word) }
+  }
+
+  expect gazetteer(country)[..3] == [
+    "Untill Knoll: 60 Ls stranded",
+    "Lovly Cove: 60 Es dug out",
+    "Freind Whirlpool: 60 pairs turned round",
+  ]
+}
+
+test "parsley grows on raised land once it's old, and never on the flats or in the sea" {
+  var country = Country.new(random.new(1))
+  for _ in 0..250 {
+    _ = country.proofread(word_of("untill"), vec2(30, 0), :diner, 1000)
+  }
+
+  (records, soup) = (country.chronicle, country.bowl)
+  for plot in 0..grid.plot_count {
+    expect records.parsley(plot, soup, 1090) == 0
+    if soup.rise(plot) == 0 or not soup.is_dry(plot) {
+      expect records.parsley(plot, soup, 9000) == 0
+    }
+  }
+
+  expect changed_plots(country).count(plot => records.parsley(plot, soup, 1400) == 0.5) > 10
+}

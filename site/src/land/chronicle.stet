@@ -1,0 +1,66 @@
+// A running summary of the corrections, so that the map needn't read them all for each frame.
+import shading { Vec2 }
+import ../spelling/alphabet { capitalized, text_of }
+import ./bowl { Bowl, Correction }
+import ./grid { Plot }
+import ./landmark { Kind, Landmark }
+
+// A correction that's within this many plots of a landmark of its kind adds to that one.
+const landmark_reach: F32 = 13
+
+// Parsley sprouts on a slope that has been left alone for this long, and then takes a while to
+// cover it. It can't live above the tree line.
+const seconds_to_sprout = 100
+const seconds_to_grow = 600
+const tree_line = 8
+
+// `disturbed_at` has the second in which each plot last changed.
+pub type Chronicle {
+  pub readonly landmarks: List<Landmark> = [],
+  pub readonly stranded: Int = 0,
+  pub readonly quarried: Int = 0,
+  pub readonly swaps: Int = 0,
+  disturbed_at: List<Int>,
+}
+
+pub fn Chronicle.new() -> Chronicle { Chronicle { disturbed_at: List.filled(grid.plot_count, 0) } }
+
+pub fn Chronicle.note(edit self, correction: Correction, whirlpool: Vec2) {
+  if correction.stranded_at is some(plot) and correction.fix.spare() is some(letter) {
+    @stranded += 1
+    @disturbed_at[plot] = correction.second
+    kind: Kind = if correction.writer == :guest { :guest_heap } else { :heap(letter) }
+    @credit(kind, grid.center(plot), correction)
+  }
+
+  if correction.quarried_at is some(plot) and correction.fix.missing() is some(letter) {
+    @quarried += 1
+    @disturbed_at[plot] = correction.second
+    @credit(:pit(letter), grid.center(plot), correction)
+  }
+
+  if correction.fix.mend is :swap(_) {
+    @swaps += 1
+    @credit(:whirlpool, whirlpool, correction)
+  }
+}
+
+fn Chronicle.credit(edit self, kind: Kind, at: Vec2, correction: Correction) {
+  for edit known in @landmarks {
+    if known.kind == kind and (known.at - at).length() < landmark_reach {
+      known.corrections += 1
+      known.at = known.at.mix(at, 1 / F32(known.corrections))
+      return
+    }
+  }
+
+  namesake = capitalized(text_of(correction.fix.written))
+  @landmarks.push(Landmark { id: @landmarks.size, kind, namesake, at })
+}
+
+// How thick the parsley is on a plot, from 0 to 1. It only grows on land that has been raised.
+pub fn Chronicle.parsley(self, plot: Plot, soup: Bowl, seconds: F64) -> F32 {
+  if soup.rise(plot) <= 0 or not (1 <= soup.height(plot) <= tree_line) { return 0 }
+  growing_for = seconds - F64(@disturbed_at[plot] + seconds_to_sprout)
+  shading.saturate(F32(growing_for) / F32(seconds_to_grow))
+}
