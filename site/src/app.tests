@@ -1,7 +1,9 @@
 import shading { Vec2, direction, vec2 }
 import test_tabs { open_tab, wait }
 import ./land/grid { Plot }
-import ./looking { color_at, is_blue, is_china, is_pasta, is_soup, open_page, shows_near, skip }
+import ./looking {
+  color_at, is_blue, is_china, is_deep, is_parsley, is_pasta, is_soup, open_page, shows_near, skip,
+}
 
 import ./paint/glyphs { shape_of }
 import ./paint/words
@@ -54,6 +56,21 @@ test "a word floats up in pasta, its spare letter crosses the sea, and the word 
 
   skip(tab, 3s)
   expect is_soup(color_at(tab, stem.at))
+}
+
+test "some minutes on, there are hills, a fjord, a whirlpool and parsley" {
+  set_time_limit(240s)
+  tab = open_page("/")
+  skip(tab, 8m)
+  twin = twin_at(480).country
+  soup = twin.bowl
+  hills = places_where(3, plot => soup.rise(plot) > 6 and soup.piles[plot].last() == 'l')
+  fjord = places_where(3, plot => grid.neighbors(plot).all(near => soup.rise(near) < -20))
+  forest = places_where(8, plot => twin.chronicle.parsley(plot, soup, 480) > 0.25)
+  expect hills.all(place => shows_near(tab, place, is_pasta))
+  expect fjord.all(place => shows_near(tab, place, is_deep))
+  expect forest.any(place => shows_near(tab, place, is_parsley))
+  expect shows_near(tab, twin.whirlpool, is_deep)
 }
 
 test "without a GPU, the page says what it needs" {

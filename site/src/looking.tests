@@ -49,6 +49,10 @@ pub fn is_pasta(color: TestColor) -> Bool {
   color.r > 130 and color.r >= color.g > color.r * 2 / 3 and color.b < color.g
 }
 
+pub fn is_parsley(color: TestColor) -> Bool { color.g > color.r + 10 and color.g > color.b + 20 }
+
+pub fn is_deep(color: TestColor) -> Bool { 40 < color.r < 135 and color.g < color.r / 2 }
+
 pub fn is_china(color: TestColor) -> Bool { color.r > 200 and color.b > 190 }
 
 pub fn is_blue(color: TestColor) -> Bool { color.b > color.r + 15 }

@@ -7,12 +7,15 @@ import ../land/grid
 import ../meal { Meal }
 import ./glyphs { Glyphs }
 import ./land
+import ./parsley
 import ./pasta { Piece }
 import ./relief { Relief }
 import ./scene { Scene }
 import ./sea
+import ./steam
 import ./survey { Patch }
 import ./table
+import ./whirlpool { Whirlpool }
 import ./words { Cast }
 
 pub type Painter { patches: Grid<Patch>, shapes: Glyphs, lettering: gpu.Buffer<Piece> }
@@ -36,9 +39,10 @@ pub fn Painter.draw(
   var frame = Frame.new(canvas)
   scene = Scene { camera, pixel: camera.size.y / F32(frame.height), time }
   terrain = Relief.draw(edit frame, @patches)
+  vortex = Whirlpool.of(dinner.country)
   frame.render_to_screen(shading.black, (edit pass) => {
     pass.camera = camera
-    pass.fill(pixel => backdrop(pixel.position_2d(), terrain, scene))
+    pass.fill(pixel => backdrop(pixel.position_2d(), terrain, vortex, scene))
     pass.draw_quads(
       @lettering,
       :alpha,
@@ -46,7 +50,9 @@ pub fn Painter.draw(
       (pixel, letter) => letter.glaze_at(pixel.uv, @shapes, scene),
     )
     @draw_land(edit pass, terrain, scene)
+    @draw_parsley(edit pass, terrain, scene)
     @draw_words(edit pass, words.cast(dinner), scene)
+    pass.fill_with_alpha(:alpha, pixel => steam.color_at(pixel.position_2d(), time))
   })
 }
 
@@ -64,6 +70,15 @@ fn Painter.draw_land(self, edit pass: RenderPass, terrain: Relief, scene: Scene)
   pass.fill_with_alpha(
     :multiply,
     pixel => land.ink_at(pixel.position_2d(), terrain, scene).opaque(),
+  )
+}
+
+fn Painter.draw_parsley(self, edit pass: RenderPass, terrain: Relief, scene: Scene) {
+  pass.draw_quads(
+    @patches.cells,
+    :premultiplied,
+    patch => parsley.sprig_on(patch, terrain).quad(),
+    (pixel, patch) => parsley.sprig_on(patch, terrain).color_at(pixel.uv, scene),
   )
 }
 
@@ -88,14 +103,14 @@ fn Painter.draw_words(self, edit pass: RenderPass, cast: Cast, scene: Scene) {
   )
 }
 
-fn backdrop(place: Vec2, terrain: Relief, scene: Scene) -> Rgb {
+fn backdrop(place: Vec2, terrain: Relief, vortex: Whirlpool, scene: Scene) -> Rgb {
   in_soup = scene.inside(place.length() - grid.radius)
   var color = shading.black
   if in_soup < 1 { color = table.color_at(place, scene) }
   if in_soup == 0 { return color }
 
   ground = terrain.at(place)
-  soup =
-    sea.color_at(place, ground, scene).mix(land.bedrock(ground), scene.inside(-ground.height / 3))
+  soup = sea.color_at(place, ground, vortex, scene)
+    .mix(land.bedrock(ground), scene.inside(-ground.height / 3))
   color.mix(soup, in_soup)
 }

@@ -4,6 +4,7 @@ import shading { Rgb, Vec2, direction, floor, noise, smoothstep, srgb, vec2 }
 import ../land/grid { radius }
 import ./relief { Ground }
 import ./scene { Scene, hash, off_whole, toward_light }
+import ./whirlpool { Whirlpool }
 
 const abyss = srgb(0x73100f)
 const deep = srgb(0xa81f14)
@@ -14,13 +15,14 @@ pub const cream = srgb(0xffe9c8)
 
 const compass = vec2(-17, 42)
 
-pub fn color_at(place: Vec2, ground: Ground, scene: Scene) -> Rgb {
+pub fn color_at(place: Vec2, ground: Ground, vortex: Whirlpool, scene: Scene) -> Rgb {
   water = broth(place, scene.time)
     .mix(shallows, smoothstep(-4.2, 0.5, ground.height) * 0.75)
     .mix(abyss, ground.dug * 0.95)
   chart = max(coast_ripples(ground, scene), compass_rose(place - compass, scene))
   wall_shadow = smoothstep(radius - 3.5, radius + 2, (place + toward_light * 2).length())
-  with_oil(water, place, scene).mix(cream, chart) * (min(ground.light, 1) * (1 - wall_shadow * 0.6))
+  stirred = vortex.stir(with_oil(water, place, scene), cream, place, scene.time)
+  stirred.mix(cream, chart) * (min(ground.light, 1) * (1 - wall_shadow * 0.6))
 }
 
 // Slow marbling, with flecks of pulp.

@@ -14,6 +14,7 @@ pub data Patch {
   count: F32 = 0,
   height: F32 = 0,
   rise: F32 = 0,
+  parsley: F32 = 0,
   shapes: Vec3 = Vec3.zero(),
 }
 
@@ -52,6 +53,7 @@ fn patch_of(plot: Plot, pile: [Letter], dinner: Meal) -> Patch {
     count: F32(pile.size),
     height: drawn_height(pile.size - sea_level),
     rise: F32(pile.size - dinner.country.bowl.served[plot].size),
+    parsley: dinner.country.chronicle.parsley(plot, dinner.country.bowl, dinner.seconds),
     shapes: vec3(shape_under(pile, 0), shape_under(pile, 1), shape_under(pile, 2)),
   }
 }
