@@ -71,14 +71,14 @@ fn Meal.tick(edit self) {
 fn Meal.let_guest_write(edit self) {
   @guest_pen.wait(1 / ticks_a_second)
   while @guest_words.first() is some(word) {
-    spot = @guest_pen.find_room(word_of(word).size, @country.bowl) else return
+    spot = @guest_pen.find_room(word_of(word).size, @country) else return
     @float_up(@guest_words.pop_front() else return, spot, :guest)
   }
 }
 
 fn Meal.let_diner_write(edit self) {
   @diner_pen.wait(1 / ticks_a_second)
-  while @diner_pen.find_room(word_of(@next_word).size, @country.bowl) is some(spot) {
+  while @diner_pen.find_room(word_of(@next_word).size, @country) is some(spot) {
     following = @diner.next_word()
     @float_up(replace(edit @next_word, following), spot, :diner)
   }

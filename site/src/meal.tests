@@ -43,3 +43,25 @@ test "a word that's too long for a line doesn't hold up the next" {
   meal.advance(5)
   expect meal.country.bowl.corrections.size == 1
 }
+
+test "an hour moves tens of thousands of letters, and leaves a country" {
+  set_time_limit(120s)
+  var meal = Meal.new(each(143, 1, 2))
+  meal.advance(3600)
+  records = meal.country.chronicle
+  expect records.stranded + records.quarried > 20_000
+  expect meal.diner.lessons.size == 21
+
+  names = records.landmarks.map(place => place.name())
+  expect names.any(name => name.ends_with("Mountains"))
+  expect names.any(name => name.ends_with("Fjord"))
+}
+
+test "after six hours there's still sea to write on, and the coasts still shift" {
+  set_time_limit(240s)
+  var meal = Meal.new(143)
+  meal.advance(6 * 3600)
+  before = meal.country.bowl.corrections.size
+  meal.advance(600)
+  expect meal.country.bowl.corrections.size - before > 500
+}

@@ -8,7 +8,7 @@ import ./news { News }
 // He always has a habit for each of these, and replaces them in turn.
 const weak_spots: List<Effect> = [:raises, :digs, :raises, :raises, :stirs, :digs, :raises]
 
-const drafts_a_sentence = 8
+const drafts_a_sentence = 10
 
 // So that the letter can go on for ever, he only takes up a habit that the bowl can afford. It
 // needs room for the letters that he'll add, and enough ashore of those that he'll leave out.

@@ -1,7 +1,7 @@
 // Where words float up. The sea is the page: a pen sweeps across it line by line, and skips the
 // land. A page takes longer than a word stays afloat, so no word comes up under another.
 import shading { Vec2, smoothstep, vec2 }
-import ../land/bowl { Bowl }
+import ../land/country { Country }
 import ../land/grid
 import ../land/serving { guest_waters }
 
@@ -30,9 +30,9 @@ pub fn Pen.for_diner() -> Pen {
   Pen {
     top_left: vec2(-grid.radius, -45),
     area: vec2(2 * grid.radius, 45 + guest_waters),
-    page_seconds: 9,
-    hands: [2.9, 2.9, 2.3, 1.8, 1.5, 1.3, 1.2, 1.15, 1.15, 1.15, 1.15, 1.15, 1.15, 1.2, 1.5, 2.1],
-    leading: 2.4,
+    page_seconds: 8,
+    hands: [2.9, 2.9, 2.3, 1.8, 1.5, 1.3, 1.1, 1.05, 1.05, 1.05, 1.05, 1.05, 1.05, 1.2, 1.5, 2.1],
+    leading: 2.3,
   }
 }
 
@@ -51,7 +51,7 @@ pub fn Pen.wait(edit self, seconds: F32) { @credit = min(@credit, 0) + seconds }
 
 // Moves on to open water that has room for this many letters, or returns none if the pen can't get
 // there yet.
-pub fn Pen.find_room(edit self, letters: Size, soup: Bowl) -> Spot? {
+pub fn Pen.find_room(edit self, letters: Size, land: Country) -> Spot? {
   while @credit > 0 {
     // A word that's too long for a line is written smaller.
     size = min(@hand(), @area.x * 0.6 / (F32(letters) + word_gap))
@@ -60,7 +60,7 @@ pub fn Pen.find_room(edit self, letters: Size, soup: Bowl) -> Spot? {
     spot = Spot { center: @top_left + vec2(@across + width / 2, down), size }
     if @across + width > @area.x {
       @start_line()
-    } else if spot.is_open_water(letters, soup) {
+    } else if spot.has_room(letters, land) {
       @move(width)
       return spot
     } else {
@@ -99,11 +99,11 @@ fn sag_at(place: Vec2) -> F32 {
 
 pub fn slope_at(place: Vec2) -> F32 { sag_at(place + vec2(0.5, 0)) - sag_at(place - vec2(0.5, 0)) }
 
-fn Spot.is_open_water(self, letters: Size, soup: Bowl) -> Bool {
+fn Spot.has_room(self, letters: Size, land: Country) -> Bool {
   for index in 0..=letters {
     for edge in [vec2(0, -0.6), vec2(0, 0.6)] {
       corner = @slot(index, letters + 1) + edge * @size
-      if corner.length() > grid.radius - 2 or soup.is_dry(grid.plot_at(corner)) { return false }
+      if not land.is_open_water(corner) { return false }
     }
   }
 
