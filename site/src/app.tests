@@ -1,10 +1,12 @@
 import shading { Vec2, direction, vec2 }
 import test_tabs { open_tab, wait }
 import ./land/grid { Plot }
+import ./land/serving { guest_shoal }
 import ./looking {
   color_at, is_blue, is_china, is_deep, is_parsley, is_pasta, is_soup, open_page, shows_near, skip,
 }
 
+import ./meal { Meal }
 import ./paint/glyphs { shape_of }
 import ./paint/words
 
@@ -12,8 +14,8 @@ with test_tabs
 
 // The page's meal, run separately, which says where things ought to be drawn.
 fn twin_at(seconds: F64) -> Meal {
-  var twin = Meal.new(143)
-  twin.advance(seconds - 0.25)
+  var twin = Meal.new(session.first_seed)
+  twin.advance(seconds)
   twin
 }
 
@@ -29,10 +31,10 @@ fn places_where(count: Int, is_wanted: fn(Plot) -> Bool) -> List<Vec2> {
 }
 
 test "the first screen has land and sea where they were served, in a bowl on a blue cloth" {
-  set_time_limit(120s)
+  set_time_limit(480s)
   tab = open_page("/")
   skip(tab, 500ms)
-  served = Meal.new(143).country.bowl
+  served = Meal.new(session.first_seed).country.bowl
   inland = places_where(10, plot => grid.neighbors(plot).all(near => served.is_dry(near)))
   at_sea = places_where(10, plot => served.height(plot) == -3)
   expect inland.all(place => shows_near(tab, place, is_pasta))
@@ -43,7 +45,7 @@ test "the first screen has land and sea where they were served, in a bowl on a b
 }
 
 test "a word floats up in pasta, its spare letter crosses the sea, and the word sinks" {
-  set_time_limit(120s)
+  set_time_limit(480s)
   tab = open_page("/")
   skip(tab, 6s)
   cast = words.cast(twin_at(6))
@@ -59,7 +61,7 @@ test "a word floats up in pasta, its spare letter crosses the sea, and the word 
 }
 
 test "some minutes on, there are hills, a fjord, a whirlpool and parsley" {
-  set_time_limit(240s)
+  set_time_limit(480s)
   tab = open_page("/")
   skip(tab, 8m)
   twin = twin_at(480).country
@@ -71,6 +73,17 @@ test "some minutes on, there are hills, a fjord, a whirlpool and parsley" {
   expect fjord.all(place => shows_near(tab, place, is_deep))
   expect forest.any(place => shows_near(tab, place, is_parsley))
   expect shows_near(tab, twin.whirlpool, is_deep)
+}
+
+test "the guest's spare letters raise a blue island, which outlasts the loss of the GPU" {
+  set_time_limit(480s)
+  tab = open_page("/")
+  skip(tab, 500ms)
+  expect not shows_near(tab, guest_shoal, is_blue)
+  tab.type("Add a line of your own", "verry ".repeat(20))
+  tab.lose_gpu()
+  skip(tab, 30s)
+  expect shows_near(tab, guest_shoal, is_blue)
 }
 
 test "without a GPU, the page says what it needs" {

@@ -27,7 +27,7 @@ pub type Meal {
   pub readonly diner: Diner,
   pub readonly afloat: List<Floater> = [],
   pub readonly seconds: F64 = 0,
-  pub readonly word_count: Int = 0,
+  pub readonly last_guest_word: Floater? = none,
   ticks: Int = 0,
   next_word: Text,
   guest_words: Deque<Text> = Deque(),
@@ -90,14 +90,15 @@ fn Meal.float_up(edit self, take text: Text, spot: Spot, writer: Writer) {
     none => :unsure
   }
 
-  @afloat.push(Floater {
+  floater = Floater {
     letters: word_of(text),
     text,
     spot,
     writer,
     outcome,
     risen_at: @tick_time(),
-  })
+  }
 
-  @word_count += 1
+  if writer == :guest { @last_guest_word = floater }
+  @afloat.push(floater)
 }

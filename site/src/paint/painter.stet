@@ -34,12 +34,16 @@ pub fn Painter.draw(
   dinner: Meal,
   camera: Camera2d,
   time: F32,
+  shows_words: Bool = true,
 ) {
   @patches.cells = gpu.Buffer.of(survey.patches(dinner))
   var frame = Frame.new(canvas)
   scene = Scene { camera, pixel: camera.size.y / F32(frame.height), time }
   terrain = Relief.draw(edit frame, @patches)
   vortex = Whirlpool.of(dinner.country)
+  var cast = words.cast(dinner)
+  if not shows_words { (cast.pieces, cast.eddies) = ([], []) }
+
   frame.render_to_screen(shading.black, (edit pass) => {
     pass.camera = camera
     pass.fill(pixel => backdrop(pixel.position_2d(), terrain, vortex, scene))
@@ -51,7 +55,7 @@ pub fn Painter.draw(
     )
     @draw_land(edit pass, terrain, scene)
     @draw_parsley(edit pass, terrain, scene)
-    @draw_words(edit pass, words.cast(dinner), scene)
+    @draw_words(edit pass, cast, scene)
     pass.fill_with_alpha(:alpha, pixel => steam.color_at(pixel.position_2d(), time))
   })
 }

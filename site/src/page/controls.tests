@@ -1,0 +1,55 @@
+import test_tabs { open_tab, role, wait }
+
+with test_tabs
+
+const field = "Add a line of your own"
+
+test "the soup answers each word as it's finished" {
+  tab = open_tab("/")
+  tab.set_frame_rate(4)
+  answers = [
+    ("untill", "“until”, surely. Your spare L goes to your shoal."),
+    ("lovly", "“lovely”, surely. Your E is dug from the nearest shore."),
+    ("seperate", "“separate”, surely. Your E is traded for the nearest A."),
+    ("freind", "“friend”, surely. Two letters go round the whirlpool."),
+    ("soup", "“soup” is quite right. The soup is a little disappointed."),
+    ("xyzzy", "The soup isn’t sure about “xyzzy”, and lets it float by."),
+  ]
+
+  for (word, answer) in answers {
+    tab.type(field, "{word} verry")
+    wait(3s)
+    expect tab.texts(role(:status)) == [answer]
+    expect tab.value(field) == "verry"
+  }
+
+  tab.press_in(field, "enter")
+  wait(3s)
+  expect tab.has_text(role(:status), "“very”") and tab.value(field) == ""
+}
+
+test "the clock stops for Pause, races for Boil, and goes back to normal for a typed word" {
+  tab = open_tab("/")
+  tab.set_frame_rate(4)
+  wait(3500ms)
+  tab.click("Pause")
+  wait(5s)
+  expect tab.texts(role(:timer)) == ["0:03"]
+  tab.click("Boil")
+  wait(2s)
+  expect tab.texts(role(:timer)) == ["1:03"]
+  tab.type(field, "soup ")
+  wait(2s)
+  expect tab.texts(role(:timer)) == ["1:05"]
+}
+
+test "the next diner starts afresh, at an address of his own" {
+  tab = open_tab("/?seed=7")
+  tab.set_frame_rate(4)
+  wait(5s)
+  expect tab.screen().contains("at table 7")
+  tab.click("Next diner")
+  wait(750ms)
+  expect tab.texts(role(:timer)) == ["0:00"]
+  expect tab.address().starts_with("/?seed=") and tab.address() != "/?seed=7"
+}

@@ -1,0 +1,36 @@
+// The small part of a meal that the page's text is drawn from.
+import ../meal { Floater, Meal }
+import ../spelling/alphabet { capital, text_of }
+import ../spelling/mend { Fix }
+
+pub data Report { seconds: Int = 0, remark: Text = "Try “untill”, “lovly” or “freind”." }
+
+pub fn Report.of(dinner: Meal) -> Report {
+  var report = Report { seconds: dinner.seconds.to_int_clamped() }
+
+  if dinner.last_guest_word is some(word) { report.remark = remark_on(word) }
+  report
+}
+
+// What the soup has to say to the guest.
+fn remark_on(word: Floater) -> Text {
+  match word.outcome {
+    :right => "“{word.text}” is quite right. The soup is a little disappointed."
+    :unsure => "The soup isn’t sure about “{word.text}”, and lets it float by."
+    :short => "The soup would mend “{word.text}”, but can’t find the letter for it."
+    :corrected(correction) =>
+      "“{text_of(correction.fix.mended())}”, surely. {deed(correction.fix)}."
+  }
+}
+
+fn deed(fix: Fix) -> Text {
+  match (fix.spare(), fix.missing()) {
+    (some(spare), some(missing)) =>
+      "Your {capital(spare)} is traded for the nearest {capital(missing)}"
+    (some(spare), none) => "Your spare {capital(spare)} goes to your shoal"
+    (none, some(missing)) => "Your {capital(missing)} is dug from the nearest shore"
+    (none, none) => "Two letters go round the whirlpool"
+  }
+}
+
+pub fn clock(seconds: Int) -> Text { "{seconds / 60}:{(seconds % 60).zero_pad(2)}" }

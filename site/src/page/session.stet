@@ -1,0 +1,100 @@
+// Runs the meal, and draws it on each frame. The views ask for things here, and read the report.
+import browser
+import gpu
+import graphics
+import router
+import shading { Camera2d, vec2 }
+import ../meal { Meal }
+import ../paint/painter { Painter }
+import ./report { Report }
+
+// This diner doubles his Ls, leaves out his Es, and muddles I and E.
+pub const first_seed = 143
+
+pub table Pace | label: Str | speed: F64 {
+  paused       | "Pause"    | 0
+  normal       | "Simmer"   | 1
+  hurried      | "Boil"     | 30
+}
+
+pub live seed = router.query("seed")?.to_int() else first_seed
+pub var pace = Pace.normal
+pub var news = Report {}
+pub var has_gpu: Bool? = none
+
+var screen: HTMLCanvasElement? = none
+var dictation = ""
+
+// This counts up whenever the browser hands over a GPU, on which everything has to be made afresh.
+var gpu_number = 0
+
+pub fn draw_on(canvas: HTMLCanvasElement) { @screen = canvas }
+
+pub fn set_pace(chosen: Pace) { @pace = chosen }
+
+pub fn next_diner() { router.push("?seed={Random.below(100_000)}") }
+
+// Typing sets the usual pace, so that the guest can watch what becomes of the words.
+pub fn dictate(text: Str) {
+  @dictation += " {text}"
+  @pace = :normal
+}
+
+// A browser may take its GPU away, as after a long sleep, and then have none for a while.
+task find_gpu {
+  loop {
+    @has_gpu = await gpu.start()
+    if @has_gpu == true {
+      @gpu_number += 1
+      await gpu.lost()
+      @has_gpu = none
+    }
+
+    await sleep(2s)
+  }
+}
+
+task play {
+  run while @screen is some(canvas)
+  restart on @seed
+
+  var dinner = Meal.new(@seed)
+  var artist: Painter? = none, artist_gpu = 0
+  var last_frame = await Window.next_frame(), reported_at = 0.0, ripple_time = 0.0
+  @pace = :normal
+  loop {
+    now = await Window.next_frame()
+
+    // A hidden tab gets no frames, so the gap is limited.
+    seconds = min((now - last_frame) / 1000, 0.25)
+    last_frame = now
+    move_on(edit dinner, seconds)
+    ripple_time += seconds * min(@pace.speed, 3)
+    if now - reported_at >= 200 {
+      @news = Report.of(dinner)
+      reported_at = now
+    }
+
+    if @has_gpu != true { continue }
+    if artist_gpu != @gpu_number { (artist, artist_gpu) = (Painter.new(), @gpu_number) }
+    if edit artist is some(ready) { draw(edit ready, canvas, dinner, F32(ripple_time)) }
+  }
+}
+
+fn move_on(edit dinner: Meal, seconds: F64) {
+  if not @dictation.is_empty() { dinner.take_dictation(replace(edit @dictation, "")) }
+  hour = (dinner.seconds / 3600).floor()
+  dinner.advance(seconds * @pace.speed)
+
+  // The soup comes off the boil on the hour, so that it doesn't race on with nobody watching.
+  if (dinner.seconds / 3600).floor() > hour { @pace = :normal }
+}
+
+fn draw(edit artist: Painter, canvas: HTMLCanvasElement, dinner: Meal, time: F32) {
+  graphics.resize_to_display(canvas)
+  size = vec2(F32(canvas.width) / F32(max(canvas.height, 1)), 1) * 116
+  camera = Camera2d { top_left: size / -2, size }
+
+  // On the boil, words would only flicker.
+  artist.draw(canvas, dinner, camera, time, shows_words: @pace != :hurried)
+}
