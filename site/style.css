@@ -29,6 +29,20 @@ h1, h2, p { margin: 0; }
 header { color: var(--paper); text-shadow: 0 1px 5px #000; }
 header h1 { margin-bottom: 6px; font-size: 34px; font-style: italic; font-weight: normal; line-height: 1; }
 
+.letter { rotate: -1deg; }
+.letter p { min-height: 112px; font-size: 18px; font-style: italic; line-height: 28px; background: linear-gradient(#0000 22px, #27468c26 22px 23px, #0000 23px) 0 0 / 100% 28px; }
+.letter :is(del, ins, mark) { color: var(--red-ink); font-weight: bold; background: none; }
+.letter ins { position: relative; top: -0.4em; font-size: 0.85em; text-decoration: none; }
+.letter mark { padding: 0 1px; border: 1px solid; border-radius: 50%; }
+.letter .let-be { text-decoration: underline dotted; }
+
+.faults { rotate: 0.6deg; }
+.faults ul { margin: 0; padding: 0; list-style: none; }
+.faults li { margin: 0; }
+.faults .new { color: var(--red-ink); }
+.faults .new::after { content: " (new)"; }
+.faults .cured { color: var(--faded-ink); }
+
 .guest { order: -1; gap: 6px; }
 .guest input { font-size: 17px; font-weight: normal; letter-spacing: 0; color: var(--blue-ink); }
 .guest p { min-height: 2.7em; font-style: italic; overflow-wrap: anywhere; }

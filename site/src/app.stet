@@ -1,6 +1,7 @@
 // The page: a bowl on a table, with papers on either side of it.
 import browser
 import ./page/controls { GuestCard, Stove }
+import ./page/letter { Faults, LetterHome }
 import ./page/session
 
 view Page() {
@@ -18,6 +19,8 @@ view Page() {
         <h1>"Islands of Bad Spelling"</h1>
         <p>"A diner is writing home in his soup, and the soup can’t help correcting him."</p>
       </header>
+      <LetterHome/>
+      <Faults/>
       <GuestCard/>
     </div>
     <div class="papers right">

@@ -3,6 +3,7 @@
 import random
 import ./diner/diner { Diner }
 import ./diner/pen { Pen, Spot }
+import ./excerpt { Excerpt }
 import ./land/bowl { Writer }
 import ./land/country { Country, Outcome }
 import ./spelling/alphabet { Word, plain_word, word_of }
@@ -27,6 +28,7 @@ pub type Meal {
   pub readonly diner: Diner,
   pub readonly afloat: List<Floater> = [],
   pub readonly seconds: F64 = 0,
+  pub readonly excerpt: Excerpt = Excerpt.new(),
   pub readonly last_guest_word: Floater? = none,
   ticks: Int = 0,
   next_word: Text,
@@ -90,15 +92,12 @@ fn Meal.float_up(edit self, take text: Text, spot: Spot, writer: Writer) {
     none => :unsure
   }
 
-  floater = Floater {
-    letters: word_of(text),
-    text,
-    spot,
-    writer,
-    outcome,
-    risen_at: @tick_time(),
+  floater = Floater { letters: word_of(text), text, spot, writer, outcome, risen_at: @tick_time() }
+
+  match writer {
+    :diner => @excerpt.overhear(floater)
+    :guest => @last_guest_word = floater
   }
 
-  if writer == :guest { @last_guest_word = floater }
   @afloat.push(floater)
 }

@@ -38,7 +38,9 @@ pub fn Country.new(take rng: Rng) -> Country {
 
 // Whether a word could float here, clear of the land, the whirlpool and the side of the bowl.
 pub fn Country.is_open_water(self, place: Vec2) -> Bool {
-  place.length() < grid.radius - 2 and (place - @whirlpool).length() > 5.5 and not @bowl.is_dry(grid.plot_at(place))
+  place.length() < grid.radius - 2
+    and (place - @whirlpool).length() > 5.5
+    and not @bowl.is_dry(grid.plot_at(place))
 }
 
 // Corrects a word that has floated up at `place`, if the soup is sure of it.

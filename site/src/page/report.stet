@@ -1,12 +1,25 @@
 // The small part of a meal that the page's text is drawn from.
+import ../diner/diner { Lesson }
+import ../diner/habit { Habit }
 import ../meal { Floater, Meal }
 import ../spelling/alphabet { capital, text_of }
 import ../spelling/mend { Fix }
 
-pub data Report { seconds: Int = 0, remark: Text = "Try “untill”, “lovly” or “freind”." }
+pub data Report {
+  seconds: Int = 0,
+  excerpt: List<Floater> = [],
+  habits: List<Habit> = [],
+  lesson: Lesson? = none,
+  remark: Text = "Try “untill”, “lovly” or “freind”.",
+}
 
 pub fn Report.of(dinner: Meal) -> Report {
-  var report = Report { seconds: dinner.seconds.to_int_clamped() }
+  var report = Report {
+    seconds: dinner.seconds.to_int_clamped(),
+    excerpt: dinner.excerpt.words,
+    habits: dinner.diner.habits,
+    lesson: dinner.diner.lessons.last(),
+  }
 
   if dinner.last_guest_word is some(word) { report.remark = remark_on(word) }
   report

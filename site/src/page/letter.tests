@@ -1,0 +1,30 @@
+import test_tabs { css, open_tab, wait }
+
+with test_tabs
+
+test "his letter shows what the soup took out, put in and turned round" {
+  tab = open_tab("/")
+  tab.set_frame_rate(4)
+  wait(4s)
+  expect tab.has_text(
+    css(".letter"),
+    "Dearest Mother, I cannot come home untill the ceilling dreis.",
+  )
+  expect tab.texts(css(".letter ins")) == ["e", "e"]
+  expect tab.texts(css(".letter del")) == ["l", "l"]
+  expect tab.texts(css(".letter mark")) == ["ei"]
+  wait(30s)
+  expect not tab.has_text(css(".letter"), "Dearest")
+}
+
+test "a lesson crosses out one fault and adds another" {
+  set_time_limit(120s)
+  tab = open_tab("/")
+  tab.set_frame_rate(4)
+  wait(169s)
+  expect tab.texts(css(".faults li"))[4..]
+    == ["Muddling I and E", "Leaving out Es", "Doubling his Ls"]
+  wait(2s)
+  expect tab.texts(css(".faults .cured")) == ["Doubling his Ds (cured)"]
+  expect tab.count(css(".faults .new")) == 1
+}
