@@ -19,6 +19,9 @@ h1, h2, p { margin: 0; }
 /* In a narrow window, the papers lie below the bowl. */
 .map { position: relative; height: min(100vw, 76svh); overflow: hidden; }
 .map canvas { position: absolute; width: 100%; height: 100%; touch-action: none; cursor: crosshair; }
+.zoom { position: absolute; right: 0; bottom: 0; }
+.place { position: absolute; translate: -50% -50%; padding: 1px 9px; font-size: clamp(9px, 1.45vmin, 14px); font-variant: small-caps; letter-spacing: 0.05em; white-space: nowrap; color: var(--ink); background: #f8f0dce6; clip-path: polygon(0 0, 100% 0, calc(100% - 5px) 50%, 100% 100%, 0 100%, 5px 50%); pointer-events: none; }
+.place.water { font-variant: normal; font-style: italic; color: var(--paper); background: #27468ce0; }
 .notice { position: absolute; top: 50%; left: 50%; translate: -50% -50%; }
 
 .papers { display: flex; flex-direction: column; gap: 12px; max-width: 34rem; margin: auto; padding: 6px 14px; }
@@ -55,6 +58,7 @@ header h1 { margin-bottom: 6px; font-size: 34px; font-style: italic; font-weight
 @media (min-aspect-ratio: 3 / 2) and (min-width: 900px) {
   .map { position: fixed; inset: 0; height: auto; }
   .papers { position: fixed; inset-block: 0; width: clamp(240px, 50vw - 47vh, 350px); padding: 16px; overflow-y: auto; }
+  .zoom { right: clamp(240px, 50vw - 47vh, 350px); }
   .papers.left { left: 0; }
   .papers.right { right: 0; }
   .guest, .stove { order: 0; margin-top: auto; }

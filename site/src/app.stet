@@ -1,19 +1,11 @@
 // The page: a bowl on a table, with papers on either side of it.
-import browser
+import ./page/chart { Chart }
 import ./page/controls { GuestCard, Stove }
 import ./page/letter { Faults, LetterHome }
-import ./page/session
 
 view Page() {
   <main class="light">
-    <div class="map">
-      <canvas
-        role="img"
-        aria-label="A bowl of alphabet soup"
-        on.mount={session.draw_on(element)}
-      ></canvas>
-      if session.has_gpu == false { <p class="paper notice">"This page needs WebGPU."</p> }
-    </div>
+    <Chart/>
     <div class="papers left">
       <header>
         <h1>"Islands of Bad Spelling"</h1>

@@ -7,6 +7,7 @@ import ./looking {
 }
 
 import ./meal { Meal }
+import ./page/session
 import ./paint/glyphs { shape_of }
 import ./paint/words
 

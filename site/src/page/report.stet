@@ -1,6 +1,7 @@
 // The small part of a meal that the page's text is drawn from.
 import ../diner/diner { Lesson }
 import ../diner/habit { Habit }
+import ../land/landmark { Landmark }
 import ../meal { Floater, Meal }
 import ../spelling/alphabet { capital, text_of }
 import ../spelling/mend { Fix }
@@ -10,6 +11,7 @@ pub data Report {
   excerpt: List<Floater> = [],
   habits: List<Habit> = [],
   lesson: Lesson? = none,
+  landmarks: List<Landmark> = [],
   remark: Text = "Try “untill”, “lovly” or “freind”.",
 }
 
@@ -19,10 +21,17 @@ pub fn Report.of(dinner: Meal) -> Report {
     excerpt: dinner.excerpt.words,
     habits: dinner.diner.habits,
     lesson: dinner.diner.lessons.last(),
+    landmarks: charted(dinner),
   }
 
   if dinner.last_guest_word is some(word) { report.remark = remark_on(word) }
   report
+}
+
+// The guest's own island comes first, and then the others from the greatest down.
+fn charted(dinner: Meal) -> List<Landmark> {
+  all = dinner.country.chronicle.landmarks.filter(place => place.is_charted(dinner.country.bowl))
+  all.sorted_by(place => (place.kind != :guest_heap, -place.corrections))
 }
 
 // What the soup has to say to the guest.

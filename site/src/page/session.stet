@@ -3,10 +3,11 @@ import browser
 import gpu
 import graphics
 import router
-import shading { Camera2d, vec2 }
+import extra/gestures { Motion }
 import ../meal { Meal }
 import ../paint/painter { Painter }
 import ./report { Report }
+import ./viewport { Viewport }
 
 // This diner doubles his Ls, leaves out his Es, and muddles I and E.
 pub const first_seed = 143
@@ -20,6 +21,7 @@ pub table Pace | label: Str | speed: F64 {
 pub live seed = router.query("seed")?.to_int() else first_seed
 pub var pace = Pace.normal
 pub var news = Report {}
+pub var sight = Viewport {}
 pub var has_gpu: Bool? = none
 
 var screen: HTMLCanvasElement? = none
@@ -29,6 +31,8 @@ var dictation = ""
 var gpu_number = 0
 
 pub fn draw_on(canvas: HTMLCanvasElement) { @screen = canvas }
+
+pub fn look(motion: Motion) { @sight.follow(motion) }
 
 pub fn set_pace(chosen: Pace) { @pace = chosen }
 
@@ -58,10 +62,10 @@ task play {
   run while @screen is some(canvas)
   restart on @seed
 
+  @pace = :normal
   var dinner = Meal.new(@seed)
   var artist: Painter? = none, artist_gpu = 0
   var last_frame = await Window.next_frame(), reported_at = 0.0, ripple_time = 0.0
-  @pace = :normal
   loop {
     now = await Window.next_frame()
 
@@ -75,6 +79,7 @@ task play {
       reported_at = now
     }
 
+    measure(canvas)
     if @has_gpu != true { continue }
     if artist_gpu != @gpu_number { (artist, artist_gpu) = (Painter.new(), @gpu_number) }
     if edit artist is some(ready) { draw(edit ready, canvas, dinner, F32(ripple_time)) }
@@ -90,11 +95,14 @@ fn move_on(edit dinner: Meal, seconds: F64) {
   if (dinner.seconds / 3600).floor() > hour { @pace = :normal }
 }
 
+fn measure(canvas: HTMLCanvasElement) {
+  size = (F64(max(canvas.client_width, 1)), F64(max(canvas.client_height, 1)))
+  if size != (@sight.width, @sight.height) { (@sight.width, @sight.height) = size }
+}
+
 fn draw(edit artist: Painter, canvas: HTMLCanvasElement, dinner: Meal, time: F32) {
   graphics.resize_to_display(canvas)
-  size = vec2(F32(canvas.width) / F32(max(canvas.height, 1)), 1) * 116
-  camera = Camera2d { top_left: size / -2, size }
 
   // On the boil, words would only flicker.
-  artist.draw(canvas, dinner, camera, time, shows_words: @pace != :hurried)
+  artist.draw(canvas, dinner, @sight.camera(), time, shows_words: @pace != :hurried)
 }

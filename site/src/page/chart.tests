@@ -1,0 +1,34 @@
+import test_tabs { BrowserTab, css, open_tab, wait }
+import ../meal { Meal }
+
+with test_tabs
+
+fn middle_of(tab: BrowserTab, name: Str) -> (F64, F64) {
+  box = tab.bounding_box(css(".place", showing: name))
+  (box.x + box.width / 2, box.y + box.height / 2)
+}
+
+test "a name lies just below its place, clear of the others, and follows a zoom and a drag" {
+  set_time_limit(120s)
+  tab = open_tab("/")
+  tab.resize(1100, 580)
+  tab.set_frame_rate(4)
+  tab.click("Boil")
+  wait(6s)
+  tab.click("Pause")
+  boxes = tab.bounding_boxes(css(".place"))
+  expect boxes.size >= 3
+  for k, box in boxes { expect not boxes[..k].any(other => box.overlaps(other)) }
+
+  // At twice the size, a plot is ten pixels wide.
+  tab.click("Zoom in")
+  whirlpool = Meal.new(session.first_seed).country.whirlpool.to_f64()
+  (x, y) = middle_of(tab, "Dreis")
+  expect x.is_near(550 + whirlpool.x * 10, 1) and y.is_near(290 + whirlpool.y * 10 + 35, 1)
+
+  tab.point_at(css("canvas"), 550, 200)
+  tab.pointer_down()
+  tab.point_at(css("canvas"), 550, 300)
+  tab.pointer_up()
+  expect middle_of(tab, "Dreis").1.is_near(y + 100, 1)
+}

@@ -1,0 +1,41 @@
+// Which part of the table the canvas shows.
+import shading { Camera2d, Vec2, vec2 }
+import extra/gestures { Motion }
+import extra/zoomable/zoom { Extent, Zoom, drawn_at, point_at }
+
+// The bowl and a little of the cloth are this many plots across.
+const span = 116.0
+pub const closest = 8.0
+
+// `width` and `height` are the canvas's, in the page's pixels.
+pub data Viewport { width: F64 = 1, height: F64 = 1, lens: Zoom = Zoom.new() }
+
+fn Viewport.across(self) -> Extent { Extent.new(@width, min(@width, @height)) }
+
+fn Viewport.down(self) -> Extent { Extent.new(@height, min(@width, @height)) }
+
+pub fn Viewport.follow(edit self, motion: Motion) {
+  (across, down) = (@across(), @down())
+  @lens.follow(motion, across, down, closest)
+}
+
+pub fn Viewport.place_at(self, x: F64, y: F64) -> Vec2 {
+  share = vec2(
+    F32(point_at(x, @lens.x, @lens.scale, @across())),
+    F32(point_at(y, @lens.y, @lens.scale, @down())),
+  )
+  (share - 0.5) * span
+}
+
+pub fn Viewport.pixel_of(self, place: Vec2) -> (F64, F64) {
+  share = (place / span + 0.5).to_f64()
+  (
+    drawn_at(share.x, @lens.x, @lens.scale, @across()),
+    drawn_at(share.y, @lens.y, @lens.scale, @down()),
+  )
+}
+
+pub fn Viewport.camera(self) -> Camera2d {
+  top_left = @place_at(0, 0)
+  Camera2d { top_left, size: @place_at(@width, @height) - top_left }
+}
