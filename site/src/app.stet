@@ -1,7 +1,9 @@
 // The page: a bowl on a table, with papers on either side of it.
 import ./page/chart { Chart }
 import ./page/controls { GuestCard, Stove }
+import ./page/gazetteer { Gazetteer, Sounding }
 import ./page/letter { Faults, LetterHome }
+import ./page/session
 
 view Page() {
   <main class="light">
@@ -16,6 +18,7 @@ view Page() {
       <GuestCard/>
     </div>
     <div class="papers right">
+      if session.sounding is some(found) { <Sounding found={found}/> } else { <Gazetteer/> }
       <Stove/>
     </div>
   </main>

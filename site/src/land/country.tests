@@ -50,7 +50,7 @@ test "the guest's very first spare letter is dry land, on the guest's own shoal"
 }
 
 fn gazetteer(country: Country) -> List<Text> {
-  charted = country.chronicle.landmarks.filter(place => place.is_charted(country.bowl))
+  charted = country.chronicle.landmarks.filter(place => place.heart(country.bowl) is not none)
   charted.map(place => "{place.name()}: {place.origin()}")
 }
 

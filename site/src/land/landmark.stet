@@ -40,21 +40,19 @@ pub fn Landmark.origin(self) -> Text {
   }
 }
 
-// A place earns its name once it's large enough, and loses it if it's dug away or buried.
-pub fn Landmark.is_charted(self, soup: Bowl) -> Bool {
-  if @kind == :guest_heap { return true }
-  if @corrections < 12 { return false }
-  for k in 0..49 {
-    if @shows_at(grid.plot_at(@at + vec2(F32(k % 7), F32(k / 7)) - 3), soup) { return true }
-  }
-
-  false
+// The plot where it shows best, such as its summit. That's none until it's large enough to earn its
+// name, and again if it has been dug away or buried.
+pub fn Landmark.heart(self, soup: Bowl) -> Plot? {
+  if @corrections < 12 and @kind != :guest_heap { return none }
+  if @kind == :whirlpool { return grid.plot_at(@at) }
+  nearby = List.filled_by(81, k => grid.plot_at(@at + vec2(F32(k % 9), F32(k / 9)) - 4))
+  nearby.filter(plot => @shows_at(plot, soup)).max_by(plot => soup.rise(plot).abs())
 }
 
 fn Landmark.shows_at(self, plot: Plot, soup: Bowl) -> Bool {
   match @kind {
     :heap(letter) => soup.rise(plot) > 0 and soup.piles[plot].last() == letter
     :pit(_) => soup.rise(plot) < 0 and not soup.is_dry(plot)
-    else => true
+    else => soup.rise(plot) > 0
   }
 }

@@ -2,16 +2,22 @@
 import browser
 import extra/gestures { Motion }
 import extra/zoomable/buttons { Buttons }
+import ../land/grid
 import ./labels
 import ./session
 import ./viewport
 
 pub view Chart() {
   var pointers = gestures.Pointers.new()
-  live names = labels.arrange(session.news.landmarks, session.sight)
+  live names = labels.arrange(session.news.places.map(place => place.landmark), session.sight)
 
   fn zoom_by(scale: F64) {
     session.look(Motion { x: session.sight.width / 2, y: session.sight.height / 2, scale })
+  }
+
+  fn touch(event: PointerEvent) {
+    plot = grid.plot_at(session.sight.place_at(event.x, event.y))
+    if grid.is_in_bowl(plot) { session.pin(plot) } else { session.unpin() }
   }
 
   fn steer(event: KeyEvent) {
@@ -29,7 +35,7 @@ pub view Chart() {
       on.keydown={steer(event)}
       on.pointerdown={@pointers.press(event)}
       on.pointermove={if @pointers.move(event) is some(motion) { session.look(motion) }}
-      on.pointerup={@pointers.lift(event)}
+      on.pointerup={if @pointers.lift(event) { touch(event) }}
       on.pointercancel={@pointers.cancel(event)}
       on.wheel.prevent={session.look(gestures.wheel(event, always_zooms: true))}
     ></canvas>
@@ -42,6 +48,10 @@ pub view Chart() {
       >
         {label.name}
       </span>
+    }
+    if session.pinned is some(plot) {
+      (x, y) = session.sight.pixel_of(grid.center(plot))
+      <span class="pin" style.left="{x}px" style.top="{y}px"></span>
     }
     <div class="zoom">
       <Buttons

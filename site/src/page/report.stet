@@ -1,17 +1,23 @@
 // The small part of a meal that the page's text is drawn from.
 import ../diner/diner { Lesson }
 import ../diner/habit { Habit }
+import ../land/grid { Plot }
 import ../land/landmark { Landmark }
 import ../meal { Floater, Meal }
 import ../spelling/alphabet { capital, text_of }
 import ../spelling/mend { Fix }
+
+// A landmark that's on the map, and the plot where it shows best.
+pub data Place { landmark: Landmark, heart: Plot }
 
 pub data Report {
   seconds: Int = 0,
   excerpt: List<Floater> = [],
   habits: List<Habit> = [],
   lesson: Lesson? = none,
-  landmarks: List<Landmark> = [],
+  places: List<Place> = [],
+  stranded: Int = 0,
+  quarried: Int = 0,
   remark: Text = "Try “untill”, “lovly” or “freind”.",
 }
 
@@ -21,7 +27,9 @@ pub fn Report.of(dinner: Meal) -> Report {
     excerpt: dinner.excerpt.words,
     habits: dinner.diner.habits,
     lesson: dinner.diner.lessons.last(),
-    landmarks: charted(dinner),
+    places: charted(dinner),
+    stranded: dinner.country.chronicle.stranded,
+    quarried: dinner.country.chronicle.quarried,
   }
 
   if dinner.last_guest_word is some(word) { report.remark = remark_on(word) }
@@ -29,9 +37,13 @@ pub fn Report.of(dinner: Meal) -> Report {
 }
 
 // The guest's own island comes first, and then the others from the greatest down.
-fn charted(dinner: Meal) -> List<Landmark> {
-  all = dinner.country.chronicle.landmarks.filter(place => place.is_charted(dinner.country.bowl))
-  all.sorted_by(place => (place.kind != :guest_heap, -place.corrections))
+fn charted(dinner: Meal) -> List<Place> {
+  all = dinner.country.chronicle.landmarks.filter_map(place => Place {
+    landmark: place,
+    heart: try place.heart(dinner.country.bowl),
+  })
+
+  all.sorted_by(place => (place.landmark.kind != :guest_heap, -place.landmark.corrections))
 }
 
 // What the soup has to say to the guest.

@@ -4,6 +4,8 @@ import gpu
 import graphics
 import router
 import extra/gestures { Motion }
+import ../land/grid { Plot }
+import ../land/provenance { Provenance }
 import ../meal { Meal }
 import ../paint/painter { Painter }
 import ./report { Report }
@@ -22,6 +24,8 @@ pub live seed = router.query("seed")?.to_int() else first_seed
 pub var pace = Pace.normal
 pub var news = Report {}
 pub var sight = Viewport {}
+pub var pinned: Plot? = none
+pub var sounding: Provenance? = none
 pub var has_gpu: Bool? = none
 
 var screen: HTMLCanvasElement? = none
@@ -33,6 +37,15 @@ var gpu_number = 0
 pub fn draw_on(canvas: HTMLCanvasElement) { @screen = canvas }
 
 pub fn look(motion: Motion) { @sight.follow(motion) }
+
+pub fn pin(plot: Plot) { @pinned = plot }
+
+pub fn unpin() { (@pinned, @sounding) = (none, none) }
+
+pub fn visit(plot: Plot) {
+  pin(plot)
+  @sight.close_in_on(grid.center(plot))
+}
 
 pub fn set_pace(chosen: Pace) { @pace = chosen }
 
@@ -63,6 +76,9 @@ task play {
   restart on @seed
 
   @pace = :normal
+  @sight = Viewport { width: @sight.width, height: @sight.height }
+  unpin()
+
   var dinner = Meal.new(@seed)
   var artist: Painter? = none, artist_gpu = 0
   var last_frame = await Window.next_frame(), reported_at = 0.0, ripple_time = 0.0
@@ -76,6 +92,7 @@ task play {
     ripple_time += seconds * min(@pace.speed, 3)
     if now - reported_at >= 200 {
       @news = Report.of(dinner)
+      @sounding = @pinned.map(plot => Provenance.of(plot, dinner.country))
       reported_at = now
     }
 

@@ -19,6 +19,11 @@ pub fn Viewport.follow(edit self, motion: Motion) {
   @lens.follow(motion, across, down, closest)
 }
 
+pub fn Viewport.close_in_on(edit self, place: Vec2) {
+  share = (place / span + 0.5).to_f64()
+  @lens = Zoom.new(max(@lens.scale, 3), share.x, share.y)
+}
+
 pub fn Viewport.place_at(self, x: F64, y: F64) -> Vec2 {
   share = vec2(
     F32(point_at(x, @lens.x, @lens.scale, @across())),

@@ -1,0 +1,40 @@
+import test_tabs { css, open_tab, wait }
+
+with test_tabs
+
+test "the guest's rock is listed, and traces back to the word that raised it" {
+  tab = open_tab("/")
+  tab.set_frame_rate(4)
+  tab.type("Add a line of your own", "verry ")
+  wait(2s)
+  expect tab.texts(css(".gazetteer button")) == ["Your Rock 1 letter of yours"]
+  expect tab.texts(css(".totals")) == ["1 stranded and 0 dug out, in all."]
+
+  tab.click(css(".gazetteer button"))
+  wait(1s)
+  expect tab.texts(css(".sounding p")) == ["Served with 24, then 1 stranded and 0 dug out."]
+  expect tab.texts(css(".sounding li")) == ["0:00 you wrote verry for very"]
+  tab.click("Close")
+  expect tab.count(css(".sounding")) == 0
+}
+
+test "a touch on the sea pins that plot and sounds it, and one on the cloth takes the pin away" {
+  tab = open_tab("/")
+  tab.resize(1100, 580)
+  tab.set_frame_rate(4)
+  wait(1s)
+  tab.point_at(css("canvas"), 652, 462)
+  tab.pointer_down()
+  tab.pointer_up()
+  wait(1s)
+  expect tab.texts(css(".sounding h2")).map(text => text.lower_ascii())
+    == ["3 letters below soup level"]
+  expect tab.texts(css(".sounding p")) == ["Just as it was served. No mistake has touched it."]
+  pin = tab.bounding_box(css(".pin"))
+  expect (pin.x + pin.width / 2).is_near(652.5, 1) and (pin.y + pin.height / 2).is_near(462.5, 1)
+
+  tab.point_at(css("canvas"), 300, 30)
+  tab.pointer_down()
+  tab.pointer_up()
+  expect tab.count(css(".pin")) == 0
+}
