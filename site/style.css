@@ -75,5 +75,5 @@ header h1 { margin-bottom: 6px; font-size: 34px; font-style: italic; font-weight
   .zoom { right: clamp(240px, 50vw - 47vh, 350px); }
   .papers.left { left: 0; }
   .papers.right { right: 0; }
-  .guest, .stove { order: 0; margin-top: auto; }
+  .guest, .stove { position: sticky; bottom: 0; order: 0; margin-top: auto; }
 }

@@ -55,6 +55,9 @@ test "an hour moves tens of thousands of letters, and leaves a country" {
   names = records.landmarks.map(place => place.name())
   expect names.any(name => name.ends_with("Mountains"))
   expect names.any(name => name.ends_with("Fjord"))
+
+  great = records.landmarks.filter(place => place.corrections >= 50).map(place => place.name())
+  expect Set.of(great).size == great.size
 }
 
 test "after six hours there's still sea to write on, and the coasts still shift" {

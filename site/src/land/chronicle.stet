@@ -46,16 +46,20 @@ pub fn Chronicle.note(edit self, correction: Correction, whirlpool: Vec2) {
 }
 
 fn Chronicle.credit(edit self, kind: Kind, at: Vec2, correction: Correction) {
-  for edit known in @landmarks {
-    if known.kind == kind and (known.at - at).length() < landmark_reach {
-      known.corrections += 1
-      known.at = known.at.mix(at, 1 / F32(known.corrections))
-      return
-    }
+  namesake = capitalized(text_of(correction.fix.written))
+  id = @landmarks.find_where(
+    other => other.kind == kind and (other.at - at).length() < landmark_reach
+  ) else {
+    @landmarks.push(Landmark { id: @landmarks.size, kind, namesake, at })
+    return
   }
 
-  namesake = capitalized(text_of(correction.fix.written))
-  @landmarks.push(Landmark { id: @landmarks.size, kind, namesake, at })
+  // If an older place already has its name, it tries the next word.
+  is_taken = @landmarks[..id].any(older => older.namesake == @landmarks[id].namesake)
+  edit known = @landmarks[id]
+  if is_taken { known.namesake = namesake }
+  known.corrections += 1
+  known.at = known.at.mix(at, 1 / F32(known.corrections))
 }
 
 // How thick the parsley is on a plot, from 0 to 1. It only grows on land that has been raised.

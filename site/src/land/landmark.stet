@@ -1,5 +1,5 @@
-// A named place. It's called after the first misspelling that made it, and its title gets grander
-// as it grows.
+// A named place. It's called after one of the first misspellings that made it, and its title gets
+// grander as it grows.
 import shading { Vec2, vec2 }
 import ../spelling/alphabet { Letter, capital }
 import ./bowl { Bowl }
@@ -52,7 +52,7 @@ pub fn Landmark.heart(self, soup: Bowl) -> Plot? {
 fn Landmark.shows_at(self, plot: Plot, soup: Bowl) -> Bool {
   match @kind {
     :heap(letter) => soup.rise(plot) > 0 and soup.piles[plot].last() == letter
-    :pit(_) => soup.rise(plot) < 0 and not soup.is_dry(plot)
+    :pit(_) => soup.rise(plot) <= -6 and not soup.is_dry(plot)
     else => soup.rise(plot) > 0
   }
 }

@@ -6,6 +6,7 @@ import ./viewport { Viewport }
 // About how much room a name needs, in pixels, with a margin so that the map isn't smothered.
 const letter_width = 9.0
 const line_height = 64.0
+const most_labels = 8
 
 pub data Label { key id: Int, name: Text, x: F64, y: F64, is_water: Bool }
 
@@ -14,6 +15,8 @@ pub data Label { key id: Int, name: Text, x: F64, y: F64, is_water: Bool }
 pub fn arrange(landmarks: [Landmark], sight: Viewport) -> List<Label> {
   var labels = List<Label>()
   for place in landmarks {
+    if labels.size == most_labels { break }
+
     // A name goes a little to the south, so as not to hide what it names.
     (x, y) = sight.pixel_of(place.at + shading.vec2(0, 3.5))
     label = Label {

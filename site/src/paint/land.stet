@@ -20,7 +20,7 @@ const ink = srgb(0x6b2410)
 const tints = List.filled_by(letter_count, k => srgb(tint_code(letter_at(k))))
 
 table tint_code(letter: Letter) -> u32 {
-  'l' or 'a' => 0xfff0c4
+  'l' or 'a' => 0xf0dfb4
   't' or 'p' => 0xf9b4a0
   'r' or 'i' => 0xcf9a68
   'n' or 'm' => 0xd6d98a
@@ -45,7 +45,7 @@ fn color_of(dough: Rgb, ground: Ground) -> Rgb {
   tint = beach
     .mix(dough, smoothstep(-1.5, 1.5, ground.height))
     .mix(summit, smoothstep(9, 14, ground.height))
-  tint * shade.mix(shading.white, (ground.light - 0.3) / 0.7)
+  tint * shade.mix(shading.white, min((ground.light - 0.3) / 0.7, 0.5 + ground.light / 2))
 }
 
 // Each plot shows the top three letters of its pile. They show faintly through shallow soup too.
