@@ -19,6 +19,7 @@ pub type Pen {
   page_seconds: F32,
   hands: List<F32>,
   leading: F32,
+  skips_land: Bool = true,
   page: Int = 0,
   line: Int = 0,
   across: F32 = 0,
@@ -36,6 +37,7 @@ pub fn Pen.for_diner() -> Pen {
   }
 }
 
+// The guest has only two lines, so land mustn't be able to block them.
 pub fn Pen.for_guest() -> Pen {
   Pen {
     top_left: vec2(-30, guest_waters),
@@ -43,6 +45,7 @@ pub fn Pen.for_guest() -> Pen {
     page_seconds: 7,
     hands: [2.3],
     leading: 1.6,
+    skips_land: false,
   }
 }
 
@@ -60,7 +63,7 @@ pub fn Pen.find_room(edit self, letters: Size, land: Country) -> Spot? {
     spot = Spot { center: @top_left + vec2(@across + width / 2, down), size }
     if @across + width > @area.x {
       @start_line()
-    } else if spot.has_room(letters, land) {
+    } else if not @skips_land or spot.has_room(letters, land) {
       @move(width)
       return spot
     } else {
