@@ -87,3 +87,17 @@ test "parsley grows on raised land once it's old, and never on the flats or in t
 
   expect changed_plots(country).count(plot => records.parsley(plot, soup, 1400) == 0.5) > 10
 }
+
+test "a missing letter comes from the waterline that's nearest to its word" {
+  var country = Country.new(random.new(1))
+  place = each(vec2(0, 44), vec2(-44, 10), vec2(44, 10))
+  plots = List.filled_by(grid.plot_count, plot => plot)
+  distances = plots
+    .filter(plot => country.bowl.is_dry(plot))
+    .map(plot => (grid.center(plot) - place).length())
+  to_land = distances.min() else panic("there are three banks")
+
+  _ = country.proofread(word_of("tomorow"), place, :diner, 0)
+  [quarry] = changed_plots(country) else panic("one letter moved")
+  expect (grid.center(quarry) - place).length().is_near(to_land, 1)
+}

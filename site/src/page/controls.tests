@@ -1,4 +1,4 @@
-import test_tabs { open_tab, role, wait }
+import test_tabs { css, open_tab, role, wait }
 
 with test_tabs
 
@@ -52,4 +52,22 @@ test "the next diner starts afresh, at an address of his own" {
   wait(750ms)
   expect tab.texts(role(:timer)) == ["0:00"]
   expect tab.address().starts_with("/?seed=") and tab.address() != "/?seed=7"
+}
+
+test "the soup comes off the boil on the hour" {
+  set_time_limit(480s)
+  tab = open_tab("/")
+  tab.set_frame_rate(4)
+  tab.click("Boil")
+  wait(118s)
+  expect tab.attribute("Boil", "aria-pressed") == "true"
+  wait(4s)
+  expect tab.attribute("Simmer", "aria-pressed") == "true"
+}
+
+test "on a phone, the field lies just below the bowl, and nothing spills sideways" {
+  tab = open_tab("/")
+  tab.resize(390, 800)
+  expect 390 < tab.bounding_box(field).y < 500
+  expect not tab.overflows_horizontally(css("html"))
 }

@@ -36,3 +36,17 @@ test "letters travel from and to the plots on record, which are only seen to cha
 
   expect rises == [(0, 0), (0, -1), (1, -1)]
 }
+
+test "whatever the guest types can be floated and drawn" {
+  text = each(
+    "",
+    " \t ",
+    "a",
+    "İstanbul naïve 🍅 汤",
+    "“UNTILL!”",
+    "e-mail 3rd",
+    "llllllll",
+    "x".repeat(400),
+  )
+  expect cast(after(text, 3)).pieces.all(piece => piece.at.length() < grid.radius)
+}

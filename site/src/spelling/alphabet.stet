@@ -49,3 +49,7 @@ expect text_of(word_of("Don't, Zoë!")) == "dontzo"
 expect plain_word("“Untill!”") == word_of("untill")
 expect ["we'll", "café", "2nd", "...", ""].all(text => plain_word(text) is none)
 expect ["untill", "", "élan"].map(text => capitalized(text)) == ["Untill", "", "élan"]
+
+test "a plain word has all of its text's letters" (text: Text) {
+  if plain_word(text) is some(word) { expect text.lower_ascii().contains(text_of(word)) }
+}
