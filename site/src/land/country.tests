@@ -101,3 +101,11 @@ test "a missing letter comes from the waterline that's nearest to its word" {
   [quarry] = changed_plots(country) else panic("one letter moved")
   expect (grid.center(quarry) - place).length().is_near(to_land, 1)
 }
+
+test "mountains come off the map once they've been quarried away" {
+  var country = Country.new(random.new(1))
+  for _ in 0..700 { _ = write(edit country, "gardene") }
+  expect gazetteer(country).any(entry => entry.starts_with("Gardene"))
+  while write(edit country, "lovly") is :corrected(_) {}
+  expect not gazetteer(country).any(entry => entry.starts_with("Gardene"))
+}

@@ -49,9 +49,14 @@ pub fn Landmark.heart(self, soup: Bowl) -> Plot? {
   nearby.filter(plot => @shows_at(plot, soup)).max_by(plot => soup.rise(plot).abs())
 }
 
+// Mountains that have been quarried down to a shoal are no longer mountains.
+fn Landmark.least_height(self) -> Int { min(@corrections / 100 - 1, 5) }
+
 fn Landmark.shows_at(self, plot: Plot, soup: Bowl) -> Bool {
   match @kind {
-    :heap(letter) => soup.rise(plot) > 0 and soup.piles[plot].last() == letter
+    :heap(letter) => soup.rise(plot) > 0
+      and soup.piles[plot].last() == letter
+      and soup.height(plot) >= @least_height()
     :pit(_) => soup.rise(plot) <= -6 and not soup.is_dry(plot)
     else => soup.rise(plot) > 0
   }
