@@ -45,15 +45,19 @@ test "the first screen has land and sea where they were served, in a bowl on a b
   expect shows_near(tab, vec2(0, 53.6), is_blue)  // That's the N on the rim.
 }
 
-test "a word floats up in pasta, its spare letter crosses the sea, and the word sinks" {
+test "a word floats up in pasta, a letter crosses the sea, and the word sinks" {
   set_time_limit(480s)
   tab = open_page("/")
   skip(tab, 6s)
   cast = words.cast(twin_at(6))
   stem = cast.pieces.first_where(piece => piece.shape == shape_of('i')) else panic("he wrote I")
-  spare =
-    cast.travelers.last_where(piece => piece.shape == shape_of('l')) else panic("he wrote untill")
-  upright = spare.at + vec2(-spare.size / 3, 0).rotate(direction(spare.angle))
+
+  // This E is over open water and clear of every word, so nothing else could be taken for it.
+  traveler =
+    cast.travelers.last_where(piece => piece.shape == shape_of('e')) else panic("he left one out")
+  expect twin_at(6).country.is_open_water(traveler.at)
+  expect cast.pieces.all(piece => (piece.at - traveler.at).length() > 3)
+  upright = traveler.at + vec2(-traveler.size / 3, 0).rotate(direction(traveler.angle))
   expect is_pasta(color_at(tab, stem.at))
   expect shows_near(tab, upright, is_pasta)
 
