@@ -13,29 +13,91 @@
 }
 
 body { margin: 0; background: #132a3d; font-size: 15px; line-height: 1.35; }
-main.light { display: flex; flex-direction: column; gap: 12px; padding-bottom: 16px; background: none; }
+main.light {
+  display: flex;
+  flex-direction: column;
+  gap: 12px;
+  padding-bottom: 16px;
+  background: none;
+}
 h1, h2, p { margin: 0; }
 
 /* In a narrow window, the papers lie below the bowl. */
 .map { position: relative; order: -3; height: min(100vw, 76svh); overflow: hidden; }
-.map canvas { position: absolute; width: 100%; height: 100%; touch-action: none; cursor: crosshair; }
+.map canvas {
+  position: absolute;
+  width: 100%;
+  height: 100%;
+  touch-action: none;
+  cursor: crosshair;
+}
 .zoom { position: absolute; right: 0; bottom: 0; }
-.place { position: absolute; translate: -50% -50%; padding: 1px 9px; font-size: clamp(9px, 1.45vmin, 14px); font-variant: small-caps; letter-spacing: 0.05em; white-space: nowrap; color: var(--ink); background: #f8f0dce6; clip-path: polygon(0 0, 100% 0, calc(100% - 5px) 50%, 100% 100%, 0 100%, 5px 50%); pointer-events: none; }
-.place.water { font-variant: normal; font-style: italic; color: var(--paper); background: #27468ce0; }
-.pin { position: absolute; width: 22px; height: 22px; translate: -50% -50%; border: 3px solid var(--blue-ink); border-radius: 50%; box-shadow: 0 0 0 2px var(--paper); pointer-events: none; }
+.place {
+  position: absolute;
+  translate: -50% -50%;
+  padding: 1px 9px;
+  font-size: clamp(9px, 1.45vmin, 14px);
+  font-variant: small-caps;
+  letter-spacing: 0.05em;
+  white-space: nowrap;
+  color: var(--ink);
+  background: #f8f0dce6;
+  clip-path: polygon(0 0, 100% 0, calc(100% - 5px) 50%, 100% 100%, 0 100%, 5px 50%);
+  pointer-events: none;
+}
+.place.water {
+  font-variant: normal;
+  font-style: italic;
+  color: var(--paper);
+  background: #27468ce0;
+}
+.pin {
+  position: absolute;
+  width: 22px;
+  height: 22px;
+  translate: -50% -50%;
+  border: 3px solid var(--blue-ink);
+  border-radius: 50%;
+  box-shadow: 0 0 0 2px var(--paper);
+  pointer-events: none;
+}
 .notice { position: absolute; top: 50%; left: 50%; translate: -50% -50%; }
 
 .papers { display: contents; }
 .papers > * { width: min(100% - 28px, 34rem); margin-inline: auto; }
-.paper { padding: 12px 14px; border-radius: 2px; color: var(--ink); background: var(--paper); box-shadow: 2px 5px 12px #0008; }
-.paper h2, .paper label { font-size: 12px; font-weight: bold; letter-spacing: 0.1em; text-transform: uppercase; color: var(--faded-ink); }
+.paper {
+  padding: 12px 14px;
+  border-radius: 2px;
+  color: var(--ink);
+  background: var(--paper);
+  box-shadow: 2px 5px 12px #0008;
+}
+.paper h2, .paper label {
+  font-size: 12px;
+  font-weight: bold;
+  letter-spacing: 0.1em;
+  text-transform: uppercase;
+  color: var(--faded-ink);
+}
 .paper h2 { margin-bottom: 6px; }
 
 header { color: var(--paper); text-shadow: 0 1px 5px #000; }
-header h1 { margin-bottom: 6px; font-size: 34px; font-style: italic; font-weight: normal; line-height: 1; }
+header h1 {
+  margin-bottom: 6px;
+  font-size: 34px;
+  font-style: italic;
+  font-weight: normal;
+  line-height: 1;
+}
 
 .letter { rotate: -1deg; }
-.letter p { min-height: 112px; font-size: 18px; font-style: italic; line-height: 28px; background: linear-gradient(#0000 22px, #27468c26 22px 23px, #0000 23px) 0 0 / 100% 28px; }
+.letter p {
+  min-height: 112px;
+  font-size: 18px;
+  font-style: italic;
+  line-height: 28px;
+  background: linear-gradient(#0000 22px, #27468c26 22px 23px, #0000 23px) 0 0 / 100% 28px;
+}
 .letter :is(del, ins, mark) { color: var(--red-ink); font-weight: bold; background: none; }
 .letter ins { position: relative; top: -0.4em; font-size: 0.85em; text-decoration: none; }
 .letter mark { padding: 0 1px; border: 1px solid; border-radius: 50%; }
@@ -53,7 +115,13 @@ header h1 { margin-bottom: 6px; font-size: 34px; font-style: italic; font-weight
 .guest p { min-height: 2.7em; font-style: italic; overflow-wrap: anywhere; }
 
 .gazetteer { rotate: 0.8deg; }
-.gazetteer button { display: block; width: 100%; padding: 3px 0; text-align: left; line-height: 1.2; }
+.gazetteer button {
+  display: block;
+  width: 100%;
+  padding: 3px 0;
+  text-align: left;
+  line-height: 1.2;
+}
 .gazetteer button:hover { color: var(--red-ink); }
 .gazetteer span { display: block; font-size: 16px; font-variant: small-caps; }
 .gazetteer .totals { margin-top: 8px; padding-top: 8px; border-top: 1px solid #74593c55; }
@@ -63,7 +131,14 @@ header h1 { margin-bottom: 6px; font-size: 34px; font-style: italic; font-weight
 .sounding ol { margin: 6px 0; padding: 0; list-style: none; }
 .sounding b { color: var(--red-ink); }
 
-.stove { order: -1; display: flex; flex-wrap: wrap; align-items: baseline; justify-content: space-between; gap: 6px; }
+.stove {
+  order: -1;
+  display: flex;
+  flex-wrap: wrap;
+  align-items: baseline;
+  justify-content: space-between;
+  gap: 6px;
+}
 .stove .segmented { display: flex; width: 100%; background: #e7dabb; }
 .stove .segmented button { flex: 1; }
 
@@ -71,7 +146,16 @@ header h1 { margin-bottom: 6px; font-size: 34px; font-style: italic; font-weight
 @media (min-aspect-ratio: 3 / 2) and (min-width: 900px) {
   .map { position: fixed; inset: 0; height: auto; }
   .papers > * { width: 100%; }
-  .papers { display: flex; flex-direction: column; gap: 14px; position: fixed; inset-block: 0; width: clamp(240px, 50vw - 47vh, 350px); padding: 16px; overflow-y: auto; }
+  .papers {
+    display: flex;
+    flex-direction: column;
+    gap: 14px;
+    position: fixed;
+    inset-block: 0;
+    width: clamp(240px, 50vw - 47vh, 350px);
+    padding: 16px;
+    overflow-y: auto;
+  }
   .zoom { right: clamp(240px, 50vw - 47vh, 350px); }
   .papers.left { left: 0; }
   .papers.right { right: 0; }
