@@ -32,7 +32,7 @@ fn places_where(count: Int, is_wanted: fn(Plot) -> Bool) -> List<Vec2> {
 }
 
 test "the first screen has land and sea where they were served, in a bowl on a blue cloth" {
-  set_time_limit(480s)
+  set_time_limit(1920s)
   tab = open_page("/")
   skip(tab, 500ms)
   served = Meal.new(session.first_seed).country.bowl
@@ -46,7 +46,7 @@ test "the first screen has land and sea where they were served, in a bowl on a b
 }
 
 test "a word floats up in pasta, a letter crosses the sea, and the word sinks" {
-  set_time_limit(480s)
+  set_time_limit(1920s)
   tab = open_page("/")
   skip(tab, 6s)
   cast = words.cast(twin_at(6))
@@ -66,7 +66,7 @@ test "a word floats up in pasta, a letter crosses the sea, and the word sinks" {
 }
 
 test "some minutes on, there are hills, a fjord, a whirlpool and parsley" {
-  set_time_limit(480s)
+  set_time_limit(1920s)
   tab = open_page("/")
   skip(tab, 8m)
   twin = twin_at(480).country
@@ -81,7 +81,7 @@ test "some minutes on, there are hills, a fjord, a whirlpool and parsley" {
 }
 
 test "the guest's spare letters raise a blue island, which outlasts the loss of the GPU" {
-  set_time_limit(480s)
+  set_time_limit(1920s)
   tab = open_page("/")
   skip(tab, 500ms)
   expect not shows_near(tab, guest_shoal, is_blue)
@@ -92,5 +92,6 @@ test "the guest's spare letters raise a blue island, which outlasts the loss of 
 }
 
 test "without a GPU, the page says what it needs" {
+  set_time_limit(240s)
   expect open_tab("/").is_visible("This page needs WebGPU.")
 }

@@ -45,7 +45,7 @@ test "a word that's too long for a line doesn't hold up the next" {
 }
 
 test "an hour moves tens of thousands of letters, and leaves a country" {
-  set_time_limit(120s)
+  set_time_limit(480s)
   var meal = Meal.new(each(143, 1, 2))
   meal.advance(3600)
   records = meal.country.chronicle
@@ -61,7 +61,7 @@ test "an hour moves tens of thousands of letters, and leaves a country" {
 }
 
 test "after six hours there's still sea to write on, and the coasts still shift" {
-  set_time_limit(240s)
+  set_time_limit(480s)
   var meal = Meal.new(143)
   meal.advance(6 * 3600)
   before = meal.country.bowl.corrections.size

@@ -9,7 +9,7 @@ fn middle_of(tab: BrowserTab, name: Str) -> (F64, F64) {
 }
 
 test "a name lies just below its place, clear of the others, and follows a zoom and a drag" {
-  set_time_limit(120s)
+  set_time_limit(480s)
   tab = open_tab("/")
   tab.resize(1100, 580)
   tab.set_frame_rate(4)

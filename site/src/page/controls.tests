@@ -5,6 +5,7 @@ with test_tabs
 const field = "Add a line of your own"
 
 test "the soup answers each word as it's finished" {
+  set_time_limit(240s)
   tab = open_tab("/")
   tab.set_frame_rate(4)
   answers = [
@@ -29,6 +30,7 @@ test "the soup answers each word as it's finished" {
 }
 
 test "the clock stops for Pause, races for Boil, and goes back to normal for a typed word" {
+  set_time_limit(240s)
   tab = open_tab("/")
   tab.set_frame_rate(4)
   wait(3500ms)
@@ -44,6 +46,7 @@ test "the clock stops for Pause, races for Boil, and goes back to normal for a t
 }
 
 test "the next diner starts afresh, at an address of his own" {
+  set_time_limit(240s)
   tab = open_tab("/?seed=7")
   tab.set_frame_rate(4)
   wait(5s)
@@ -66,6 +69,7 @@ test "the soup comes off the boil on the hour" {
 }
 
 test "on a phone, the field lies just below the bowl, and nothing spills sideways" {
+  set_time_limit(240s)
   tab = open_tab("/")
   tab.resize(390, 800)
   expect 390 < tab.bounding_box(field).y < 500

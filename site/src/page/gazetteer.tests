@@ -3,6 +3,7 @@ import test_tabs { css, open_tab, wait }
 with test_tabs
 
 test "the guest's rock is listed, and traces back to the word that raised it" {
+  set_time_limit(240s)
   tab = open_tab("/")
   tab.set_frame_rate(4)
   tab.type("Add a line of your own", "verry ")
@@ -19,6 +20,7 @@ test "the guest's rock is listed, and traces back to the word that raised it" {
 }
 
 test "a touch on the sea pins that plot and sounds it, and one on the cloth takes the pin away" {
+  set_time_limit(240s)
   tab = open_tab("/")
   tab.resize(1100, 580)
   tab.set_frame_rate(4)

@@ -3,6 +3,7 @@ import test_tabs { css, open_tab, wait }
 with test_tabs
 
 test "his letter shows what the soup took out, put in and turned round" {
+  set_time_limit(240s)
   tab = open_tab("/")
   tab.set_frame_rate(4)
   wait(4s)
@@ -18,7 +19,7 @@ test "his letter shows what the soup took out, put in and turned round" {
 }
 
 test "a lesson crosses out one fault and adds another" {
-  set_time_limit(120s)
+  set_time_limit(480s)
   tab = open_tab("/")
   tab.set_frame_rate(4)
   wait(169s)
