@@ -37,6 +37,17 @@ test "the guest's words come up in the south, and the diner waits for them to si
   expect meal.afloat.size > 3 and meal.afloat.all(floater => floater.writer == :diner)
 }
 
+test "a line that the guest spells rightly moves no letter, and raises no rock" {
+  var meal = Meal.new(143)
+  meal.take_dictation(
+    "My cousin Brian is a blonde teen who has given up dairy and wears a striped scarf."
+  )
+  meal.advance(30)
+  expect meal.last_guest_word?.text == "scarf."
+  expect meal.country.bowl.corrections.filter(one => one.writer == :guest) == []
+  expect not meal.country.chronicle.landmarks.any(place => place.kind == :guest_heap)
+}
+
 test "a word that's too long for a line doesn't hold up the next" {
   var meal = Meal.new(1)
   meal.take_dictation("{"ab".repeat(150)} verry")

@@ -11,12 +11,18 @@ fn proofread(text: Str, dictionary: Dictionary) -> Text {
   words.join(" ")
 }
 
+// Those of the words that the soup would change.
+fn changed(words: [Str], dictionary: Dictionary) -> List<Text> {
+  words.filter(word => judge(word_of(word), dictionary) is :wrong(_)).map(word => "{word}")
+}
+
 test "it mends the usual slips" {
   english = Dictionary.english()
   expect proofread("untill verry comeing picnick", english) == "until very coming picnic"
   expect proofread("lovly tomorow wich goverment", english) == "lovely tomorrow which government"
   expect proofread("recieve freind teh tabel", english) == "receive friend the table"
   expect proofread("seperate definately", english) == "separate definitely"
+  expect proofread("becuase stoped comming", english) == "because stopped coming"
 }
 
 test "it plucks the last L of untill" {
@@ -25,6 +31,15 @@ test "it plucks the last L of untill" {
 
 test "it leaves a real word alone, even if another was meant" {
   expect proofread("the diner was hopping", Dictionary.english()) == "the diner was hopping"
+}
+
+test "it leaves alone a real word that looks like a slip" {
+  words = """
+    dairy teen striped Brian sacred fist pest crave sliver warp hoop hiss rudder needless finale
+    morale haven funding sporting currant mourning sticker taped starred scrapped freed freeing
+    padding streamed mustache woolen skillful quarreled ageing
+    """
+  expect changed(words.words().list(), Dictionary.english()) == []
 }
 
 test "it lets a word float by if it could be either of two" {
