@@ -1,3 +1,8 @@
+import ./speller
+
+// These look like a word and its ending, but aren't English, so the soup may take them for slips.
+const false_endings: Str = embed "samples/false_endings.txt"
+
 test "it knows regular endings, and not their usual misspellings" {
   dictionary = Dictionary.english()
   right = """
@@ -7,4 +12,29 @@ test "it knows regular endings, and not their usual misspellings" {
   wrong = "ponys donkies churchs hopeing stoped hurryed visitted happyly basicly biger untill"
   for word in right.words() { expect dictionary.knows(word_of(word)) }
   for word in wrong.words() { expect not dictionary.knows(word_of(word)) }
+}
+
+// English makes verbs of its nouns and adjectives, as in "striped" and "freeing", and nouns of its
+// verbs, as in "sticker". So this tries the endings that a word's own list doesn't give it.
+test "no word with an ending is taken for a slip, unless there's no such word" {
+  set_time_limit(120s)
+  var formed = List<Text>()
+  for word in nouns.words().list() + adjectives.words().list() {
+    formed.extend([with_s(word), with_ing(word), ending(word, "ed")])
+  }
+
+  for noun in nouns.words() { formed.extend(["{noun}less", "{noun}ful"]) }
+  for verb in verbs.words().list() + irregular_verbs.words().list() {
+    formed.extend([ending(verb, "er"), ending(verb, "ers"), "{verb}less", "{verb}ful"])
+  }
+
+  for adjective in adjectives.words() {
+    formed.extend([ending(adjective, "er"), ending(adjective, "est"), "{adjective}ness"])
+  }
+
+  english = Dictionary.english()
+  mistaken = formed.filter(word => speller.judge(word_of(word), english) is :wrong(_))
+  not_english = false_endings.words().list()
+  expect mistaken.filter(word => not not_english.has(word)) == []
+  expect not_english.filter(word => not mistaken.has(word)) == []
 }

@@ -1,5 +1,8 @@
 import ./alphabet { text_of, word_of }
 
+const everyday_words: Str = embed "samples/everyday.txt"
+const first_names: Str = embed "samples/first_names.txt"
+
 // Each word as the soup leaves it, with a question mark if it wasn't sure.
 fn proofread(text: Str, dictionary: Dictionary) -> Text {
   words = text.words().list().map(word => match judge(word_of(word), dictionary) {
@@ -39,6 +42,13 @@ test "it leaves alone a real word that looks like a slip" {
     morale haven funding sporting currant mourning sticker taped starred scrapped freed freeing
     padding streamed mustache woolen skillful quarreled ageing
     """
+  expect changed(words.words().list(), Dictionary.english()) == []
+}
+
+// If a new word or a new kind of slip makes this fail, add what it shows to words/lookalikes.
+test "it changes none of some thousands of everyday words and first names" {
+  set_time_limit(120s)
+  words = "{everyday_words} {first_names}"
   expect changed(words.words().list(), Dictionary.english()) == []
 }
 
