@@ -17,18 +17,19 @@ These are proved:
 - **Letters are only ever moved.** There are always 20,000 of each, either in piles on the bottom or adrift in the soup (land/bowl.stet).
 - **Every hill and bay traces back to corrections.** Each pile holds just what it was served with, plus what the recorded corrections stranded there, less what they dug out, letter by letter (land/bowl.stet).
 - **The corrections are real.** Proofreading changes the bowl only for a word that isn't in the dictionary, which it mends into one that is (land/country.stet). The two words have the same letters, but for the one that's stranded and the one that's dug (spelling/mend.stet).
-- **The soup fixes only words that it's sure of.** It never touches a word that it knows, and mends one only if no likely slip points to a different word (spelling/speller.stet).
+- **The soup fixes only words that it's sure of.** It never touches a word that it knows. It's sure of any other just when the likely slips point to one word in its main list, and to no second one (spelling/speller.stet).
 - **The search for a missing letter finds the nearest shore that has it,** and finds none only if no shore does (land/shore.stet).
 
 These are only tested:
 
 - That the soup does mend the usual slips, and never turns a word of the diner's into one that he didn't mean.
+- That it leaves alone some 6,000 more everyday words and first names, and the words of its main list with the endings -s, -ed, -ing, -er, -est, -less, -ful and -ness.
 - That a correction uses the shore that was found, where spare letters land, the names of places, and the parsley.
 - That a seed gives the same country at any frame rate, and that words don't come up under each other.
 - That an hour moves over 20,000 letters, for three seeds, and that the letter is still going after six hours, for one.
 - All that the page shows. The tests look in the picture for the land, the sea, words, a traveling letter, hills, the fjord, the whirlpool, parsley and your island, and read the page's text. They use a GPU in software, so the frame rate on a real one hasn't been measured.
 
-"Sure" goes by the soup's own dictionary, of about 4,400 words and their endings, and its own idea of a likely slip. So it can still take a rare word for a misspelling of a common one, such as "tort" for "trot". It makes one mend to a word, and lets a word float by if no shore has the letter that it needs. The letters of a floating word count as adrift, and aren't tracked one by one.
+"Sure" goes by the soup's own dictionary, and its own idea of a likely slip. It mends slips into a main list of about 4,400 words and their endings. It also knows about 700 lookalikes and their endings, which it only leaves alone. Those are the everyday words, British or American, and the common first names, that it would otherwise take for slips, such as "dairy", "striped" and "Brian". The lists are written by hand, so it can still take a rare word or a surname for a misspelling, and turns "coir" into "choir". A slip that makes a real word, such as "loosing" for "losing", floats by. It makes one mend to a word, and lets a word float by if no shore has the letter that it needs. The letters of a floating word count as adrift, and aren't tracked one by one.
 
 ## The code
 

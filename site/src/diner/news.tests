@@ -9,7 +9,7 @@ test "every word of his news is in the soup's dictionary, and every gap has a to
     is_known = if word.has('{') {
       news.topics.has(alphabet.text_of(letters))
     } else {
-      english.knows(letters)
+      english.suggests(letters)
     }
 
     if not is_known { strangers.push(word) }

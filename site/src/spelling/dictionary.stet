@@ -10,32 +10,56 @@ const adjectives: Str = embed "words/adjectives.txt"
 const irregular_verbs: Str = embed "words/irregular_verbs.txt"
 const others: Str = embed "words/others.txt"
 
-pub type Dictionary { words: Set<Word> }
+// Real words that are one likely slip from a word above, as they stand or with an ending: "dairy"
+// from "diary", or "striped" from "stripped".
+const lookalike_nouns: Str = embed "words/lookalikes/nouns.txt"
+const lookalike_verbs: Str = embed "words/lookalikes/verbs.txt"
+const lookalike_adjectives: Str = embed "words/lookalikes/adjectives.txt"
+const lookalike_others: Str = embed "words/lookalikes/others.txt"
+const lookalike_names: Str = embed "words/lookalikes/names.txt"
+
+// The soup mends slips into its `words`. It knows the `lookalikes` only so as to leave them alone,
+// or else "stooped" would make it unsure of "stoped".
+pub type Dictionary { words: Set<Word>, lookalikes: Set<Word> }
 
 pub fn Dictionary.english() -> Dictionary {
+  var words = forms(nouns, verbs, adjectives, others)
+  for verb in irregular_verbs.words() { words.extend([verb, with_s(verb), with_ing(verb)]) }
+
+  uninflected = "{lookalike_others} {lookalike_names}"
+  lookalikes = forms(lookalike_nouns, lookalike_verbs, lookalike_adjectives, uninflected)
+  Dictionary.of(words, lookalikes: lookalikes)
+}
+
+pub fn Dictionary.of(words: [Text], lookalikes: [Text] = []) -> Dictionary {
+  Dictionary {
+    words: Set.of(words.map(word => word_of(word))),
+    lookalikes: Set.of(lookalikes.map(word => word_of(word))),
+  }
+}
+
+pub fn Dictionary.knows(self, word: Word) -> Bool { @words.has(word) or @lookalikes.has(word) }
+
+// Whether a slip may be mended into this word.
+pub fn Dictionary.suggests(self, word: Word) -> Bool { @words.has(word) }
+
+fn forms(noun_list: Str, verb_list: Str, adjective_list: Str, uninflected: Str) -> List<Text> {
   var all = List<Text>()
-  for noun in nouns.words() { all.extend([noun, with_s(noun)]) }
-  for verb in verbs.words() {
+  for noun in noun_list.words() { all.extend([noun, with_s(noun)]) }
+  for verb in verb_list.words() {
     all.extend([verb, with_s(verb), with_ing(verb), ending(verb, "ed")])
   }
 
-  for verb in irregular_verbs.words() { all.extend([verb, with_s(verb), with_ing(verb)]) }
-  for other in others.words() { all.push(other) }
-  for adjective in adjectives.words() {
+  for other in uninflected.words() { all.push(other) }
+  for adjective in adjective_list.words() {
     all.extend([adjective, with_ly(adjective)])
     if adjective.size <= 6 {
       all.extend([ending(adjective, "er"), ending(adjective, "est")])
     }
   }
 
-  Dictionary.of(all)
+  all
 }
-
-pub fn Dictionary.of(words: [Text]) -> Dictionary {
-  Dictionary { words: Set.of(words.map(word => word_of(word))) }
-}
-
-pub fn Dictionary.knows(self, word: Word) -> Bool { @words.has(word) }
 
 fn with_s(word: Str) -> Text {
   if turns_y_to_i(word) { return ending(word, "es") }

@@ -1,5 +1,5 @@
 // The soup's manners. It sees only what was written, and never what the writer meant. So it mends
-// a word only if the likely slips all point to the same word in its dictionary.
+// a word only if the likely slips all point to the same one of its dictionary's suggestions.
 import ./alphabet { Letter, Word, is_vowel, letter_at, letter_count, rank }
 import ./dictionary { Dictionary }
 import ./mend { Fix, Mend }
@@ -10,10 +10,22 @@ pub fn judge(written: Word, dictionary: Dictionary) -> Verdict {
   // A word that it knows is never touched.
   claim (result is :right) == dictionary.knows(written)
 
-  // A fix makes a word that it knows, and no likely slip points to a different one.
+  // A fix makes a word that the dictionary suggests, and no likely slip points to a different one.
   claim if result is :wrong(fix) {
     fix.written == written and explains(fix.mend, written, dictionary) and every other: Mend {
       if explains(other, written, dictionary) { other.applied_to(written) == fix.mended() }
+    }
+  }
+
+  // It's only unsure if no likely slip explains the word, or if two of them disagree.
+  claim if result is :unsure {
+    every one: Mend {
+      if explains(one, written, dictionary) {
+        any other: Mend {
+          explains(other, written, dictionary)
+            and other.applied_to(written) != one.applied_to(written)
+        }
+      }
     }
   }
 
@@ -59,7 +71,7 @@ fn mends_at(at: Size) -> List<Mend> {
 }
 
 fn explains(mend: Mend, written: Word, dictionary: Dictionary) -> Bool {
-  mend.fits(written) and is_likely(mend, written) and dictionary.knows(mend.applied_to(written))
+  mend.fits(written) and is_likely(mend, written) and dictionary.suggests(mend.applied_to(written))
 }
 
 // A short word that the soup doesn't know may well be a real one, and so may a word that differs

@@ -52,6 +52,16 @@ test "it changes none of some thousands of everyday words and first names" {
   expect changed(words.words().list(), Dictionary.english()) == []
 }
 
+test "it mends no slip into a lookalike, and a lookalike casts no doubt on a slip" {
+  dictionary = Dictionary.of(["stopped"], lookalikes: ["stooped"])
+  expect proofread("stooped stoped stoopedd", dictionary) == "stooped stopped stoopedd?"
+}
+
+// This is README.md's example of the limit.
+test "it still takes a rare word that it doesn't know for a slip" {
+  expect proofread("coir", Dictionary.english()) == "choir"
+}
+
 test "it lets a word float by if it could be either of two" {
   expect proofread("hopeing", Dictionary.of(["hoping"])) == "hoping"
   expect proofread("dinnr", Dictionary.of(["dinner"])) == "dinner"
