@@ -1,4 +1,4 @@
-import test_tabs { css, open_tab, wait }
+import test_tabs { BrowserTab, css, open_tab, wait }
 
 with test_tabs
 
@@ -39,4 +39,41 @@ test "a touch on the sea pins that plot and sounds it, and one on the cloth take
   tab.pointer_down()
   tab.pointer_up()
   expect tab.count(css(".pin")) == 0
+}
+
+// Whether a line such as "3:37 he wrote lovly for lovely" bears out one such as "60 Es dug out".
+fn bears_out(line: Str, origin: Str) -> Bool {
+  [_, _, "wrote", written, "for", meant] = line.words().list() else panic("that's an entry's form")
+  lowered = origin.lower_ascii()
+  match lowered.words().list() {
+    [_, letters, "dug", "out"] => copies(letters[0], written) == copies(letters[0], meant) - 1
+    [_, letters, "stranded"] => copies(letters[0], written) == copies(letters[0], meant) + 1
+    else => written != meant and written.bytes.sorted() == meant.bytes.sorted()
+  }
+}
+
+fn copies(letter: u8, word: Str) -> Int { word.bytes.count(other => other == letter) }
+
+fn boil(tab: BrowserTab, time: Duration) {
+  tab.click("Boil")
+  wait(time / 30)
+  tab.click("Pause")
+  wait(500ms)
+}
+
+test "each place in the gazetteer, when it's chosen, lists a word that made it" {
+  set_time_limit(960s)
+  tab = open_tab("/?seed={each(143, 77)}")
+  tab.set_frame_rate(4)
+  for time in [10m, 50m] {
+    boil(tab, time)
+    origins = tab.texts(css(".gazetteer button small"))
+    expect origins.size == 7
+    for k, name in tab.texts(css(".gazetteer button span")) {
+      tab.click("{name} {origins[k]}")
+      wait(500ms)
+      expect tab.texts(css(".sounding li")).any(line => bears_out(line, origins[k]))
+      tab.click("Close")
+    }
+  }
 }
