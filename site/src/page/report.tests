@@ -1,4 +1,8 @@
+import shading { Vec2 }
+import ../land/bowl { Bowl, Correction }
 import ../land/provenance { Provenance }
+import ./labels
+import ./viewport { Viewport }
 
 // What the page shows when a place is chosen.
 fn chosen(place: Place, dinner: Meal) -> Provenance { Provenance.of(place.heart, dinner.country) }
@@ -25,4 +29,42 @@ test "at table 77 at the hour, the Es that were dug from a heap of Es have left 
   dinner.advance(3600)
   names = charted(dinner).map(place => place.landmark.name())
   expect names.filter(name => name.ends_with("Fjord")) == ["Mothr Fjord", "Confiscatd Fjord"]
+}
+
+// Whether a correction did what the gazetteer says of a place, at the spot that it leads to.
+fn made(correction: Correction, place: Place) -> Bool {
+  match place.landmark.kind {
+    :pit(letter) => correction.fix.missing() == letter and correction.quarried_at == place.heart
+    :heap(letter) => correction.fix.spare() == letter and correction.stranded_at == place.heart
+    :guest_heap => correction.writer == :guest and correction.stranded_at == place.heart
+    :whirlpool => correction.fix.mend is :swap(_)
+  }
+}
+
+// The sea is drawn at its darkest where twenty letters have gone.
+fn dark_plots_near(place: Vec2, soup: Bowl) -> Int {
+  plots = List.filled_by(grid.plot_count, plot => plot)
+  plots.count(plot => soup.rise(plot) <= -20 and (grid.center(plot) - place).length() < 5)
+}
+
+test "at any table and time, a place lists a word that made it, and a fjord's name is by a deep" {
+  set_time_limit(960s)
+  var dinner = Meal.new(each(143, 77, 1, 2, 3, 4))
+  sight = Viewport { width: 1280, height: 680 }
+  for minute in 1..=75 {
+    if minute % 10 == 0 {
+      dinner.take_dictation("verry untill seperate lovly tomorow freind")
+    }
+
+    dinner.advance(60)
+    for place in charted(dinner) {
+      expect chosen(place, dinner).latest.any(correction => made(correction, place))
+      if not place.landmark.name().ends_with("Fjord") { continue }
+      [label] = labels.arrange([place.landmark], sight) else panic("the whole bowl is in sight")
+      expect dark_plots_near(sight.place_at(label.x, label.y), dinner.country.bowl) >= 3
+    }
+  }
+
+  expect charted(dinner).any(place => place.landmark.name().ends_with("Fjord"))
+  expect charted(dinner).any(place => place.landmark.name().ends_with("Mountains"))
 }
