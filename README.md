@@ -5,7 +5,7 @@ A diner is writing an endless letter home in his alphabet soup, and the soup can
     stet run    # serves it at http://127.0.0.1:8080, for a browser that has WebGPU
 
 - **Write** a line of your own. He waits for you, and your spare letters raise a blue island in the south.
-- **Touch** any hill or bay, or choose it in the gazetteer, to see the words that made it.
+- **Touch** any spot to see the last words that shaped it. Choose a place in the gazetteer, and you're taken to one of its spots, and shown only that place's own words.
 - **Zoom** and drag, until you can read the letters that the land is made of.
 - **Boil** runs at 30 times the speed until the hour is up.
 - **Next diner** picks another seed. It's in the address, as in `?seed=143`, and decides his faults, his news and how the soup is served. A reload starts the meal again.
@@ -18,6 +18,7 @@ These are proved:
 - **Every hill and bay traces back to corrections.** Each pile holds just what it was served with, plus what the recorded corrections stranded there, less what they dug out, letter by letter (land/bowl.stet).
 - **The corrections are real.** Proofreading changes the bowl only for a word that isn't in the dictionary, which it mends into one that is (land/country.stet). The two words have the same letters, but for the one that's stranded and the one that's dug (spelling/mend.stet).
 - **The soup fixes only words that it's sure of.** It never touches a word that it knows. It's sure of any other just when the likely slips point to one word in its main list, and to no second one (spelling/speller.stet).
+- **A named place lists words that made it.** Its list is never empty, then or later, and each word on it dug or stranded the place's letter at that very spot. For your island it's a spare letter of yours, and for the whirlpool a swap (land/provenance.stet, land/chronicle.stet).
 - **The search for a missing letter finds the nearest shore that has it,** and finds none only if no shore does (land/shore.stet).
 
 These are only tested:
@@ -25,6 +26,7 @@ These are only tested:
 - That the soup does mend the usual slips, and never turns a word of the diner's into one that he didn't mean.
 - That it leaves alone some 6,000 more everyday words and first names, and the words of its main list with the endings -s, -ed, -ing, -er, -est, -less, -ful and -ness.
 - That a correction uses the shore that was found, where spare letters land, the names of places, and the parsley.
+- Which places are on the map, and their titles. A cove, bay or fjord is named only while a spot that it dug is a deep (12 letters lower than it was served) or an inlet (6 lower, with land on both sides). It takes a humbler title if less than half of what a title needs is missing from its deeps. That a fjord's name lies by dark water, and never on open shallows, is tested at six tables, each minute for 75 minutes.
 - That a seed gives the same country at any frame rate, and that words don't come up under each other.
 - That an hour moves over 20,000 letters, for three seeds, and that the letter is still going after six hours, for one.
 - All that the page shows. The tests look in the picture for the land, the sea, words, a traveling letter, hills, the fjord, the whirlpool, parsley and your island, and read the page's text. They use a GPU in software, so the frame rate on a real one hasn't been measured.

@@ -128,6 +128,7 @@ header h1 {
 .gazetteer .hint, .paper small { font-size: 13px; font-style: italic; color: var(--faded-ink); }
 
 .sounding { order: -2; }
+.sounding h3 { margin: 8px 0 0; font-size: 15px; font-style: italic; color: var(--faded-ink); }
 .sounding ol { margin: 6px 0; padding: 0; list-style: none; }
 .sounding b { color: var(--red-ink); }
 

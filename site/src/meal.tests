@@ -63,11 +63,13 @@ test "an hour moves tens of thousands of letters, and leaves a country" {
   expect records.stranded + records.quarried > 20_000
   expect meal.diner.lessons.size == 21
 
-  names = records.landmarks.map(place => place.name())
+  names = records.places(meal.country.bowl).map(place => place.name)
   expect names.any(name => name.ends_with("Mountains"))
   expect names.any(name => name.ends_with("Fjord"))
 
-  great = records.landmarks.filter(place => place.corrections >= 50).map(place => place.name())
+  great = records.landmarks
+    .filter(place => place.corrections >= 50)
+    .map(place => place.name(meal.country.bowl))
   expect Set.of(great).size == great.size
 }
 

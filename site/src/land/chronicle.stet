@@ -3,7 +3,7 @@ import shading { Vec2 }
 import ../spelling/alphabet { capitalized, text_of }
 import ./bowl { Bowl, Correction }
 import ./grid { Plot }
-import ./landmark { Kind, Landmark }
+import ./landmark { Kind, Landmark, Place }
 
 // A correction that's within this many plots of a landmark of its kind adds to that one.
 const landmark_reach: F32 = 13
@@ -26,40 +26,64 @@ pub type Chronicle {
 pub fn Chronicle.new() -> Chronicle { Chronicle { disturbed_at: List.filled(grid.plot_count, 0) } }
 
 pub fn Chronicle.note(edit self, correction: Correction, whirlpool: Vec2) {
+  // A place that has been chosen still has words to show, whatever happens to it afterward.
+  claim every place: Place {
+    if (old self).accounts_for(place) { @accounts_for(place) }
+  }
+
   if correction.stranded_at is some(plot) and correction.fix.spare() is some(letter) {
     @stranded += 1
     @disturbed_at[plot] = correction.second
     kind: Kind = if correction.writer == :guest { :guest_heap } else { :heap(letter) }
-    @credit(kind, grid.center(plot), correction)
+    @credit(kind, grid.center(plot), plot, correction)
   }
 
   if correction.quarried_at is some(plot) and correction.fix.missing() is some(letter) {
     @quarried += 1
     @disturbed_at[plot] = correction.second
-    @credit(:pit(letter), grid.center(plot), correction)
+    @credit(:pit(letter), grid.center(plot), plot, correction)
   }
 
   if correction.fix.mend is :swap(_) {
     @swaps += 1
-    @credit(:whirlpool, whirlpool, correction)
+    @credit(:whirlpool, whirlpool, grid.plot_at(whirlpool), correction)
   }
 }
 
-fn Chronicle.credit(edit self, kind: Kind, at: Vec2, correction: Correction) {
+fn Chronicle.credit(edit self, kind: Kind, at: Vec2, plot: Plot, correction: Correction) {
+  proved require kind.is_made_by(correction, plot)
+  claim every place: Place {
+    if (old self).accounts_for(place) { @accounts_for(place) }
+  }
+
   namesake = capitalized(text_of(correction.fix.written))
   id = @landmarks.find_where(
     other => other.kind == kind and (other.at - at).length() < landmark_reach
-  ) else {
-    @landmarks.push(Landmark { id: @landmarks.size, kind, namesake, at })
-    return
-  }
+  ) else @landmarks.size
+  if id == @landmarks.size { @landmarks.push(Landmark.new(kind, namesake, at)) }
 
   // If an older place already has its name, it tries the next word.
   is_taken = @landmarks[..id].any(older => older.namesake == @landmarks[id].namesake)
-  edit known = @landmarks[id]
-  if is_taken { known.namesake = namesake }
-  known.corrections += 1
-  known.at = known.at.mix(at, 1 / F32(known.corrections))
+  if is_taken { @landmarks[id].rename(namesake) }
+  @landmarks[id].add(correction, plot)
+}
+
+// The places on the map. The guest's own comes first, and then the others from the greatest down.
+pub fn Chronicle.places(self, soup: Bowl) -> List<Place> {
+  claim every place in result { @accounts_for(place) }
+
+  var places = List<Place>()
+  for id, known in @landmarks {
+    if known.on_map(id, soup) is some(place) { places.push(place) }
+  }
+
+  places.sorted_by(place => (place.kind != :guest_heap, -place.corrections))
+}
+
+// Whether it has one of a place's own corrections on record, at that place's heart.
+pub fn Chronicle.accounts_for(self, place: Place) -> Bool {
+  known = @landmarks.get(place.id) else return false
+  known.kind == place.kind and known.latest_at(place.heart).size > 0
 }
 
 // How thick the parsley is on a plot, from 0 to 1. It only grows on land that has been raised.

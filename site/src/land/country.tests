@@ -50,8 +50,8 @@ test "the guest's very first spare letter is dry land, on the guest's own shoal"
 }
 
 fn gazetteer(country: Country) -> List<Text> {
-  charted = country.chronicle.landmarks.filter(place => place.heart(country.bowl) is not none)
-  charted.map(place => "{place.name()}: {place.origin()}")
+  charted = country.chronicle.places(country.bowl).sorted_by(place => place.id)
+  charted.map(place => "{place.name}: {place.origin}")
 }
 
 test "a place is named for the first word that made it, once it's large enough" {

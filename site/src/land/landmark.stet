@@ -2,16 +2,115 @@
 // grander as it grows.
 import shading { Vec2, vec2 }
 import ../spelling/alphabet { Letter, capital }
-import ./bowl { Bowl }
+import ./bowl { Bowl, Correction }
 import ./grid { Plot }
+import ./provenance { most_listed }
+import ./shore
 
 pub type Kind = heap(Letter) | pit(Letter) | whirlpool | guest_heap
 
-// `at` is the average of the places that its `corrections` have touched.
-pub data Landmark { key id: Int, kind: Kind, namesake: Text, at: Vec2, corrections: Int = 1 }
+// Whether a correction did at a plot what the gazetteer says of this kind of place.
+pub spec fn Kind.is_made_by(self, correction: Correction, plot: Plot) -> Bool {
+  match self {
+    :heap(letter) => correction.stranded_at == plot and correction.fix.spare() == letter
+    :pit(letter) => correction.quarried_at == plot and correction.fix.missing() == letter
+    :whirlpool => correction.fix.mend is :swap(_)
+    :guest_heap => correction.stranded_at == plot and correction.writer == :guest
+  }
+}
 
-pub fn Landmark.name(self) -> Text {
-  "{if @kind == :guest_heap { "Your" } else { @namesake }} {title(@kind, @corrections)}"
+// How many of a landmark's corrections have touched one plot, and the last few, newest first.
+data Site { count: Int, latest: List<Correction> }
+
+// `at` is the average of the places that its `corrections` have touched.
+pub type Landmark {
+  pub readonly kind: Kind,
+  pub readonly namesake: Text,
+  pub readonly at: Vec2,
+  pub readonly corrections: Int = 0,
+  sites: Map<Plot, Site> = Map(),
+}
+  claim every plot, site in @sites {
+    site.latest.size > 0 and every correction in site.latest { @kind.is_made_by(correction, plot) }
+  }
+
+// A landmark as the map has it. Choosing it leads to its `heart`.
+pub data Place {
+  key id: Size,
+  kind: Kind,
+  name: Text,
+  origin: Text,
+  corrections: Int,
+  name_at: Vec2,
+  heart: Plot,
+}
+
+pub fn Landmark.new(kind: Kind, namesake: Str, at: Vec2) -> Landmark {
+  Landmark { kind, namesake, at }
+}
+
+pub fn Landmark.rename(edit self, namesake: Str) { @namesake = namesake }
+
+pub fn Landmark.add(edit self, correction: Correction, plot: Plot) {
+  proved require @kind.is_made_by(correction, plot)
+
+  edit site = @sites.get_or_insert(plot, Site { count: 0, latest: [] })
+  site.count += 1
+  site.latest.insert(0, correction)
+  site.latest.truncate(most_listed)
+  @corrections += 1
+  if @kind != :whirlpool { @at = @at.mix(grid.center(plot), 1 / F32(@corrections)) }
+}
+
+// The last few of its own corrections that touched a plot, newest first.
+pub fn Landmark.latest_at(self, plot: Plot) -> List<Correction> {
+  site = @sites.get(plot) else return []
+  site.latest
+}
+
+// This is none until it's large enough to earn its name, and again once nothing of it shows.
+pub fn Landmark.on_map(self, id: Size, soup: Bowl) -> Place? {
+  claim if result is some(place) {
+    place.id == id and place.kind == @kind and @latest_at(place.heart).size > 0
+  }
+
+  if @corrections < 12 and @kind != :guest_heap { return none }
+  heart = try @heart(soup)
+  Place {
+    id,
+    kind: @kind,
+    name: @name(soup),
+    origin: @origin(),
+    corrections: @corrections,
+    name_at: @name_at(heart, soup),
+    heart,
+  }
+}
+
+// A name goes a little to the south, so as not to hide what it names.
+fn Landmark.name_at(self, heart: Plot, soup: Bowl) -> Vec2 {
+  south = vec2(0, 3.5)
+  if @kind is not :pit(_) { return @at + south }
+
+  // Digging follows a coast, so its average may be far from the hole. A pit's name goes by its
+  // heart instead, and keeps off the open shallows.
+  hole = grid.center(heart)
+  [hole + south, hole - south].first_where(place => {
+    plot = grid.plot_at(place)
+    soup.is_dry(plot) or shore.is_deep(soup, plot)
+  }) else hole
+}
+
+pub fn Landmark.name(self, soup: Bowl) -> Text {
+  "{if @kind == :guest_heap { "Your" } else { @namesake }} {title(@kind, @standing(soup))}"
+}
+
+// How many corrections count toward its title. Letters that were scraped from a coast or a hill
+// leave no hole, so at least half of a pit's have to be missing from deep water.
+fn Landmark.standing(self, soup: Bowl) -> Int {
+  if @kind is not :pit(_) { return @corrections }
+  deeps = @sites.keys().filter(plot => shore.is_deep(soup, plot))
+  min(@corrections, 2 * deeps.sum(plot => @depth_at(plot, soup)))
 }
 
 table title(kind: Kind, corrections: Int) -> Str {
@@ -31,7 +130,7 @@ table title(kind: Kind, corrections: Int) -> Str {
   :guest_heap | _         => "Kingdom"
 }
 
-pub fn Landmark.origin(self) -> Text {
+fn Landmark.origin(self) -> Text {
   match @kind {
     :heap(letter) => "{@corrections.with_noun(capital(letter), "{capital(letter)}s")} stranded"
     :pit(letter) => "{@corrections.with_noun(capital(letter), "{capital(letter)}s")} dug out"
@@ -40,13 +139,24 @@ pub fn Landmark.origin(self) -> Text {
   }
 }
 
-// The plot where it shows best, such as its summit. That's none until it's large enough to earn its
-// name, and again if it has been dug away or buried.
-pub fn Landmark.heart(self, soup: Bowl) -> Plot? {
-  if @corrections < 12 and @kind != :guest_heap { return none }
-  if @kind == :whirlpool { return grid.plot_at(@at) }
-  nearby = List.filled_by(81, k => grid.plot_at(@at + vec2(F32(k % 9), F32(k / 9)) - 4))
-  nearby.filter(plot => @shows_at(plot, soup)).max_by(plot => soup.rise(plot).abs())
+// The plot where it shows best, such as its summit, of those that its own corrections touched.
+fn Landmark.heart(self, soup: Bowl) -> Plot? {
+  showing = @sites.keys().filter(plot => @shows_at(plot, soup))
+  if @kind is not :pit(_) { return showing.max_by(plot => soup.rise(plot)) }
+
+  // For a pit, that's one that it dug deep, in a stretch of deep water, and near its middle.
+  showing.min_by(
+    plot => (
+      @depth_at(plot, soup) < shore.least_deep,
+      grid.neighbors(plot).count(near => shore.is_deep(soup, near)) < 2,
+      grid.distance_squared(plot, grid.plot_at(@at)),
+    )
+  )
+}
+
+// How many letters a pit has taken from a plot, as far as they haven't been made good.
+fn Landmark.depth_at(self, plot: Plot, soup: Bowl) -> Int {
+  min(@sites.get(plot)?.count else 0, -soup.rise(plot))
 }
 
 // Mountains that have been quarried down to a shoal are no longer mountains.
@@ -54,10 +164,17 @@ fn Landmark.least_height(self) -> Int { min(@corrections / 100 - 1, 5) }
 
 fn Landmark.shows_at(self, plot: Plot, soup: Bowl) -> Bool {
   match @kind {
-    :heap(letter) => soup.rise(plot) > 0
+    :heap(letter) => @is_central(plot)
+      and soup.rise(plot) > 0
       and soup.piles[plot].last() == letter
       and soup.height(plot) >= @least_height()
-    :pit(_) => soup.rise(plot) <= -6 and not soup.is_dry(plot)
-    else => soup.rise(plot) > 0
+    :guest_heap => @is_central(plot) and soup.rise(plot) > 0
+    :pit(_) => shore.is_deep(soup, plot) or shore.is_inlet(soup, plot)
+    :whirlpool => true
   }
+}
+
+fn Landmark.is_central(self, plot: Plot) -> Bool {
+  offset = (grid.center(plot) - @at).abs()
+  max(offset.x, offset.y) <= 4.5
 }

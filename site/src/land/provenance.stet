@@ -2,8 +2,9 @@
 import ./bowl { Correction }
 import ./country { Country }
 import ./grid { Plot }
+import ./landmark { Place }
 
-const most_listed = 6
+pub const most_listed = 6
 const whirlpool_reach: F32 = 4
 
 // `swapped` counts the pairs that have gone round the whirlpool, if the plot is in it. `latest`
@@ -33,4 +34,14 @@ pub fn Provenance.of(plot: Plot, land: Country) -> Provenance {
     swapped: found.count(one => one.fix.mend is :swap(_)),
     latest: found[max(found.size - most_listed, 0)..].reversed(),
   }
+}
+
+// The heart of a named place. Its counts are the plot's, but it lists only the place's own words.
+pub fn Provenance.of_place(place: Place, land: Country) -> Provenance {
+  require land.chronicle.accounts_for(place)
+  claim result.latest.size > 0
+  claim every correction in result.latest { place.kind.is_made_by(correction, place.heart) }
+
+  latest = land.chronicle.landmarks[place.id].latest_at(place.heart)
+  Provenance { ..Provenance.of(place.heart, land), latest }
 }

@@ -1,7 +1,25 @@
-// Where a missing letter is quarried.
+// Where a missing letter is quarried, and the marks that quarrying leaves.
+import shading { Vec2, vec2 }
 import ../spelling/alphabet { Letter }
 import ./bowl { Bowl }
 import ./grid { Plot, distance_squared }
+
+// The sea is plainly darker where this many letters have gone, and half as many can notch a coast.
+pub const least_deep = 12
+
+pub fn is_deep(soup: Bowl, plot: Plot) -> Bool { soup.rise(plot) <= -least_deep }
+
+// Whether the sea has been let in here, with land close by on both sides.
+pub fn is_inlet(soup: Bowl, plot: Plot) -> Bool {
+  if soup.is_dry(plot) or soup.rise(plot) > -least_deep / 2 { return false }
+  [vec2(1, 0), vec2(0, 1)].any(
+    step => is_land_ahead(soup, plot, step) and is_land_ahead(soup, plot, -step)
+  )
+}
+
+fn is_land_ahead(soup: Bowl, plot: Plot, step: Vec2) -> Bool {
+  [step, step * 2].any(offset => soup.is_dry(grid.plot_at(grid.center(plot) + offset)))
+}
 
 // A shore is either side of the waterline, so a bay gets deeper as well as longer.
 pub fn is_shore(soup: Bowl, plot: Plot) -> Bool {

@@ -9,7 +9,7 @@ import ./viewport
 
 pub view Chart() {
   var pointers = gestures.Pointers.new()
-  live names = labels.arrange(session.news.places.map(place => place.landmark), session.sight)
+  live names = labels.arrange(session.news.places, session.sight)
 
   fn zoom_by(scale: F64) {
     session.look(Motion { x: session.sight.width / 2, y: session.sight.height / 2, scale })

@@ -13,9 +13,9 @@ pub view Gazetteer() {
   <section class="paper gazetteer">
     <h2>"Gazetteer"</h2>
     if @places.is_empty() { <p>"Nothing has earned a name yet. Give him a minute."</p> }
-    for place in @places[..min(@places.size, most_listed)] key place.landmark.id {
-      <button class="plain" on.click={session.visit(place.heart)}>
-        <span>{place.landmark.name()}</span>" "<small>{place.landmark.origin()}</small>
+    for place in @places[..min(@places.size, most_listed)] {
+      <button class="plain" on.click={session.visit(place)}>
+        <span>{place.name}</span>" "<small>{place.origin}</small>
       </button>
     }
     <p class="totals">
@@ -29,6 +29,7 @@ pub view Sounding(found: Provenance) {
   <section class="paper sounding">
     <h2>{altitude(found.height)}</h2>
     <p>{account(found)}</p>
+    if session.visited is some(place) { <h3>"Words that made {place.name}"</h3> }
     <ol>
       for position, correction in found.latest key position { <Entry correction={correction}/> }
     </ol>

@@ -63,7 +63,8 @@ fn boil(tab: BrowserTab, time: Duration) {
 
 test "each place in the gazetteer, when it's chosen, lists a word that made it" {
   set_time_limit(960s)
-  tab = open_tab("/?seed={each(143, 77)}")
+  (seed, great_fjord) = each((143, "Dearst Fjord"), (77, "Mothr Fjord"))
+  tab = open_tab("/?seed={seed}")
   tab.set_frame_rate(4)
   for time in [10m, 50m] {
     boil(tab, time)
@@ -73,7 +74,34 @@ test "each place in the gazetteer, when it's chosen, lists a word that made it" 
       tab.click("{name} {origins[k]}")
       wait(500ms)
       expect tab.texts(css(".sounding li")).any(line => bears_out(line, origins[k]))
+      expect tab.texts(css(".sounding h3")) == ["Words that made {name}"]
       tab.click("Close")
     }
   }
+
+  tab.click("Show all")
+  expect tab.texts(css(".place")).has(great_fjord)
+  expect tab.texts(css(".gazetteer button span")).has(great_fjord)
+}
+
+test "a chosen place is forgotten on a touch elsewhere, or when the next diner comes" {
+  set_time_limit(240s)
+  tab = open_tab("/")
+  tab.resize(1100, 580)
+  tab.set_frame_rate(4)
+  tab.type("Add a line of your own", "verry ")
+  wait(2s)
+  tab.click(css(".gazetteer button"))
+  wait(1s)
+  expect tab.is_visible("Words that made Your Rock")
+  if each(true, false) {
+    tab.click("Next diner")
+  } else {
+    tab.point_at(css("canvas"), 550, 100)
+    tab.pointer_down()
+    tab.pointer_up()
+  }
+
+  wait(1s)
+  expect not tab.is_visible("Words that made Your Rock")
 }

@@ -1,6 +1,5 @@
 // Where the names go on the map.
-import shading
-import ../land/landmark { Landmark }
+import ../land/landmark { Place }
 import ./viewport { Viewport }
 
 // About how much room a name needs, in pixels, with a margin so that the map isn't smothered.
@@ -10,18 +9,16 @@ const most_labels = 8
 
 pub data Label { key id: Int, name: Text, x: F64, y: F64, is_water: Bool }
 
-// The landmarks come in order of importance, and one that would crowd an earlier one is left out.
+// The places come in order of importance, and one that would crowd an earlier one is left out.
 // So zooming in brings out the lesser names.
-pub fn arrange(landmarks: [Landmark], sight: Viewport) -> List<Label> {
+pub fn arrange(places: [Place], sight: Viewport) -> List<Label> {
   var labels = List<Label>()
-  for place in landmarks {
+  for place in places {
     if labels.size == most_labels { break }
-
-    // A name goes a little to the south, so as not to hide what it names.
-    (x, y) = sight.pixel_of(place.at + shading.vec2(0, 3.5))
+    (x, y) = sight.pixel_of(place.name_at)
     label = Label {
       id: place.id,
-      name: place.name(),
+      name: place.name,
       x,
       y,
       is_water: place.kind is :pit(_) | :whirlpool,

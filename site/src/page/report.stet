@@ -1,14 +1,10 @@
 // The small part of a meal that the page's text is drawn from.
 import ../diner/diner { Lesson }
 import ../diner/habit { Habit }
-import ../land/grid { Plot }
-import ../land/landmark { Landmark }
+import ../land/landmark { Place }
 import ../meal { Floater, Meal }
 import ../spelling/alphabet { capital, text_of }
 import ../spelling/mend { Fix }
-
-// A landmark that's on the map, and the plot where it shows best.
-pub data Place { landmark: Landmark, heart: Plot }
 
 pub data Report {
   seconds: Int = 0,
@@ -27,23 +23,13 @@ pub fn Report.of(dinner: Meal) -> Report {
     excerpt: dinner.excerpt.words,
     habits: dinner.diner.habits,
     lesson: dinner.diner.lessons.last(),
-    places: charted(dinner),
+    places: dinner.country.chronicle.places(dinner.country.bowl),
     stranded: dinner.country.chronicle.stranded,
     quarried: dinner.country.chronicle.quarried,
   }
 
   if dinner.last_guest_word is some(word) { report.remark = remark_on(word) }
   report
-}
-
-// The guest's own island comes first, and then the others from the greatest down.
-fn charted(dinner: Meal) -> List<Place> {
-  all = dinner.country.chronicle.landmarks.filter_map(place => Place {
-    landmark: place,
-    heart: try place.heart(dinner.country.bowl),
-  })
-
-  all.sorted_by(place => (place.landmark.kind != :guest_heap, -place.landmark.corrections))
 }
 
 // What the soup has to say to the guest.

@@ -1,11 +1,14 @@
 import shading { Vec2 }
 import ../land/bowl { Bowl, Correction }
+import ../land/grid
 import ../land/provenance { Provenance }
 import ./labels
 import ./viewport { Viewport }
 
 // What the page shows when a place is chosen.
-fn chosen(place: Place, dinner: Meal) -> Provenance { Provenance.of(place.heart, dinner.country) }
+fn chosen(place: Place, dinner: Meal) -> Provenance { Provenance.of_place(place, dinner.country) }
+
+fn charted(dinner: Meal) -> List<Place> { Report.of(dinner).places }
 
 test "at table 77 at the hour, each bay lists a word that lacked its letter" {
   set_time_limit(240s)
@@ -13,10 +16,10 @@ test "at table 77 at the hour, each bay lists a word that lacked its letter" {
   dinner.advance(3600)
   var bays = 0, strangers = List<Text>()
   for place in charted(dinner) {
-    :pit(letter) = place.landmark.kind else continue
+    :pit(letter) = place.kind else continue
     bays += 1
     if not chosen(place, dinner).latest.any(one => one.fix.missing() == letter) {
-      strangers.push(place.landmark.name())
+      strangers.push(place.name)
     }
   }
 
@@ -27,13 +30,13 @@ test "at table 77 at the hour, the Es that were dug from a heap of Es have left 
   set_time_limit(240s)
   var dinner = Meal.new(77)
   dinner.advance(3600)
-  names = charted(dinner).map(place => place.landmark.name())
+  names = charted(dinner).map(place => place.name)
   expect names.filter(name => name.ends_with("Fjord")) == ["Mothr Fjord", "Confiscatd Fjord"]
 }
 
 // Whether a correction did what the gazetteer says of a place, at the spot that it leads to.
 fn made(correction: Correction, place: Place) -> Bool {
-  match place.landmark.kind {
+  match place.kind {
     :pit(letter) => correction.fix.missing() == letter and correction.quarried_at == place.heart
     :heap(letter) => correction.fix.spare() == letter and correction.stranded_at == place.heart
     :guest_heap => correction.writer == :guest and correction.stranded_at == place.heart
@@ -59,12 +62,30 @@ test "at any table and time, a place lists a word that made it, and a fjord's na
     dinner.advance(60)
     for place in charted(dinner) {
       expect chosen(place, dinner).latest.any(correction => made(correction, place))
-      if not place.landmark.name().ends_with("Fjord") { continue }
-      [label] = labels.arrange([place.landmark], sight) else panic("the whole bowl is in sight")
-      expect dark_plots_near(sight.place_at(label.x, label.y), dinner.country.bowl) >= 3
+      if not place.name.ends_with("Fjord") { continue }
+      [label] = labels.arrange([place], sight) else panic("the whole bowl is in sight")
+
+      // A name may lie on the line between two plots, so this looks a pixel below it.
+      (soup, name_at) = (dinner.country.bowl, sight.place_at(label.x, label.y + 1))
+      expect dark_plots_near(name_at, soup) >= 3
+      expect soup.is_dry(grid.plot_at(name_at)) or soup.rise(grid.plot_at(name_at)) <= -12
     }
   }
 
-  expect charted(dinner).any(place => place.landmark.name().ends_with("Fjord"))
-  expect charted(dinner).any(place => place.landmark.name().ends_with("Mountains"))
+  expect charted(dinner).any(place => place.name.ends_with("Fjord"))
+  expect charted(dinner).any(place => place.name.ends_with("Mountains"))
+}
+
+test "a place that was chosen early on still lists only its own words at the hour" {
+  set_time_limit(240s)
+  var dinner = Meal.new(77)
+  dinner.advance(300)
+  early = charted(dinner)
+  dinner.advance(3300)
+  expect early.size > 7
+  for place in early {
+    (found, by_hand) = (chosen(place, dinner), Provenance.of(place.heart, dinner.country))
+    expect found.latest.size > 0 and found.latest.all(correction => made(correction, place))
+    expect Provenance { ..found, latest: by_hand.latest } == by_hand
+  }
 }

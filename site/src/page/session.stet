@@ -5,6 +5,7 @@ import graphics
 import router
 import extra/gestures { Motion }
 import ../land/grid { Plot }
+import ../land/landmark { Place }
 import ../land/provenance { Provenance }
 import ../meal { Meal }
 import ../paint/painter { Painter }
@@ -25,6 +26,7 @@ pub var pace = Pace.normal
 pub var news = Report {}
 pub var sight = Viewport {}
 pub var pinned: Plot? = none
+pub var visited: Place? = none  // This is none if the pin was put in by hand.
 pub var sounding: Provenance? = none
 pub var has_gpu: Bool? = none
 
@@ -38,13 +40,13 @@ pub fn draw_on(canvas: HTMLCanvasElement) { @screen = canvas }
 
 pub fn look(motion: Motion) { @sight.follow(motion) }
 
-pub fn pin(plot: Plot) { @pinned = plot }
+pub fn pin(plot: Plot) { (@pinned, @visited) = (plot, none) }
 
-pub fn unpin() { (@pinned, @sounding) = (none, none) }
+pub fn unpin() { (@pinned, @visited, @sounding) = (none, none, none) }
 
-pub fn visit(plot: Plot) {
-  pin(plot)
-  @sight.close_in_on(grid.center(plot))
+pub fn visit(place: Place) {
+  (@pinned, @visited) = (place.heart, place)
+  @sight.close_in_on(grid.center(place.heart))
 }
 
 pub fn set_pace(chosen: Pace) { @pace = chosen }
@@ -76,6 +78,7 @@ task play {
   restart on @seed
 
   @pace = :normal
+  @news = Report {}
   @sight = Viewport { width: @sight.width, height: @sight.height }
   unpin()
 
@@ -92,7 +95,7 @@ task play {
     ripple_time += seconds * min(@pace.speed, 3)
     if now - reported_at >= 200 {
       @news = Report.of(dinner)
-      @sounding = @pinned.map(plot => Provenance.of(plot, dinner.country))
+      @sounding = sound(dinner)
       reported_at = now
     }
 
@@ -110,6 +113,11 @@ fn move_on(edit dinner: Meal, seconds: F64) {
 
   // The soup comes off the boil on the hour, so that it doesn't race on with nobody watching.
   if (dinner.seconds / 3600).floor() > hour { @pace = :normal }
+}
+
+fn sound(dinner: Meal) -> Provenance? {
+  if @visited is some(place) { return Provenance.of_place(place, dinner.country) }
+  Provenance.of(try @pinned, dinner.country)
 }
 
 fn measure(canvas: HTMLCanvasElement) {

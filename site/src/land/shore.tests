@@ -1,0 +1,23 @@
+import ../spelling/alphabet { word_of }
+import ../spelling/mend { Fix }
+import ./bowl { Correction }
+
+// A flat bank of Es fills the top seven rows, and some of its plots have lost `depth` letters.
+fn dug_bank(plots: [Plot], depth: Int) -> Bowl {
+  piles =
+    List.filled_by(grid.plot_count, plot => word_of("e".repeat(if plot < 700 { 27 } else { 0 })))
+  var soup = Bowl.serve(piles) else panic("there are enough")
+  fix = Fix { written: word_of("lovly"), mend: :insert(3, 'e') }
+  for plot in plots {
+    correction = Correction { fix, writer: :diner, second: 0, stranded_at: none, quarried_at: plot }
+    for _ in 0..depth { expect soup.correct(correction) }
+  }
+
+  soup
+}
+
+test "a notch in a coast is an inlet, until the land beside it is worn away" {
+  expect is_inlet(dug_bank([650], 6), 650)
+  expect not is_inlet(dug_bank([650], 5), 650)
+  expect not is_inlet(dug_bank([650, 651, 652], 6), 650)
+}
