@@ -1,5 +1,5 @@
 import shading { Vec2, direction, vec2 }
-import test_tabs { open_tab, wait }
+import test_tabs { css, open_tab, wait }
 import ./land/grid { Plot }
 import ./land/serving { guest_shoal }
 import ./looking {
@@ -94,4 +94,20 @@ test "the guest's spare letters raise a blue island, which outlasts the loss of 
 test "without a GPU, the page says what it needs" {
   set_time_limit(240s)
   expect open_tab("/").is_visible("This page needs WebGPU.")
+}
+
+// Anything can be dragged behind the text, from the dark cloth to the white rim. A test can't read
+// the colors of what lies over the canvas, so this goes by the classes that have a background.
+test "the title and all other writing have a paper or a ribbon behind them" {
+  set_time_limit(240s)
+  tab = open_tab("/")
+  tab.resize(1280, 680)
+  tab.set_frame_rate(4)
+  tab.type("Add a line of your own", "verry ")
+  wait(2s)
+  if each(false, true) { tab.click(css(".gazetteer button")) }
+  wait(1s)
+  writing = ":is(h1, h2, h3, p, li, label, small, span, a, button)"
+  expect tab.texts(css("{writing}:not(.paper, .paper *, .place, .zoom *)")) == []
+  expect tab.texts(css(".paper h1")) == ["Islands of Bad Spelling"]
 }
