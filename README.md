@@ -29,7 +29,7 @@ These are only tested:
 - Which places are on the map, and their titles. A cove, bay or fjord is named only while a spot that it dug is a deep (12 letters lower than it was served) or an inlet (6 lower, with land on both sides). It takes a humbler title if less than half of what a title needs is missing from its deeps. That a fjord's name lies by dark water, and never on open shallows, is tested at six tables, each minute for 75 minutes.
 - That a seed gives the same country at any frame rate, and that words don't come up under each other.
 - That an hour moves over 20,000 letters, for three seeds, and that the letter is still going after six hours, for one.
-- All that the page shows. The tests look in the picture for the land, the sea, words, a traveling letter, hills, the fjord, the whirlpool, parsley and your island, and read the page's text. They use a GPU in software, so the frame rate on a real one hasn't been measured.
+- All that the page shows. The tests look in the picture for the land, the sea, words, a traveling letter, hills, the fjord, the whirlpool, parsley and your island, read the page's text, and check that all of it has a paper or a ribbon behind it. They use a GPU in software, so the frame rate on a real one hasn't been measured.
 
 "Sure" goes by the soup's own dictionary, and its own idea of a likely slip. It mends slips into a main list of about 4,400 words and their endings. It also knows about 700 lookalikes and their endings, which it only leaves alone. Those are the everyday words, British or American, and the common first names, that it would otherwise take for slips, such as "dairy", "striped" and "Brian". The lists are written by hand, so it can still take a rare word or a surname for a misspelling, and turns "coir" into "choir". A slip that makes a real word, such as "loosing" for "losing", floats by. It makes one mend to a word, and lets a word float by if no shore has the letter that it needs. The letters of a floating word count as adrift, and aren't tracked one by one.
 

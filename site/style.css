@@ -10,9 +10,10 @@
   --faded-ink: #74593c;
   --red-ink: #b42610;
   --blue-ink: #27468c;
+  --navy: #132a3d;
 }
 
-body { margin: 0; background: #132a3d; font-size: 15px; line-height: 1.35; }
+body { margin: 0; background: var(--navy); font-size: 15px; line-height: 1.35; }
 main.light {
   display: flex;
   flex-direction: column;
@@ -81,10 +82,10 @@ h1, h2, p { margin: 0; }
 }
 .paper h2 { margin-bottom: 6px; }
 
-header { color: var(--paper); text-shadow: 0 1px 5px #000; }
+header.paper { padding-block: 8px; color: var(--paper); background: var(--navy); }
 header h1 {
   margin-bottom: 6px;
-  font-size: 34px;
+  font-size: 28px;
   font-style: italic;
   font-weight: normal;
   line-height: 1;

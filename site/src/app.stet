@@ -9,7 +9,7 @@ view Page() {
   <main class="light">
     <Chart/>
     <div class="papers left">
-      <header>
+      <header class="paper">
         <h1>"Islands of Bad Spelling"</h1>
         <p>"A diner is writing home in his soup, and the soup can’t help correcting him."</p>
       </header>

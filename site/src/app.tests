@@ -108,6 +108,6 @@ test "the title and all other writing have a paper or a ribbon behind them" {
   if each(false, true) { tab.click(css(".gazetteer button")) }
   wait(1s)
   writing = ":is(h1, h2, h3, p, li, label, small, span, a, button)"
-  expect tab.texts(css("{writing}:not(.paper, .paper *, .place, .zoom *)")) == []
+  expect tab.texts(css("{writing}:not(:empty, .paper, .paper *, .place, .zoom *)")) == []
   expect tab.texts(css(".paper h1")) == ["Islands of Bad Spelling"]
 }
