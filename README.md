@@ -24,8 +24,8 @@ These are proved:
 These are only tested:
 
 - That the soup does mend the usual slips, and never turns a word of the diner's into one that he didn't mean.
-- That it leaves alone some 6,000 more everyday words and first names, and the words of its main list with the endings -s, -ed, -ing, -er, -est, -less, -ful and -ness.
-- That a correction uses the shore that was found, where spare letters land, the names of places, and the parsley.
+- That it leaves alone some 6,000 more everyday words and first names, and the real words that its main list's nouns, verbs and adjectives make with -s, -ed, -ing, -er, -est, -less, -ful and -ness.
+- That a correction uses the shore that was found, that a place's words are among the bowl's recorded corrections, where spare letters land, the names of places, and the parsley.
 - Which places are on the map, and their titles. A cove, bay or fjord is named only while a spot that it dug is a deep (12 letters lower than it was served) or an inlet (6 lower, with land on both sides). It takes a humbler title if less than half of what a title needs is missing from its deeps. That a fjord's name lies by dark water, and never on open shallows, is tested at six tables, each minute for 75 minutes.
 - That a seed gives the same country at any frame rate, and that words don't come up under each other.
 - That an hour moves over 20,000 letters, for three seeds, and that the letter is still going after six hours, for one.
