@@ -4,7 +4,7 @@ import shading { Vec2 }
 import ../spelling/alphabet { Word }
 import ../spelling/dictionary { Dictionary }
 import ../spelling/mend { Fix }
-import ../spelling/speller
+import ../spelling/speller { is_sure_of }
 import ./bowl { Bowl, Correction, Writer }
 import ./chronicle { Chronicle }
 import ./grid { Plot }
@@ -23,6 +23,13 @@ pub type Country {
   ranges: Ranges,
   rng: Rng,
 }
+  // The soup was sure of every correction on record.
+  claim every correction in @bowl.corrections { is_sure_of(correction.fix, @dictionary) }
+  // Whatever counts as a likely slip, no known word is changed, and none is mended into a
+  // lookalike.
+  claim every correction in @bowl.corrections {
+    not @dictionary.knows(correction.fix.written) and @dictionary.suggests(correction.fix.mended())
+  }
 
 pub fn Country.new(take rng: Rng) -> Country {
   layout = Layout.new(edit rng)
@@ -51,13 +58,15 @@ pub fn Country.proofread(
   writer: Writer,
   second: Int,
 ) -> Outcome {
-  // The land only changes for a word that isn't in the dictionary, and then that word is mended
-  // into one that is.
+  // The land only changes for a word that has just one likely meaning, and then that word is mended
+  // into one that the dictionary suggests.
   claim match result {
     :corrected(correction) => @bowl.corrections == old @bowl.corrections + [correction]
       and correction.fix.written == word
-      and not @dictionary.knows(word)
-      and @dictionary.knows(correction.fix.mended())
+      and correction.writer == writer
+      and correction.second == second
+      and is_sure_of(correction.fix, @dictionary)
+      and @dictionary.suggests(correction.fix.mended())
     else => identical(@bowl, old @bowl)
   }
 

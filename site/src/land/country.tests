@@ -109,3 +109,11 @@ test "mountains come off the map once they've been quarried away" {
   while write(edit country, "lovly") is :corrected(_) {}
   expect not gazetteer(country).any(entry => entry.starts_with("Gardene"))
 }
+
+test "a slip that points to a lookalike, or to two words, moves no letter" {
+  var country = Country.new(random.new(1))
+  expect write(edit country, "dairy") == :right
+  expect write(edit country, "dairry") == :unsure
+  expect write(edit country, "quiete") == :unsure  // It could be "quiet" or "quite".
+  expect country.bowl.corrections == []
+}

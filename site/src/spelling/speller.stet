@@ -6,16 +6,21 @@ import ./mend { Fix, Mend }
 
 pub type Verdict = right | unsure | wrong(Fix)
 
+// The word isn't known, a likely slip explains it, and no likely slip points to a different word.
+pub spec fn is_sure_of(fix: Fix, dictionary: Dictionary) -> Bool {
+  not dictionary.knows(fix.written)
+    and explains(fix.mend, fix.written, dictionary)
+    and every other: Mend {
+      if explains(other, fix.written, dictionary) { other.applied_to(fix.written) == fix.mended() }
+    }
+}
+
 pub fn judge(written: Word, dictionary: Dictionary) -> Verdict {
   // A word that it knows is never touched.
   claim (result is :right) == dictionary.knows(written)
 
   // A fix makes a word that the dictionary suggests, and no likely slip points to a different one.
-  claim if result is :wrong(fix) {
-    fix.written == written and explains(fix.mend, written, dictionary) and every other: Mend {
-      if explains(other, written, dictionary) { other.applied_to(written) == fix.mended() }
-    }
-  }
+  claim if result is :wrong(fix) { fix.written == written and is_sure_of(fix, dictionary) }
 
   // It's only unsure if no likely slip explains the word, or if two of them disagree.
   claim if result is :unsure {
