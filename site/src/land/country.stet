@@ -70,6 +70,12 @@ pub fn Country.proofread(
     else => identical(@bowl, old @bowl)
   }
 
+  // A missing letter comes from the nearest shore that had it.
+  claim if result is :corrected(correction) and correction.fix.missing() is some(letter) {
+    correction.quarried_at is some(quarry)
+      and shore.is_nearest_with(quarry, letter, grid.plot_at(place), old @bowl)
+  }
+
   match speller.judge(word, @dictionary) {
     :right => :right
     :unsure => :unsure

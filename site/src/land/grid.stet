@@ -26,6 +26,10 @@ pub fn distance_squared(from: Plot, to: Plot) -> Int {
 
 // At the grid's edge, a plot stands in for the neighbor that it lacks.
 pub fn neighbors(plot: Plot) -> [Plot; 4] {
+  claim every other: Plot {
+    (other != plot and result.has(other)) == (distance_squared(plot, other) == 1)
+  }
+
   [
     if plot % side > 0 { plot - 1 } else { plot },
     if plot % side < side - 1 { plot + 1 } else { plot },
@@ -37,3 +41,4 @@ pub fn neighbors(plot: Plot) -> [Plot; 4] {
 test "a plot's center is in that plot" (plot: Plot) { expect plot_at(center(plot)) == plot }
 
 expect neighbors(205) == [204, 206, 105, 305] and neighbors(99) == [98, 99, 99, 199]
+expect distance_squared(205, 608) == 25 and distance_squared(99, 100) == 99 * 99 + 1

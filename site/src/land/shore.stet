@@ -23,17 +23,30 @@ fn is_land_ahead(soup: Bowl, plot: Plot, step: Vec2) -> Bool {
 
 // A shore is either side of the waterline, so a bay gets deeper as well as longer.
 pub fn is_shore(soup: Bowl, plot: Plot) -> Bool {
+  claim result == any other: Plot {
+    distance_squared(plot, other) == 1 and soup.is_dry(other) != soup.is_dry(plot)
+  }
+
   grid.neighbors(plot).any(neighbor => soup.is_dry(neighbor) != soup.is_dry(plot))
+}
+
+pub spec fn is_on_a_shore(letter: Letter, soup: Bowl) -> Bool {
+  any plot: Plot { is_shore(soup, plot) and soup.piles[plot].has(letter) }
+}
+
+// Whether `found` is a shore that has the letter, and no other such shore is nearer to `from`.
+pub spec fn is_nearest_with(found: Plot, letter: Letter, from: Plot, soup: Bowl) -> Bool {
+  is_shore(soup, found) and soup.piles[found].has(letter) and every plot: Plot {
+    if is_shore(soup, plot) and soup.piles[plot].has(letter) {
+      distance_squared(from, found) <= distance_squared(from, plot)
+    }
+  }
 }
 
 // The nearest shore that has the letter, or none if no shore has it.
 pub fn nearest_with(letter: Letter, from: Plot, soup: Bowl) -> Plot? {
-  claim if result is some(found) { is_shore(soup, found) and soup.piles[found].has(letter) }
-  claim every plot: Plot {
-    if is_shore(soup, plot) and soup.piles[plot].has(letter) {
-      result is some(found) and distance_squared(from, found) <= distance_squared(from, plot)
-    }
-  }
+  claim (result is not none) == is_on_a_shore(letter, soup)
+  claim if result is some(found) { is_nearest_with(found, letter, from, soup) }
 
   var nearest: Plot? = none
   for plot in 0..grid.plot_count {
