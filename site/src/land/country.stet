@@ -1,7 +1,7 @@
 // The soup at work: it reads a word, and finds places in the bowl for the letters that must move.
 import random { Rng }
 import shading { Vec2 }
-import ../spelling/alphabet { Word }
+import ../spelling/alphabet { Word, rank }
 import ../spelling/dictionary { Dictionary }
 import ../spelling/mend { Fix }
 import ../spelling/speller { is_sure_of }
@@ -12,7 +12,7 @@ import ./ranges { Ranges }
 import ./serving { Layout }
 import ./shore
 
-// A word is `short` if the soup knows what it lacks, but no shore has that letter.
+// A word is `short` if the soup is sure of it, but can't move the letters that would mend it.
 pub type Outcome = right | unsure | short | corrected(Correction)
 
 pub type Country {
@@ -50,6 +50,12 @@ pub fn Country.is_open_water(self, place: Vec2) -> Bool {
     and not @bowl.is_dry(grid.plot_at(place))
 }
 
+// A missing letter has to be on a shore, and a spare one has to be adrift.
+spec fn can_move_letters(fix: Fix, soup: Bowl) -> Bool {
+  (if fix.missing() is some(letter) { shore.is_on_a_shore(letter, soup) })
+    and (if fix.spare() is some(letter) { soup.adrift[rank(letter)] > 0 })
+}
+
 // Corrects a word that has floated up at `place`, if the soup is sure of it.
 pub fn Country.proofread(
   edit self,
@@ -68,6 +74,15 @@ pub fn Country.proofread(
       and is_sure_of(correction.fix, @dictionary)
       and @dictionary.suggests(correction.fix.mended())
     else => identical(@bowl, old @bowl)
+  }
+
+  // A word that it's sure of does get mended, unless its letters can't be moved.
+  claim match speller.judge(word, @dictionary) {
+    :right => result is :right
+    :unsure => result is :unsure
+    :wrong(fix) if can_move_letters(fix, old @bowl) =>
+      result is :corrected(correction) and correction.fix == fix
+    :wrong(_) => result is :short
   }
 
   // A missing letter comes from the nearest shore that had it.

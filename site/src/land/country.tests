@@ -117,3 +117,14 @@ test "a slip that points to a lookalike, or to two words, moves no letter" {
   expect write(edit country, "quiete") == :unsure  // It could be "quiet" or "quite".
   expect country.bowl.corrections == []
 }
+
+test "a word floats by unmended once every copy of its spare letter is ashore" {
+  var country = Country.new(random.new(1))
+  for _ in 0..country.bowl.adrift[rank('r')] {
+    expect write(edit country, "verry", :guest) is :corrected(_)
+  }
+
+  expect write(edit country, "verry", :guest) == :short
+  expect write(edit country, "tomorow") is :corrected(_)
+  expect write(edit country, "verry", :guest) is :corrected(_)
+}
