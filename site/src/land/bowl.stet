@@ -56,6 +56,17 @@ pub type Bowl {
           - @corrections.count(correction => correction.quarries(letter, plot))
     }
   }
+  // So is its height.
+  claim every plot: Plot {
+    @piles[plot].size
+      == @served[plot].size
+        + @corrections.count(correction => correction.stranded_at == plot)
+        - @corrections.count(correction => correction.quarried_at == plot)
+  }
+  // The past is never rewritten to make the accounts add up.
+  claim every method {
+    @served == old @served and (old @corrections).is_prefix_of(@corrections)
+  }
 
 fn copies(letter: Letter, pile: [Letter]) -> Int { pile.count(other => other == letter) }
 

@@ -1,5 +1,5 @@
 // Traces one plot back to the corrections that made it what it is.
-import ./bowl { Correction }
+import ./bowl { Bowl, Correction, sea_level }
 import ./country { Country }
 import ./grid { Plot }
 import ./landmark { Place }
@@ -18,12 +18,52 @@ pub data Provenance {
   latest: List<Correction>,
 }
 
+// Whether its counts are those of the bowl's record, and add up to the plot's height.
+spec fn Provenance.adds_up(self, plot: Plot, soup: Bowl) -> Bool {
+  @served == soup.served[plot].size
+    and @stranded == soup.corrections.count(one => one.stranded_at == plot)
+    and @quarried == soup.corrections.count(one => one.quarried_at == plot)
+    and @height == soup.piles[plot].size - sea_level
+    and @height == @served + @stranded - @quarried - sea_level
+}
+
+// Every correction that has touched a plot, oldest first.
+spec fn history(plot: Plot, land: Country) -> [Correction] {
+  land.bowl.corrections.filter(
+    one => one.stranded_at == plot
+      or one.quarried_at == plot
+      or (is_in_whirlpool(plot, land) and one.fix.mend is :swap(_))
+  )
+}
+
+fn is_in_whirlpool(plot: Plot, land: Country) -> Bool {
+  (grid.center(plot) - land.whirlpool).length() < whirlpool_reach
+}
+
 pub fn Provenance.of(plot: Plot, land: Country) -> Provenance {
-  is_in_whirlpool = (grid.center(plot) - land.whirlpool).length() < whirlpool_reach
+  claim result.adds_up(plot, land.bowl)
+  claim result.swapped
+    == if is_in_whirlpool(plot, land) {
+      land.bowl.corrections.count(one => one.fix.mend is :swap(_))
+    } else {
+      0
+    }
+
+  // It lists the very last words that touched the plot, newest first.
+  spec touches = history(plot, land)
+  claim result.latest.size == min(touches.size, most_listed)
+  claim every age in 0..result.latest.size { result.latest[age] == touches[touches.size - 1 - age] }
+
+  // The page takes an empty list to mean that no mistake has touched the plot.
+  claim if result.latest.is_empty() {
+    result.stranded == 0 and result.quarried == 0 and result.swapped == 0
+  }
+
+  lists_swaps = is_in_whirlpool(plot, land)
   found = land.bowl.corrections.filter(
     one => one.stranded_at == plot
       or one.quarried_at == plot
-      or (is_in_whirlpool and one.fix.mend is :swap(_))
+      or (lists_swaps and one.fix.mend is :swap(_))
   )
 
   Provenance {
