@@ -14,18 +14,25 @@ const seconds_to_sprout = 100
 const seconds_to_grow = 600
 const tree_line = 8
 
-// `disturbed_at` has the second in which each plot last changed.
+// `disturbed_at` has the second in which each plot last changed. `noted` has all that it sums up,
+// which only proofs need.
 pub type Chronicle {
+  pub readonly noted: ProofOnly<List<Correction>> = proof_only([]),
   pub readonly landmarks: List<Landmark> = [],
   pub readonly stranded: Int = 0,
   pub readonly quarried: Int = 0,
   pub readonly swaps: Int = 0,
   disturbed_at: List<Int>,
 }
+  claim @stranded == @noted.count(correction => correction.stranded_at is not none)
+  claim @quarried == @noted.count(correction => correction.quarried_at is not none)
+  claim @swaps == @noted.count(correction => correction.fix.mend is :swap(_))
 
 pub fn Chronicle.new() -> Chronicle { Chronicle { disturbed_at: List.filled(grid.plot_count, 0) } }
 
 pub fn Chronicle.note(edit self, correction: Correction, whirlpool: Vec2) {
+  claim @noted == old @noted + [correction]
+
   // A place that has been chosen still has words to show, whatever happens to it afterward.
   claim every place: Place {
     if (old self).accounts_for(place) { @accounts_for(place) }
@@ -35,37 +42,45 @@ pub fn Chronicle.note(edit self, correction: Correction, whirlpool: Vec2) {
     @stranded += 1
     @disturbed_at[plot] = correction.second
     kind: Kind = if correction.writer == :guest { :guest_heap } else { :heap(letter) }
-    @credit(kind, grid.center(plot), plot, correction)
+    credit(edit @landmarks, kind, grid.center(plot), plot, correction)
   }
 
   if correction.quarried_at is some(plot) and correction.fix.missing() is some(letter) {
     @quarried += 1
     @disturbed_at[plot] = correction.second
-    @credit(:pit(letter), grid.center(plot), plot, correction)
+    credit(edit @landmarks, :pit(letter), grid.center(plot), plot, correction)
   }
 
   if correction.fix.mend is :swap(_) {
     @swaps += 1
-    @credit(:whirlpool, whirlpool, grid.plot_at(whirlpool), correction)
+    credit(edit @landmarks, :whirlpool, whirlpool, grid.plot_at(whirlpool), correction)
   }
+
+  @noted = proof_only(@noted + [correction])
 }
 
-fn Chronicle.credit(edit self, kind: Kind, at: Vec2, plot: Plot, correction: Correction) {
+fn credit(
+  edit landmarks: List<Landmark>,
+  kind: Kind,
+  at: Vec2,
+  plot: Plot,
+  correction: Correction,
+) {
   proved require kind.is_made_by(correction, plot)
   claim every place: Place {
-    if (old self).accounts_for(place) { @accounts_for(place) }
+    if has_words_for(place, old landmarks) { has_words_for(place, landmarks) }
   }
 
   namesake = capitalized(text_of(correction.fix.written))
-  id = @landmarks.find_where(
+  id = landmarks.find_where(
     other => other.kind == kind and (other.at - at).length() < landmark_reach
-  ) else @landmarks.size
-  if id == @landmarks.size { @landmarks.push(Landmark.new(kind, namesake, at)) }
+  ) else landmarks.size
+  if id == landmarks.size { landmarks.push(Landmark.new(kind, namesake, at)) }
 
   // If an older place already has its name, it tries the next word.
-  is_taken = @landmarks[..id].any(older => older.namesake == @landmarks[id].namesake)
-  if is_taken { @landmarks[id].rename(namesake) }
-  @landmarks[id].add(correction, plot)
+  is_taken = landmarks[..id].any(older => older.namesake == landmarks[id].namesake)
+  if is_taken { landmarks[id].rename(namesake) }
+  landmarks[id].add(correction, plot)
 }
 
 // The places on the map. The guest's own comes first, and then the others from the greatest down.
@@ -81,8 +96,10 @@ pub fn Chronicle.places(self, soup: Bowl) -> List<Place> {
 }
 
 // Whether it has one of a place's own corrections on record, at that place's heart.
-pub fn Chronicle.accounts_for(self, place: Place) -> Bool {
-  known = @landmarks.get(place.id) else return false
+pub fn Chronicle.accounts_for(self, place: Place) -> Bool { has_words_for(place, @landmarks) }
+
+fn has_words_for(place: Place, landmarks: [Landmark]) -> Bool {
+  known = landmarks.get(place.id) else return false
   known.kind == place.kind and known.latest_at(place.heart).size > 0
 }
 

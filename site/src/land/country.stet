@@ -23,6 +23,8 @@ pub type Country {
   ranges: Ranges,
   rng: Rng,
 }
+  // The chronicle has noted just what's on the bowl's record.
+  claim @chronicle.noted == @bowl.corrections
   // The soup was sure of every correction on record.
   claim every correction in @bowl.corrections { is_sure_of(correction.fix, @dictionary) }
   // Whatever counts as a likely slip, no known word is changed, and none is mended into a

@@ -18,6 +18,11 @@ pub data Report {
 }
 
 pub fn Report.of(dinner: Meal) -> Report {
+  // The gazetteer's totals are those of the bowl's record.
+  spec record = dinner.country.bowl.corrections
+  claim result.stranded == record.count(correction => correction.stranded_at is not none)
+  claim result.quarried == record.count(correction => correction.quarried_at is not none)
+
   var report = Report {
     seconds: dinner.seconds.to_int_clamped(),
     excerpt: dinner.excerpt.words,
