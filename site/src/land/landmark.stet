@@ -4,7 +4,7 @@ import shading { Vec2, vec2 }
 import ../spelling/alphabet { Letter, capital }
 import ./bowl { Bowl, Correction }
 import ./grid { Plot }
-import ./provenance { most_listed }
+import ./provenance { is_last_few, most_listed }
 import ./shore
 
 pub type Kind = heap(Letter) | pit(Letter) | whirlpool | guest_heap
@@ -12,7 +12,9 @@ pub type Kind = heap(Letter) | pit(Letter) | whirlpool | guest_heap
 // Whether a correction did at a plot what the gazetteer says of this kind of place.
 pub spec fn Kind.is_made_by(self, correction: Correction, plot: Plot) -> Bool {
   match self {
-    :heap(letter) => correction.stranded_at == plot and correction.fix.spare() == letter
+    :heap(letter) => correction.stranded_at == plot
+      and correction.fix.spare() == letter
+      and correction.writer == :diner
     :pit(letter) => correction.quarried_at == plot and correction.fix.missing() == letter
     :whirlpool => correction.fix.mend is :swap(_)
     :guest_heap => correction.stranded_at == plot and correction.writer == :guest
@@ -22,17 +24,33 @@ pub spec fn Kind.is_made_by(self, correction: Correction, plot: Plot) -> Bool {
 // How many of a landmark's corrections have touched one plot, and the last few, newest first.
 data Site { count: Int, latest: List<Correction> }
 
-// `at` is the average of the places that its `corrections` have touched.
+// A correction that was credited to a landmark, and the plot that it touched there.
+pub data Mark { correction: Correction, plot: Plot }
+
+// `at` is the average of the places that its `corrections` have touched. `marks` has every one of
+// them, which only proofs need.
 pub type Landmark {
   pub readonly kind: Kind,
   pub readonly namesake: Text,
   pub readonly at: Vec2,
   pub readonly corrections: Int = 0,
+  pub readonly marks: ProofOnly<List<Mark>> = proof_only([]),
   sites: Map<Plot, Site> = Map(),
 }
+  claim @corrections == @marks.size
+  claim every mark in @marks {
+    @kind.is_made_by(mark.correction, mark.plot) and @sites.has(mark.plot)
+  }
+  claim every plot, site in @sites {
+    site.count == made_at(plot, @marks).size and is_last_few(site.latest, made_at(plot, @marks))
+  }
   claim every plot, site in @sites {
     site.latest.size > 0 and every correction in site.latest { @kind.is_made_by(correction, plot) }
   }
+
+pub spec fn made_at(plot: Plot, marks: [Mark]) -> [Correction] {
+  marks.filter(mark => mark.plot == plot).map(mark => mark.correction)
+}
 
 // A landmark as the map has it. Choosing it leads to its `heart`.
 pub data Place {
@@ -53,17 +71,21 @@ pub fn Landmark.rename(edit self, namesake: Str) { @namesake = namesake }
 
 pub fn Landmark.add(edit self, correction: Correction, plot: Plot) {
   proved require @kind.is_made_by(correction, plot)
+  claim @marks == old @marks + [Mark { correction, plot }] and @kind == old @kind
 
   edit site = @sites.get_or_insert(plot, Site { count: 0, latest: [] })
   site.count += 1
   site.latest.insert(0, correction)
   site.latest.truncate(most_listed)
   @corrections += 1
+  @marks = proof_only(@marks + [Mark { correction, plot }])
   if @kind != :whirlpool { @at = @at.mix(grid.center(plot), 1 / F32(@corrections)) }
 }
 
 // The last few of its own corrections that touched a plot, newest first.
 pub fn Landmark.latest_at(self, plot: Plot) -> List<Correction> {
+  claim is_last_few(result, made_at(plot, @marks))
+
   site = @sites.get(plot) else return []
   site.latest
 }

@@ -36,6 +36,12 @@ spec fn history(plot: Plot, land: Country) -> [Correction] {
   )
 }
 
+// Whether `latest` has as many of the last corrections as there's room for, newest first.
+pub spec fn is_last_few(latest: [Correction], all: [Correction]) -> Bool {
+  latest.size == min(all.size, most_listed)
+    and every age in 0..latest.size { latest[age] == all[all.size - 1 - age] }
+}
+
 fn is_in_whirlpool(plot: Plot, land: Country) -> Bool {
   (grid.center(plot) - land.whirlpool).length() < whirlpool_reach
 }
@@ -50,9 +56,7 @@ pub fn Provenance.of(plot: Plot, land: Country) -> Provenance {
     }
 
   // It lists the very last words that touched the plot, newest first.
-  spec touches = history(plot, land)
-  claim result.latest.size == min(touches.size, most_listed)
-  claim every age in 0..result.latest.size { result.latest[age] == touches[touches.size - 1 - age] }
+  claim is_last_few(result.latest, history(plot, land))
 
   // The page takes an empty list to mean that no mistake has touched the plot.
   claim if result.latest.is_empty() {
