@@ -1,6 +1,7 @@
 // A running summary of the corrections, so that the map needn't read them all for each frame.
 import shading { Vec2 }
 import ../spelling/alphabet { capitalized, text_of }
+import ../spelling/mend { one_if }
 import ./bowl { Bowl, Correction }
 import ./grid { Plot }
 import ./landmark { Kind, Landmark, Place }
@@ -27,6 +28,32 @@ pub type Chronicle {
   claim @stranded == @noted.count(correction => correction.stranded_at is not none)
   claim @quarried == @noted.count(correction => correction.quarried_at is not none)
   claim @swaps == @noted.count(correction => correction.fix.mend is :swap(_))
+  // A correction is credited to just one landmark of each kind that counts it, and to no other.
+  claim every kind: Kind {
+    every correction: Correction {
+      times_credited(correction, kind, @landmarks)
+        == if kind.counts(correction) { @noted.count(other => other == correction) } else { 0 }
+    }
+  }
+  // So the counts of all the bays of Es, for example, add up to the Es that were dug.
+  claim every kind: Kind {
+    total_of(kind, @landmarks) == @noted.count(correction => kind.counts(correction))
+  }
+  claim every known in @landmarks {
+    every mark in known.marks { @noted.has(mark.correction) }
+  }
+
+spec fn times_credited(correction: Correction, kind: Kind, landmarks: [Landmark]) -> Int {
+  landmarks.sum(known => if known.kind == kind {
+    known.marks.count(mark => mark.correction == correction)
+  } else {
+    0
+  })
+}
+
+spec fn total_of(kind: Kind, landmarks: [Landmark]) -> Int {
+  landmarks.sum(known => if known.kind == kind { known.corrections } else { 0 })
+}
 
 pub fn Chronicle.new() -> Chronicle { Chronicle { disturbed_at: List.filled(grid.plot_count, 0) } }
 
@@ -71,6 +98,25 @@ fn credit(
     if has_words_for(place, old landmarks) { has_words_for(place, landmarks) }
   }
 
+  claim every other_kind: Kind {
+    every other: Correction {
+      times_credited(other, other_kind, landmarks)
+        == times_credited(other, other_kind, old landmarks)
+          + one_if(other_kind == kind and other == correction)
+    }
+  }
+
+  claim every other: Kind {
+    total_of(other, landmarks) == total_of(other, old landmarks) + one_if(other == kind)
+  }
+
+  claim every id, known in landmarks {
+    every mark in known.marks {
+      mark.correction == correction
+        or (id < (old landmarks).size and (old landmarks)[id].marks.has(mark))
+    }
+  }
+
   namesake = capitalized(text_of(correction.fix.written))
   id = landmarks.find_where(
     other => other.kind == kind and (other.at - at).length() < landmark_reach
@@ -85,7 +131,9 @@ fn credit(
 
 // The places on the map. The guest's own comes first, and then the others from the greatest down.
 pub fn Chronicle.places(self, soup: Bowl) -> List<Place> {
-  claim every place in result { @accounts_for(place) }
+  claim every place in result {
+    @accounts_for(place) and place.corrections == @landmarks[place.id].marks.size
+  }
 
   var places = List<Place>()
   for id, known in @landmarks {

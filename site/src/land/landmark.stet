@@ -21,6 +21,16 @@ pub spec fn Kind.is_made_by(self, correction: Correction, plot: Plot) -> Bool {
   }
 }
 
+// Whether a correction counts toward some place of this kind.
+pub spec fn Kind.counts(self, correction: Correction) -> Bool {
+  match self {
+    :heap(letter) => correction.fix.spare() == letter and correction.writer == :diner
+    :pit(letter) => correction.fix.missing() == letter
+    :whirlpool => correction.fix.mend is :swap(_)
+    :guest_heap => correction.fix.spare() is not none and correction.writer == :guest
+  }
+}
+
 // How many of a landmark's corrections have touched one plot, and the last few, newest first.
 data Site { count: Int, latest: List<Correction> }
 
@@ -93,7 +103,10 @@ pub fn Landmark.latest_at(self, plot: Plot) -> List<Correction> {
 // This is none until it's large enough to earn its name, and again once nothing of it shows.
 pub fn Landmark.on_map(self, id: Size, soup: Bowl) -> Place? {
   claim if result is some(place) {
-    place.id == id and place.kind == @kind and @latest_at(place.heart).size > 0
+    place.id == id
+      and place.kind == @kind
+      and place.corrections == @marks.size
+      and @latest_at(place.heart).size > 0
   }
 
   if @corrections < 12 and @kind != :guest_heap { return none }

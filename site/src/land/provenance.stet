@@ -2,7 +2,7 @@
 import ./bowl { Bowl, Correction, sea_level }
 import ./country { Country }
 import ./grid { Plot }
-import ./landmark { Place }
+import ./landmark { Place, made_at }
 
 pub const most_listed = 6
 const whirlpool_reach: F32 = 4
@@ -84,7 +84,12 @@ pub fn Provenance.of(plot: Plot, land: Country) -> Provenance {
 pub fn Provenance.of_place(place: Place, land: Country) -> Provenance {
   require land.chronicle.accounts_for(place)
   claim result.latest.size > 0
-  claim every correction in result.latest { place.kind.is_made_by(correction, place.heart) }
+  claim every correction in result.latest {
+    place.kind.is_made_by(correction, place.heart) and land.bowl.corrections.has(correction)
+  }
+
+  claim is_last_few(result.latest, made_at(place.heart, land.chronicle.landmarks[place.id].marks))
+  claim result.adds_up(place.heart, land.bowl)
 
   latest = land.chronicle.landmarks[place.id].latest_at(place.heart)
   Provenance { ..Provenance.of(place.heart, land), latest }

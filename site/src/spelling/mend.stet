@@ -66,6 +66,6 @@ pub fn Fix.mended(self) -> Word {
   @mend.applied_to(@written)
 }
 
-spec fn one_if(condition: Bool) -> Int {
+pub spec fn one_if(condition: Bool) -> Int {
   if condition { 1 } else { 0 }
 }
