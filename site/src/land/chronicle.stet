@@ -135,8 +135,29 @@ pub fn Chronicle.places(self, soup: Bowl) -> List<Place> {
     @accounts_for(place) and place.corrections == @landmarks[place.id].marks.size
   }
 
+  claim every place in result { place.is_borne_out(soup) }
+  claim every id, known in @landmarks {
+    if known.on_map(id, soup) is not none { result.count(place => place.id == id) == 1 }
+  }
+
+  claim every later in 1..result.size {
+    (first, second) = (result[later - 1], result[later])
+    if (first.kind == :guest_heap) == (second.kind == :guest_heap) {
+      first.corrections >= second.corrections
+    } else {
+      first.kind == :guest_heap
+    }
+  }
+
   var places = List<Place>()
   for id, known in @landmarks {
+    invariant every place in places { place.id < id }
+    invariant every seen in 0..id {
+      if @landmarks[seen].on_map(seen, soup) is not none {
+        places.count(place => place.id == seen) == 1
+      }
+    }
+
     if known.on_map(id, soup) is some(place) { places.push(place) }
   }
 

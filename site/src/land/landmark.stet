@@ -7,6 +7,8 @@ import ./grid { Plot }
 import ./provenance { is_last_few, most_listed }
 import ./shore
 
+const least_for_a_name = 12
+
 pub type Kind = heap(Letter) | pit(Letter) | whirlpool | guest_heap
 
 // Whether a correction did at a plot what the gazetteer says of this kind of place.
@@ -73,6 +75,19 @@ pub data Place {
   heart: Plot,
 }
 
+// Whether the ground bears out its name. The numbers are README.md's, and not the code's.
+pub spec fn Place.is_borne_out(self, soup: Bowl) -> Bool {
+  pile = soup.piles[@heart]
+  rise = pile.size - soup.served[@heart].size
+  match @kind {
+    :heap(letter) => rise > 0 and pile.last() == letter
+    :guest_heap => rise > 0
+    :pit(_) => rise <= -12
+      or (rise <= -6 and not soup.is_dry(@heart) and shore.has_land_on_both_sides(soup, @heart))
+    :whirlpool => true
+  }
+}
+
 pub fn Landmark.new(kind: Kind, namesake: Str, at: Vec2) -> Landmark {
   Landmark { kind, namesake, at }
 }
@@ -109,7 +124,14 @@ pub fn Landmark.on_map(self, id: Size, soup: Bowl) -> Place? {
       and @latest_at(place.heart).size > 0
   }
 
-  if @corrections < 12 and @kind != :guest_heap { return none }
+  claim if result is some(place) { place.is_borne_out(soup) }
+
+  // One that has earned its name, and still shows, is never left off.
+  claim (result is not none)
+    == ((@corrections >= least_for_a_name or @kind == :guest_heap)
+      and any plot, _ in @sites { @shows_at(plot, soup) })
+
+  if @corrections < least_for_a_name and @kind != :guest_heap { return none }
   heart = try @heart(soup)
   Place {
     id,

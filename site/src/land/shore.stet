@@ -12,6 +12,11 @@ pub fn is_deep(soup: Bowl, plot: Plot) -> Bool { soup.rise(plot) <= -least_deep 
 // Whether the sea has been let in here, with land close by on both sides.
 pub fn is_inlet(soup: Bowl, plot: Plot) -> Bool {
   if soup.is_dry(plot) or soup.rise(plot) > -least_deep / 2 { return false }
+  has_land_on_both_sides(soup, plot)
+}
+
+// It looks two plots to the east and west, and then to the north and south.
+pub fn has_land_on_both_sides(soup: Bowl, plot: Plot) -> Bool {
   [vec2(1, 0), vec2(0, 1)].any(
     step => is_land_ahead(soup, plot, step) and is_land_ahead(soup, plot, -step)
   )

@@ -23,6 +23,14 @@ pub fn Report.of(dinner: Meal) -> Report {
   claim result.stranded == record.count(correction => correction.stranded_at is not none)
   claim result.quarried == record.count(correction => correction.quarried_at is not none)
 
+  // Each place has words to list, its true count, and ground that bears out its name.
+  spec records = dinner.country.chronicle
+  claim every place in result.places {
+    records.accounts_for(place)
+      and place.corrections == records.landmarks[place.id].marks.size
+      and place.is_borne_out(dinner.country.bowl)
+  }
+
   var report = Report {
     seconds: dinner.seconds.to_int_clamped(),
     excerpt: dinner.excerpt.words,
