@@ -6,6 +6,7 @@ import ./diner/pen { Pen, Spot }
 import ./excerpt { Excerpt }
 import ./land/bowl { Writer }
 import ./land/country { Country, Outcome }
+import ./land/landmark { Place }
 import ./spelling/alphabet { Word, plain_word, word_of }
 
 pub const seconds_afloat = 6.5
@@ -36,6 +37,17 @@ pub type Meal {
   diner_pen: Pen = Pen.for_diner(),
   guest_pen: Pen = Pen.for_guest(),
 }
+  // The page may hold on to a place for as long as the meal lasts, and it will have words to list.
+  claim every method {
+    every place: Place {
+      if (old @country.chronicle).accounts_for(place) { @country.chronicle.accounts_for(place) }
+    }
+  }
+  // The soup is served just once, and its record only grows.
+  claim every method {
+    @country.bowl.served == old @country.bowl.served
+      and (old @country.bowl.corrections).is_prefix_of(@country.bowl.corrections)
+  }
 
 pub fn Meal.new(seed: Int) -> Meal {
   served = Country.new(random.stream(seed, 0))

@@ -81,16 +81,21 @@ pub fn Provenance.of(plot: Plot, land: Country) -> Provenance {
 }
 
 // The heart of a named place. Its counts are the plot's, but it lists only the place's own words.
-pub fn Provenance.of_place(place: Place, land: Country) -> Provenance {
-  require land.chronicle.accounts_for(place)
-  claim result.latest.size > 0
-  claim every correction in result.latest {
-    place.kind.is_made_by(correction, place.heart) and land.bowl.corrections.has(correction)
+// This is none if the country has no such words, as for a place from another diner's map.
+pub fn Provenance.of_place(place: Place, land: Country) -> Provenance? {
+  claim (result is not none) == land.chronicle.accounts_for(place)
+  claim if result is some(found) {
+    found.latest.size > 0 and every correction in found.latest {
+      place.kind.is_made_by(correction, place.heart) and land.bowl.corrections.has(correction)
+    }
   }
 
-  claim is_last_few(result.latest, made_at(place.heart, land.chronicle.landmarks[place.id].marks))
-  claim result.adds_up(place.heart, land.bowl)
+  claim if result is some(found) {
+    is_last_few(found.latest, made_at(place.heart, land.chronicle.landmarks[place.id].marks))
+      and found.adds_up(place.heart, land.bowl)
+  }
 
+  if not land.chronicle.accounts_for(place) { return none }
   latest = land.chronicle.landmarks[place.id].latest_at(place.heart)
   Provenance { ..Provenance.of(place.heart, land), latest }
 }

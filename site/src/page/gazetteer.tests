@@ -104,4 +104,9 @@ test "a chosen place is forgotten on a touch elsewhere, or when the next diner c
 
   wait(1s)
   expect not tab.is_visible("Words that made Your Rock")
+
+  // The soup is still running.
+  tab.type("Add a line of your own", "untill ")
+  wait(2s)
+  expect tab.has_text(css(".guest"), "“until”, surely.")
 }

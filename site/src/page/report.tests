@@ -6,7 +6,9 @@ import ./labels
 import ./viewport { Viewport }
 
 // What the page shows when a place is chosen.
-fn chosen(place: Place, dinner: Meal) -> Provenance { Provenance.of_place(place, dinner.country) }
+fn chosen(place: Place, dinner: Meal) -> Provenance {
+  Provenance.of_place(place, dinner.country) else panic("it was on this meal's map")
+}
 
 fn charted(dinner: Meal) -> List<Place> { Report.of(dinner).places }
 
@@ -89,4 +91,14 @@ test "a place that was chosen early on still lists only its own words at the hou
     expect found.latest.all(correction => dinner.country.bowl.corrections.has(correction))
     expect Provenance { ..found, latest: by_hand.latest } == by_hand
   }
+}
+
+test "a place from the last diner's map has nothing to list at the next table" {
+  var dinner = Meal.new(77)
+  dinner.take_dictation("verry")
+  dinner.advance(1)
+  [rock] = charted(dinner) else panic("the guest has raised one")
+  var next = Meal.new(143)
+  next.advance(each(0.0, 60.0))
+  expect Provenance.of_place(rock, next.country) is none
 }

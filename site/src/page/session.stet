@@ -96,6 +96,7 @@ task play {
     if now - reported_at >= 200 {
       @news = Report.of(dinner)
       @sounding = sound(dinner)
+      if @sounding is none { unpin() }
       reported_at = now
     }
 
