@@ -7,6 +7,7 @@ import ./excerpt { Excerpt }
 import ./land/bowl { Writer }
 import ./land/country { Country, Outcome }
 import ./land/landmark { Place }
+import ./land/shore
 import ./spelling/alphabet { Word, plain_word, word_of }
 
 pub const seconds_afloat = 6.5
@@ -37,6 +38,14 @@ pub type Meal {
   diner_pen: Pen = Pen.for_diner(),
   guest_pen: Pen = Pen.for_guest(),
 }
+  // A word is only seen to be mended by a correction of that very word, which is on the record.
+  claim every floater in @afloat {
+    if floater.outcome is :corrected(correction) {
+      correction.fix.written == floater.letters
+        and correction.writer == floater.writer
+        and @country.bowl.corrections.has(correction)
+    }
+  }
   // The page may hold on to a place for as long as the meal lasts, and it will have words to list.
   claim every method {
     every place: Place {
@@ -99,6 +108,15 @@ fn Meal.let_diner_write(edit self) {
 }
 
 fn Meal.float_up(edit self, take text: Text, spot: Spot, writer: Writer) {
+  // The bowl changes only for the word that floats up, whose missing letter comes from the shore
+  // that's nearest to where it floats.
+  claim @afloat.last() is some(risen) and match risen.outcome {
+    :corrected(correction) => @country.bowl.corrections
+        == old @country.bowl.corrections + [correction]
+      and shore.digs_nearest(correction, risen.spot.center, old @country.bowl)
+    else => identical(@country.bowl, old @country.bowl)
+  }
+
   outcome = match plain_word(text) {
     some(word) => @country.proofread(word, spot.center, writer, @tick_time().to_int_clamped())
     none => :unsure

@@ -88,10 +88,7 @@ pub fn Country.proofread(
   }
 
   // A missing letter comes from the nearest shore that had it.
-  claim if result is :corrected(correction) and correction.fix.missing() is some(letter) {
-    correction.quarried_at is some(quarry)
-      and shore.is_nearest_with(quarry, letter, grid.plot_at(place), old @bowl)
-  }
+  claim if result is :corrected(correction) { shore.digs_nearest(correction, place, old @bowl) }
 
   match speller.judge(word, @dictionary) {
     :right => :right

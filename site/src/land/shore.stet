@@ -1,7 +1,7 @@
 // Where a missing letter is quarried, and the marks that quarrying leaves.
 import shading { Vec2, vec2 }
 import ../spelling/alphabet { Letter }
-import ./bowl { Bowl }
+import ./bowl { Bowl, Correction }
 import ./grid { Plot, distance_squared }
 
 // The sea is plainly darker where this many letters have gone, and half as many can notch a coast.
@@ -40,12 +40,19 @@ pub spec fn is_on_a_shore(letter: Letter, soup: Bowl) -> Bool {
 }
 
 // Whether `found` is a shore that has the letter, and no other such shore is nearer to `from`.
-pub spec fn is_nearest_with(found: Plot, letter: Letter, from: Plot, soup: Bowl) -> Bool {
+spec fn is_nearest_with(found: Plot, letter: Letter, from: Plot, soup: Bowl) -> Bool {
   is_shore(soup, found) and soup.piles[found].has(letter) and every plot: Plot {
     if is_shore(soup, plot) and soup.piles[plot].has(letter) {
       distance_squared(from, found) <= distance_squared(from, plot)
     }
   }
+}
+
+// Whether a correction takes any letter that it lacks from the shore that's nearest to `place`.
+pub spec fn digs_nearest(correction: Correction, place: Vec2, soup: Bowl) -> Bool {
+  letter = correction.fix.missing() else return true
+  correction.quarried_at is some(quarry)
+    and is_nearest_with(quarry, letter, grid.plot_at(place), soup)
 }
 
 // The nearest shore that has the letter, or none if no shore has it.

@@ -1,6 +1,5 @@
 import ../spelling/alphabet { word_of }
 import ../spelling/mend { Fix }
-import ./bowl { Correction }
 
 // A flat bank of Es fills the top seven rows, and some of its plots have lost `depth` letters.
 fn dug_bank(plots: [Plot], depth: Int) -> Bowl {
