@@ -32,6 +32,14 @@ pub fn Mend.fits(self, word: [Letter]) -> Bool {
 pub fn Mend.applied_to(self, written: Word) -> Word {
   require @fits(written)
 
+  // It makes one change, and every other letter keeps its order.
+  claim match self {
+    :pluck(at) => result == written[..at] + written[at + 1..]
+    :insert(at, letter) => result == written[..at] + [letter] + written[at..]
+    :exchange(at, letter) => result == written[..at] + [letter] + written[at + 1..]
+    :swap(at) => result == written[..at] + [written[at + 1], written[at]] + written[at + 2..]
+  }
+
   var word = written
   match self {
     :pluck(at) => _ = word.remove(at)

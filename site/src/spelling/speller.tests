@@ -73,3 +73,51 @@ test "it doesn't guess at strange words, or at near neighbors of words that it k
     == "xyzzy? gnocchi? tarn? blight?"
   expect judge([], Dictionary.english()) == :unsure
 }
+
+fn would_mend(written: Str, meant: Str) -> Bool {
+  proofread(written, Dictionary.of([meant])) == meant
+}
+
+// The claims take `is_likely` on trust, so each of its limits has a case on either side here.
+test would_mend {
+  // A spare letter.
+  "redd", "red"           => true
+  "iff", "if"             => false
+  "shorte", "short"       => true
+  "shope", "shop"         => false
+  "panick", "panic"       => true
+  "epick", "epic"         => false
+  "pidgeons", "pigeons"   => true
+  "pidgeon", "pigeon"     => false
+  "colledge", "college"   => true
+  "villagie", "village"   => false
+  "especial", "special"   => false
+
+  // A missing one.
+  "sory", "sorry"         => true
+  "mis", "miss"           => false
+  "wil", "will"           => true
+  "al", "all"             => false
+  "wich", "which"         => true
+  "wen", "when"           => false
+  "oter", "other"         => false
+  "lettr", "letter"       => true
+  "latr", "later"         => false
+  "suprise", "surprise"   => true
+  "libary", "library"     => false
+  "elephan", "elephant"   => false
+  "nowledge", "knowledge" => false
+
+  // The wrong one.
+  "grammer", "grammar"    => true
+  "doller", "dollar"      => false
+  "grimmar", "grammar"    => false
+  "umbrello", "umbrella"  => false
+  "surprize", "surprise"  => false
+  "grammzr", "grammar"    => false
+  "gramaar", "grammar"    => false
+
+  // A muddled pair.
+  "teh", "the"            => true
+  "hte", "the"            => false
+}
