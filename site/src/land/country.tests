@@ -128,3 +128,30 @@ test "a word floats by unmended once every copy of its spare letter is ashore" {
   expect write(edit country, "tomorow") is :corrected(_)
   expect write(edit country, "verry", :guest) is :corrected(_)
 }
+
+test "every swap goes to the one whirlpool, which is named at the twelfth" {
+  var country = Country.new(random.new(each(0..3)))
+  for k in 0..11 {
+    _ = country.proofread(word_of("freind"), vec2(F32(k) * 8 - 40, 0), :diner, 0)
+  }
+
+  expect gazetteer(country) == []
+  _ = write(edit country, "teh", :guest)
+  expect gazetteer(country) == ["Freind Eddy: 12 pairs turned round"]
+  expect country.chronicle.places(country.bowl)[0].heart == grid.plot_at(country.whirlpool)
+}
+
+test "one letter that's dug from two far coasts makes two bays, each with its own count" {
+  var country = Country.new(random.new(1))
+  for _ in 0..3 {
+    _ = country.proofread(word_of("tomorow"), vec2(-44, 0), :diner, 0)
+  }
+
+  for _ in 0..5 {
+    _ = country.proofread(word_of("sory"), vec2(44, 0), :diner, 0)
+  }
+
+  _ = country.proofread(word_of("sory"), vec2(-44, 0), :guest, 0)
+  expect country.chronicle.landmarks.map(known => "{known.namesake} {known.corrections}")
+    == ["Tomorow 4", "Sory 5"]
+}

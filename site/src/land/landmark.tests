@@ -1,0 +1,55 @@
+import ../spelling/alphabet { word_of }
+import ../spelling/mend { Fix }
+
+// A bay that has dug each of these depths, in turn, along the edge of a flat bank of Es.
+fn bay(depths: [Int]) -> Place? {
+  piles =
+    List.filled_by(grid.plot_count, plot => word_of("e".repeat(if plot < 700 { 27 } else { 0 })))
+  var soup = Bowl.serve(piles) else panic("there are enough")
+  var pit = Landmark.new(:pit('e'), "Lovly", grid.center(600))
+  fix = Fix { written: word_of("lovly"), mend: :insert(3, 'e') }
+  for along, depth in depths {
+    plot = 600 + along
+    correction = Correction { fix, writer: :diner, second: 0, stranded_at: none, quarried_at: plot }
+    for _ in 0..depth {
+      expect soup.correct(correction)
+      pit.add(correction, plot)
+    }
+  }
+
+  pit.on_map(0, soup)
+}
+
+fn entry(place: Place?) -> Text? { place.map(found => "{found.name}: {found.origin}") }
+
+test "a scraped coast has no name until some of it is twelve letters deep" {
+  scraped = List.filled(50, 11)
+  expect bay(scraped) is none
+  expect entry(bay([12] + scraped)) == "Lovly Cove: 562 Es dug out"
+  expect bay([12] + scraped)?.heart == 600
+}
+
+test "a bay keeps a title only while half of what that needs is missing from its deeps" {
+  scraped = List.filled(50, 11)
+  expect bay([25, 25, 24] + scraped)?.name == "Lovly Cove"
+  expect bay([25, 25, 25] + scraped)?.name == "Lovly Bay"
+  expect bay(List.filled(9, 25) + [24] + scraped)?.name == "Lovly Bay"
+  expect bay(List.filled(9, 25) + [25] + scraped)?.name == "Lovly Fjord"
+}
+
+// Each of a kind's titles, with the count that earns it.
+fn ladder(kind: Kind) -> Text {
+  var rungs = "{title(kind, 0)}"
+  for count in 1..5000 {
+    if title(kind, count) != title(kind, count - 1) { rungs.add(", {count} {title(kind, count)}") }
+  }
+
+  rungs
+}
+
+test ladder {
+  :heap('l')  => "Shoal, 50 Knoll, 250 Hills, 600 Mountains"
+  :pit('e')   => "Cove, 150 Bay, 500 Fjord"
+  :whirlpool  => "Eddy, 50 Whirlpool, 500 Maelstrom"
+  :guest_heap => "Rock, 5 Skerries, 20 Island, 100 Kingdom"
+}
