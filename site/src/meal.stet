@@ -94,7 +94,8 @@ fn Meal.tick(edit self) {
 fn Meal.let_guest_write(edit self) {
   @guest_pen.wait(1 / ticks_a_second)
   while @guest_words.first() is some(word) {
-    spot = @guest_pen.find_room(word_of(word).size, @country) else return
+    taken = @afloat.map(floater => floater.spot)
+    spot = @guest_pen.find_room(word_of(word).size, @country, taken: taken) else return
     @float_up(@guest_words.pop_front() else return, spot, :guest)
   }
 }

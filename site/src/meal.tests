@@ -1,3 +1,4 @@
+import ./land/grid
 import ./land/serving
 
 fn Floater.overlaps(self, other: Floater) -> Bool {
@@ -80,4 +81,79 @@ test "after six hours there's still sea to write on, and the coasts still shift"
   before = meal.country.bowl.corrections.size
   meal.advance(600)
   expect meal.country.bowl.corrections.size - before > 500
+}
+
+type Milliseconds = Int where 0 <= it <= 7500
+type Frames = List<Milliseconds> where it.size <= 24
+
+// The address can have any seed, and a frame on the boil can be 7.5 seconds long.
+test "any seed gives the same record at any frames, through the first lesson" (
+  seed: Int,
+  frames: Frames,
+) {
+  set_time_limit(240s)
+  var steady = Meal.new(seed), jerky = Meal.new(seed)
+  steady.advance(200.01)
+  for frame in frames { jerky.advance(F64(frame) / 1000) }
+  while jerky.seconds < 199 { jerky.advance(0.3) }
+  jerky.advance(200.01 - jerky.seconds)
+  expect steady.diner.lessons.size == 1 and steady.diner.lessons == jerky.diner.lessons
+  expect steady.country.bowl.corrections.size > 100
+  expect steady.country.bowl.corrections == jerky.country.bowl.corrections
+}
+
+type WordLength = Int where 1 <= it <= 400
+type Typing = word(WordLength) | pause(Milliseconds)
+
+test "no word of the guest's comes up under another, or is lost, whatever its length" (
+  typing: List<Typing>,
+) {
+  set_time_limit(240s)
+  var meal = Meal.new(1), typed = List<Text>(), risen = List<Text>()
+  for step in typing {
+    match step {
+      :word(length) => {
+        typed.push("x".repeat(length))
+        meal.take_dictation("x".repeat(length))
+      }
+      :pause(time) => for _ in 0..time * 16 / 1000 { watch_tick(edit meal, edit risen) }
+    }
+  }
+
+  while not meal.guest_words.is_empty() { watch_tick(edit meal, edit risen) }
+  expect risen == typed
+}
+
+test "a long word that starts the guest's lines afresh waits for the words that it would cover" {
+  var meal = Meal.new(1), risen = List<Text>()
+  meal.take_dictation("One truly unquestionable conclusion")
+  for _ in 0..8 * 16 { watch_tick(edit meal, edit risen) }
+  expect risen == ["One", "truly", "unquestionable", "conclusion"]
+}
+
+// Checks each word that comes up in the next tick, and adds the guest's to `risen`.
+fn watch_tick(edit meal: Meal, edit risen: List<Text>) {
+  meal.advance(1 / ticks_a_second)
+  for k, floater in meal.afloat {
+    if floater.risen_at != meal.tick_time() { continue }
+    expect not meal.afloat[..k].any(other => floater.overlaps(other))
+    if floater.writer == :guest { risen.push(floater.text) }
+  }
+}
+
+test "spare letters land inside the bowl, the guest's in the south and the diner's elsewhere" {
+  set_time_limit(480s)
+  var meal = Meal.new(each(143, 1, 2))
+  for _ in 0..6 {
+    meal.take_dictation("verry untill seperate")
+    meal.advance(600)
+  }
+
+  for correction in meal.country.bowl.corrections {
+    plot = correction.stranded_at else continue
+    expect grid.is_in_bowl(plot)
+    expect (grid.center(plot).y > serving.guest_waters + 7.5) == (correction.writer == :guest)
+  }
+
+  expect not meal.country.bowl.is_dry(grid.plot_at(meal.country.whirlpool))
 }

@@ -1,12 +1,14 @@
 // Where words float up. The sea is the page: a pen sweeps across it line by line, and skips the
-// land. A page takes longer than a word stays afloat, so no word comes up under another.
+// land. The diner's page takes far longer than a word stays afloat, so none of his comes up under
+// another. The guest's is quicker, so a word of theirs may have to wait for an old one to sink.
 import shading { Vec2, smoothstep, vec2 }
 import ../land/country { Country }
 import ../land/grid
 import ../land/serving { guest_waters }
 
-// `size` is the width of each letter.
-pub data Spot { center: Vec2, size: F32 }
+// `size` is the width of each letter. `reach` is how far the word may spread from its center, even
+// with a letter added.
+pub data Spot { center: Vec2, size: F32, reach: Vec2 }
 
 // The space between words, in letters. It leaves room for the soup to add one.
 const word_gap: F32 = 1.4
@@ -53,17 +55,19 @@ pub fn Pen.for_guest() -> Pen {
 pub fn Pen.wait(edit self, seconds: F32) { @credit = min(@credit, 0) + seconds }
 
 // Moves on to open water that has room for this many letters, or returns none if the pen can't get
-// there yet.
-pub fn Pen.find_room(edit self, letters: Size, land: Country) -> Spot? {
+// there yet, or if a word in `taken` is still there.
+pub fn Pen.find_room(edit self, letters: Size, land: Country, taken: [Spot] = []) -> Spot? {
   while @credit > 0 {
     // A word that's too long for a line is written smaller.
     size = min(@hand(), @area.x * 0.6 / (F32(letters) + word_gap))
     width = (F32(letters) + word_gap) * size
     down = (F32(@line) + 0.5) * @area.y / F32(@line_count())
-    spot = Spot { center: @top_left + vec2(@across + width / 2, down), size }
+    reach = vec2(F32(letters) / 2 + 0.6, 0.7) * size
+    spot = Spot { center: @top_left + vec2(@across + width / 2, down), size, reach }
     if @across + width > @area.x {
       @start_line()
     } else if not @skips_land or spot.has_room(letters, land) {
+      if taken.any(other => spot.crowds(other)) { return none }
       @move(width)
       return spot
     } else {
@@ -101,6 +105,11 @@ fn sag_at(place: Vec2) -> F32 {
 }
 
 pub fn slope_at(place: Vec2) -> F32 { sag_at(place + vec2(0.5, 0)) - sag_at(place - vec2(0.5, 0)) }
+
+fn Spot.crowds(self, other: Spot) -> Bool {
+  gap = (@center - other.center).abs() - @reach - other.reach
+  gap.x < 0 and gap.y < 0
+}
 
 fn Spot.has_room(self, letters: Size, land: Country) -> Bool {
   for index in 0..=letters {
