@@ -174,6 +174,10 @@ fn has_words_for(place: Place, landmarks: [Landmark]) -> Bool {
 
 // How thick the parsley is on a plot, from 0 to 1. It only grows on land that has been raised.
 pub fn Chronicle.parsley(self, plot: Plot, soup: Bowl, seconds: F64) -> F32 {
+  claim if result != 0 {
+    soup.is_dry(plot) and soup.piles[plot].size > soup.served[plot].size
+  }
+
   if soup.rise(plot) <= 0 or not (1 <= soup.height(plot) <= tree_line) { return 0 }
   growing_for = seconds - F64(@disturbed_at[plot] + seconds_to_sprout)
   shading.saturate(F32(growing_for) / F32(seconds_to_grow))

@@ -155,3 +155,24 @@ test "one letter that's dug from two far coasts makes two bays, each with its ow
   expect country.chronicle.landmarks.map(known => "{known.namesake} {known.corrections}")
     == ["Tomorow 4", "Sory 5"]
 }
+
+test "parsley starts again wherever a letter is dug or stranded, and keeps off the summits" {
+  var country = Country.new(random.new(1))
+  for _ in 0..2000 { _ = write(edit country, "verry", :guest) }
+  summits = changed_plots(country).filter(plot => country.bowl.height(plot) > 8)
+  expect summits.size > 0
+  expect summits.all(plot => country.chronicle.parsley(plot, country.bowl, 1000) == 0)
+
+  word = word_of(each("tomorow", "verry"))
+  var cleared = 0
+  for _ in 0..200 {
+    before = copy country.chronicle
+    :corrected(correction) =
+      country.proofread(word, serving.guest_shoal, :guest, 1000) else panic("there are Rs to spare")
+    plot = (correction.quarried_at else correction.stranded_at) else panic("a letter moved")
+    if before.parsley(plot, country.bowl, 1000) == 1 { cleared += 1 }
+    expect country.chronicle.parsley(plot, country.bowl, 1000) == 0
+  }
+
+  expect cleared > 0
+}
