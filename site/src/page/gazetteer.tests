@@ -110,3 +110,31 @@ test "a chosen place is forgotten on a touch elsewhere, or when the next diner c
   wait(2s)
   expect tab.has_text(css(".guest"), "“until”, surely.")
 }
+
+test "the totals, a bay and the whirlpool show the counts of what was typed" {
+  set_time_limit(240s)
+  tab = open_tab("/")
+  tab.set_frame_rate(4)
+  tab.type("Add a line of your own", "verry verry {"lovly ".repeat(60)}{"teh ".repeat(13)}")
+  wait(66s)
+  tab.click("Pause")
+  expect tab.texts(css(".totals")) == ["2 stranded and 60 dug out, in all."]
+  expect tab.texts(css(".gazetteer button")) == [
+    "Your Rock 2 letters of yours",
+    "Lovly Cove 60 Es dug out",
+    "Teh Eddy 13 pairs turned round",
+  ]
+
+  tab.click("Lovly Cove 60 Es dug out")
+  wait(1s)
+  expect tab.texts(css(".sounding p")) == ["Served with 27, then 0 stranded and 27 dug out."]
+  expect tab.texts(css(".sounding h2")).map(text => text.lower_ascii())
+    == ["24 letters below soup level"]
+  expect tab.count(css(".sounding li")) == 6
+
+  tab.click("Close")
+  tab.click("Teh Eddy 13 pairs turned round")
+  wait(1s)
+  expect tab.texts(css(".sounding p"))
+    == ["Served with 21, then 0 stranded and 0 dug out. The whirlpool has turned 13 pairs round."]
+}

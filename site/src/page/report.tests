@@ -102,3 +102,12 @@ test "a place from the last diner's map has nothing to list at the next table" {
   next.advance(each(0.0, 60.0))
   expect Provenance.of_place(rock, next.country) is none
 }
+
+test "the guest is told when no shore has the letter that a word needs" {
+  var dinner = Meal.new(1)
+  dinner.take_dictation("lovly")
+  dinner.advance(1)
+  word = dinner.last_guest_word else panic("it has come up")
+  expect remark_on(Floater { ..word, outcome: :short })
+    == "The soup would mend “lovly”, but can’t find the letter for it."
+}

@@ -50,3 +50,44 @@ test "whatever the guest types can be floated and drawn" {
   )
   expect cast(after(text, 3)).pieces.all(piece => piece.at.length() < grid.radius)
 }
+
+test "with many words afloat, each pile is drawn with just the letters that have been seen to move" {
+  set_time_limit(120s)
+  var dinner = after("seperate verry tomorow", 60)
+  var most_afloat = 0
+  for _ in 0..40 {
+    dinner.advance(0.73)
+    mending = dinner.afloat.filter(word => word.outcome is :corrected(_))
+    most_afloat = max(most_afloat, mending.size)
+
+    // This replays the record from the start, where the survey works back from the bowl.
+    record = dinner.country.bowl.corrections
+    sunk = record.size - mending.size
+    var rises = List.filled(grid.plot_count, F32(0))
+    for k, correction in record {
+      age = F32(if k < sunk { seconds_afloat } else { dinner.seconds - mending[k - sunk].risen_at })
+      if age >= arrives and correction.stranded_at is some(plot) { rises[plot] += 1 }
+      if age >= sets_off and correction.quarried_at is some(plot) { rises[plot] -= 1 }
+    }
+
+    expect survey.patches(dinner).map(patch => patch.rise) == rises
+  }
+
+  expect most_afloat > 30
+}
+
+test "any text can be drawn, and a slip in it is mended only if it stands alone" (
+  before: Text,
+  behind: Text,
+) {
+  set_time_limit(120s)
+  dinner = after("{before}verry{behind}", 3)
+  expect cast(dinner).pieces.all(piece => piece.at.length() < grid.radius)
+  for word in dinner.afloat {
+    :corrected(correction) = word.outcome else continue
+    (opening, some(closing)) = word.text.lower_ascii()
+        .cut_text(alphabet.text_of(correction.fix.written))
+      else panic("its letters were typed together")
+    for mark in "{opening}{closing}".chars { expect `.,;:!?()"'“”‘’…`.contains("{mark}") }
+  }
+}
