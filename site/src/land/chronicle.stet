@@ -39,6 +39,7 @@ pub type Chronicle {
   claim every kind: Kind {
     total_of(kind, @landmarks) == @noted.count(correction => kind.counts(correction))
   }
+  // No landmark is credited with a correction that was never made.
   claim every known in @landmarks {
     every mark in known.marks { @noted.has(mark.correction) }
   }
@@ -98,6 +99,7 @@ fn credit(
     if has_words_for(place, old landmarks) { has_words_for(place, landmarks) }
   }
 
+  // It credits this correction once, to a landmark of this kind, and credits nothing else.
   claim every other_kind: Kind {
     every other: Correction {
       times_credited(other, other_kind, landmarks)
@@ -136,6 +138,8 @@ pub fn Chronicle.places(self, soup: Bowl) -> List<Place> {
   }
 
   claim every place in result { place.is_borne_out(soup) }
+
+  // None is left out, or listed twice.
   claim every id, known in @landmarks {
     if known.on_map(id, soup) is not none { result.count(place => place.id == id) == 1 }
   }

@@ -60,6 +60,7 @@ pub type Landmark {
     site.latest.size > 0 and every correction in site.latest { @kind.is_made_by(correction, plot) }
   }
 
+// The corrections that left their marks on one plot, oldest first.
 pub spec fn made_at(plot: Plot, marks: [Mark]) -> [Correction] {
   marks.filter(mark => mark.plot == plot).map(mark => mark.correction)
 }

@@ -29,6 +29,11 @@ test "a scraped coast has no name until some of it is twelve letters deep" {
   expect bay([12] + scraped)?.heart == 600
 }
 
+test "notches in a coast are enough for a name, if one of them is an inlet" {
+  expect entry(bay([0, 0, 6, 0, 0, 6])) == "Lovly Cove: 12 Es dug out"
+  expect bay([0, 0, 5, 0, 0, 5, 0, 0, 5]) is none
+}
+
 test "a bay keeps a title only while half of what that needs is missing from its deeps" {
   scraped = List.filled(50, 11)
   expect bay([25, 25, 24] + scraped)?.name == "Lovly Cove"
