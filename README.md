@@ -15,23 +15,35 @@ A diner is writing an endless letter home in his alphabet soup, and the soup can
 These are proved:
 
 - **Letters are only ever moved.** There are always 20,000 of each, either in piles on the bottom or adrift in the soup (land/bowl.stet).
-- **Every hill and bay traces back to corrections.** Each pile holds just what it was served with, plus what the recorded corrections stranded there, less what they dug out, letter by letter (land/bowl.stet).
-- **The corrections are real.** Proofreading changes the bowl only for a word that isn't in the dictionary, which it mends into one that is (land/country.stet). The two words have the same letters, but for the one that's stranded and the one that's dug (spelling/mend.stet).
-- **The soup fixes only words that it's sure of.** It never touches a word that it knows. It's sure of any other just when the likely slips point to one word in its main list, and to no second one (spelling/speller.stet).
-- **A named place lists words that made it.** Its list is never empty, then or later, and each word on it dug or stranded the place's letter at that very spot. For your island it's a spare letter of yours, and for the whirlpool a swap (land/provenance.stet, land/chronicle.stet).
-- **The search for a missing letter finds the nearest shore that has it,** and finds none only if no shore does (land/shore.stet).
+- **Every hill and bay traces back to corrections.** Each pile holds just what it was served with, plus what the recorded corrections stranded there, less what they dug out, letter by letter (land/bowl.stet). During a meal, what was served never changes, and the record only grows (meal.stet).
+- **The corrections are real.** A word that floats up changes the bowl only by its own correction, and any floating word's correction is on the record (meal.stet). A mend makes one change to a word, which keeps the same letters but for the one that's stranded and the one that's dug (spelling/mend.stet).
+- **The soup fixes only words that it's sure of.** It never touches a word that it knows. It's sure of any other just when the likely slips point to one word in its main list, and to no second one (spelling/speller.stet). That holds of every correction on the record, so none makes a mere lookalike (land/country.stet).
+- **It does fix those.** Proofreading mends a word that it's sure of, unless no shore has the missing letter, or all 20,000 of the spare one are already in piles (land/country.stet).
+- **A missing letter comes from the nearest shore that has it,** measured from the plot where its word floats. A shore is a plot on either side of the waterline (land/shore.stet, meal.stet).
+- **The gazetteer's figures are the record's.** Its totals count every letter that was stranded or dug. Each such letter, and each swap, counts toward just one place of its kind, whether or not that's on the map (land/chronicle.stet, page/report.stet).
+- **A touched spot adds up.** Its counts are the record's, and give its height. It lists the last six words that touched it, newest first, and lists none only if none did (land/provenance.stet).
+- **A named place lists words that made it.** From the time that it's on the map until the meal ends, its list is never empty. That has the last six of its own words at one of its spots. Each is on the record, and dug or stranded the place's letter there. For your island it's a spare letter of yours, and for the whirlpool a swap (land/provenance.stet, meal.stet).
+- **The ground bears out each name on the map.** A cove, bay or fjord leads to a spot that it dug, which is a deep (12 letters lower than it was served) or an inlet (6 lower, wet, and with land on both sides). A shoal, hill or mountain leads to a spot that's higher than it was served, with its own letter on top. Your island leads to a raised spot too (land/landmark.stet, page/report.stet).
+- **Parsley grows only on dry land that has been raised** (land/chronicle.stet).
+
+The proofs stop here:
+
+- They're about calls that return, and don't rule out a panic.
+- They end at the figures and lists that are handed to the page. What page/session.stet holds on to is only tested: that it asks about the place that you chose, and forgets it at the next diner. If it asks about a place that this meal has no words for, it's proved to get no list. The heading over a list keeps the name that the place had when you chose it.
+- They take some definitions as they're written, and those are only tested: which words are in the dictionary, what a likely slip is, which typed text is a plain word, which plot a point is in, the distance between plots, how far the whirlpool reaches, and "land on both sides".
 
 These are only tested:
 
-- That the soup does mend the usual slips, and never turns a word of the diner's into one that he didn't mean.
+- That the soup is sure of the usual slips, that each plain word is proofread, and that it never turns a word of the diner's into one that he didn't mean.
 - That it leaves alone some 6,000 more everyday words and first names, and the real words that its main list's nouns, verbs and adjectives make with -s, -ed, -ing, -er, -est, -less, -ful and -ness.
-- That a correction uses the shore that was found, that a place's words are among the bowl's recorded corrections, where spare letters land, the names of places, and the parsley.
-- Which places are on the map, and their titles. A cove, bay or fjord is named only while a spot that it dug is a deep (12 letters lower than it was served) or an inlet (6 lower, with land on both sides). It takes a humbler title if less than half of what a title needs is missing from its deeps. That a fjord's name lies by dark water, and never on open shallows, is tested at six tables, each minute for 75 minutes.
-- That a seed gives the same country at any frame rate, and that words don't come up under each other.
+- Where spare letters land, which nearby corrections make one place, the names of places, and when parsley does grow.
+- That a place whose ground bears it out does get on the map, and its title. A bay takes a humbler title if less than half of what a title needs is missing from its deeps. That a fjord's name is written by dark water, and never on open shallows, is tested at six tables, each minute for 75 minutes.
+- That a seed gives the same corrections at any frame rate, for generated seeds and frames.
+- That words don't come up under each other, and that all of yours come up in order, for generated lengths and pauses.
 - That an hour moves over 20,000 letters, for three seeds, and that the letter is still going after six hours, for one.
-- All that the page shows. The tests look in the picture for the land, the sea, words, a traveling letter, hills, the fjord, the whirlpool, parsley and your island, read the page's text, and check that all of it has a paper or a ribbon behind it. They use a GPU in software, so the frame rate on a real one hasn't been measured.
+- All that the page shows. The tests look in the picture for the land, the sea, words, a traveling letter, hills, the fjord, the whirlpool, parsley and your island, read the page's text, and check that all of it has a paper or a ribbon behind it. They compare the piles that the GPU is given with the record. They use a GPU in software, so the frame rate on a real one hasn't been measured.
 
-"Sure" goes by the soup's own dictionary, and its own idea of a likely slip. It mends slips into a main list of about 4,400 words and their endings. It also knows about 700 lookalikes and their endings, which it only leaves alone. Those are the everyday words, British or American, and the common first names, that it would otherwise take for slips, such as "dairy", "striped" and "Brian". The lists are written by hand, so it can still take a rare word or a surname for a misspelling, and turns "coir" into "choir". A slip that makes a real word, such as "loosing" for "losing", floats by. It makes one mend to a word, and lets a word float by if no shore has the letter that it needs. The letters of a floating word count as adrift, and aren't tracked one by one.
+"Sure" goes by the soup's own dictionary, and its own idea of a likely slip. It mends slips into a main list of about 4,400 words and their endings. It also knows about 700 lookalikes and their endings, which it only leaves alone. Those are the everyday words, British or American, and the common first names, that it would otherwise take for slips, such as "dairy", "striped" and "Brian". The lists are written by hand, so it can still take a rare word or a surname for a misspelling, and turns "coir" into "choir". A slip that makes a real word, such as "loosing" for "losing", floats by. The letters of a floating word count as adrift, and aren't tracked one by one.
 
 ## The code
 
