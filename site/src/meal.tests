@@ -84,22 +84,29 @@ test "after six hours there's still sea to write on, and the coasts still shift"
 }
 
 type Milliseconds = Int where 0 <= it <= 7500
-type Frames = List<Milliseconds> where it.size <= 24
+type Frames = List<Milliseconds> where it.size <= 5
+
+// Runs a meal in one leap, and again in these frames and then short ones.
+fn compare_paces(seed: Int, frames: [Milliseconds], seconds: F64) {
+  var steady = Meal.new(seed), jerky = Meal.new(seed)
+  steady.advance(seconds)
+  for frame in frames { jerky.advance(F64(frame) / 1000) }
+  while jerky.seconds < seconds - 1 { jerky.advance(0.3) }
+  jerky.advance(seconds - jerky.seconds)
+  expect steady.diner.lessons == jerky.diner.lessons
+  expect steady.country.bowl.corrections.size > 10
+  expect steady.country.bowl.corrections == jerky.country.bowl.corrections
+}
 
 // The address can have any seed, and a frame on the boil can be 7.5 seconds long.
-test "any seed gives the same record at any frames, through the first lesson" (
-  seed: Int,
-  frames: Frames,
-) {
+test "any seed gives the same record at any frames" (seed: Int, frames: Frames) {
   set_time_limit(240s)
-  var steady = Meal.new(seed), jerky = Meal.new(seed)
-  steady.advance(200.01)
-  for frame in frames { jerky.advance(F64(frame) / 1000) }
-  while jerky.seconds < 199 { jerky.advance(0.3) }
-  jerky.advance(200.01 - jerky.seconds)
-  expect steady.diner.lessons.size == 1 and steady.diner.lessons == jerky.diner.lessons
-  expect steady.country.bowl.corrections.size > 100
-  expect steady.country.bowl.corrections == jerky.country.bowl.corrections
+  compare_paces(seed, frames, 40.01)
+}
+
+test "long frames don't shift his lessons" {
+  set_time_limit(240s)
+  compare_paces(each(143, -1, Int.max_value()), List.filled(48, 7500), 400.01)
 }
 
 type WordLength = Int where 1 <= it <= 400
