@@ -138,3 +138,15 @@ test "the totals, a bay and the whirlpool show the counts of what was typed" {
   expect tab.texts(css(".sounding p"))
     == ["Served with 21, then 0 stranded and 0 dug out. The whirlpool has turned 13 pairs round."]
 }
+
+test "on a phone, a chosen place's words come into view" {
+  set_time_limit(240s)
+  tab = open_tab("/")
+  tab.resize(390, 700)
+  tab.set_frame_rate(4)
+  tab.type("Add a line of your own", "verry ")
+  wait(2s)
+  tab.click("Your Rock 1 letter of yours")
+  wait(1s)
+  expect 0 <= tab.bounding_box(css(".sounding li")).y < 700
+}
