@@ -150,3 +150,25 @@ test "on a phone, a chosen place's words come into view" {
   wait(1s)
   expect 0 <= tab.bounding_box(css(".sounding li")).y < 700
 }
+
+test "in any window, choosing any place shows its pin and its heading, and keeps the focus" {
+  set_time_limit(960s)
+  (width, height) = each((320, 568), (390, 700), (800, 360), (820, 1100), (900, 600), (1280, 400))
+  tab = open_tab("/")
+  tab.resize(width, height)
+  tab.set_frame_rate(4)
+  boil(tab, 2m)
+  entries = tab.texts(css(".gazetteer button"))
+  expect entries.size == 6
+  for entry in entries {
+    tab.click(entry)
+    wait(500ms)
+    for part in [".pin", ".sounding h3"] {
+      box = tab.bounding_box(css(part))
+      expect 0 <= box.x <= F64(width) - box.width and 0 <= box.y <= F64(height) - box.height
+    }
+
+    expect tab.is_focused(css(".sounding"))
+    tab.click("Close")
+  }
+}
