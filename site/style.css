@@ -23,8 +23,8 @@ main.light {
 }
 h1, h2, p { margin: 0; }
 
-/* In a narrow window, the papers lie below the bowl. */
-.map { position: relative; order: -3; height: min(100vw, 76svh); overflow: hidden; }
+/* In a narrow window, the papers lie below the bowl, which leaves room for the top of the first. */
+.map { position: relative; order: -3; height: min(100vw, 76svh, 100svh - 120px); overflow: hidden; }
 .map canvas {
   position: absolute;
   width: 100%;

@@ -26,7 +26,7 @@ pub view Chart() {
     session.look(motion)
   }
 
-  <div class="map">
+  <div id="map" class="map">
     <canvas
       role="img"
       aria-label="A bowl of tomato soup, with islands of pasta letters. Use + and - to zoom, and the arrows to move."

@@ -26,7 +26,18 @@ pub view Gazetteer() {
 }
 
 pub view Sounding(found: Provenance) {
-  <section class="paper sounding">
+  // The gazetteer has gone, and its focus with it. In a narrow window it lay far below the map.
+  fn show_chosen_place() {
+    Window.focus("sounding")
+    Window.scroll_to("map")
+  }
+
+  <section
+    id="sounding"
+    class="paper sounding"
+    tabindex="-1"
+    on.mount={if session.visited is not none { show_chosen_place() }}
+  >
     <h2>{altitude(found.height)}</h2>
     <p>{account(found)}</p>
     if session.visited is some(place) { <h3>"Words that made {place.name}"</h3> }
