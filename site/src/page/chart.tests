@@ -32,3 +32,16 @@ test "a name lies just below its place, clear of the others, and follows a zoom 
   tab.pointer_up()
   expect middle_of(tab, "Dreis").1.is_near(y + 100, 1)
 }
+
+test "the soup that shows below the gazetteer can be touched" {
+  set_time_limit(240s)
+  tab = open_tab("/")
+  tab.resize(1280, 680)
+  tab.set_frame_rate(4)
+  wait(1s)
+  for _ in 0..2 { tab.click("Zoom in") }
+  tab.point_at(css("canvas"), 1100, 400)
+  tab.pointer_down()
+  tab.pointer_up()
+  expect tab.count(css(".pin")) == 1
+}
