@@ -1,4 +1,4 @@
-import test_tabs { BrowserTab, css, open_tab, wait }
+import test_tabs { BoundingBox, BrowserTab, css, open_tab, wait }
 import ../meal { Meal }
 
 with test_tabs
@@ -44,4 +44,25 @@ test "the soup that shows below the gazetteer can be touched" {
   tab.pointer_down()
   tab.pointer_up()
   expect tab.count(css(".pin")) == 1
+}
+
+test "a pointer reaches the bowl wherever nothing is seen to cover it" {
+  set_time_limit(480s)
+  (width, height) = each((390, 700), (1280, 680), (1920, 1080))
+  tab = open_tab("/")
+  tab.resize(width, height)
+  tab.set_frame_rate(4)
+  wait(1s)
+  (picture, covers) = (tab.bounding_box(css("canvas")), tab.bounding_boxes(css(".paper, .zoom *")))
+  var tried = 0
+  for k in 0..100 {
+    x = picture.width * (F64(k % 10) + 0.5) / 10
+    y = picture.height * (F64(k / 10) + 0.5) / 10
+    around = BoundingBox { x: x - 2, y: y - 2, width: 4, height: 4 }
+    if covers.any(cover => cover.overlaps(around)) { continue }
+    tab.point_at(css("canvas"), x, y)  // This fails if it hits anything else.
+    tried += 1
+  }
+
+  expect tried > 40
 }
