@@ -163,3 +163,11 @@ header h1 {
   .papers.right { right: 0; }
   .guest, .stove { position: sticky; bottom: 0; order: 0; margin-top: auto; }
 }
+
+/* The pointer passes between the papers, so a long one has to scroll by itself. In a lower window
+   they fill their columns, which need the pointer for their scroll bars. */
+@media (min-aspect-ratio: 3 / 2) and (min-width: 900px) and (min-height: 560px) {
+  .papers { pointer-events: none; }
+  .papers > * { pointer-events: auto; }
+  .faults, .gazetteer, .sounding { min-height: 6em; overflow-y: auto; }
+}
