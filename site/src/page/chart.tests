@@ -66,3 +66,14 @@ test "a pointer reaches the bowl wherever nothing is seen to cover it" {
 
   expect tried > 40
 }
+
+test "a spot can be sounded from the keyboard" {
+  set_time_limit(240s)
+  tab = open_tab("/")
+  tab.set_frame_rate(4)
+  wait(1s)
+  tab.press_in(css("canvas"), "enter")
+  wait(1s)
+  expect tab.count(css(".pin")) == 1 and tab.count(css(".sounding")) == 1
+  expect tab.is_focused(css("canvas"))
+}
