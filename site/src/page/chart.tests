@@ -77,3 +77,45 @@ test "a spot can be sounded from the keyboard" {
   expect tab.count(css(".pin")) == 1 and tab.count(css(".sounding")) == 1
   expect tab.is_focused(css("canvas"))
 }
+
+// The first four are as far as the soup goes, and then come a knoll and a fjord.
+test "the keys find out what a touch does, anywhere in the bowl, and keep the pin in sight" {
+  set_time_limit(960s)
+  (across, down) = each((48, 0), (-49, 0), (0, 48), (0, -49), (-7, 21), (7, -11))
+  tab = open_tab("/")
+  tab.resize(1100, 580)
+  tab.set_frame_rate(4)
+  tab.click("Boil")
+  wait(6s)
+  tab.click("Pause")
+  tab.point_at(css("canvas"), 552 + F64(across) * 5, 292 + F64(down) * 5)
+  tab.pointer_down()
+  tab.pointer_up()
+  wait(500ms)
+  [touched] = tab.texts(css(".sounding")) else panic("that spot is in the bowl")
+  tab.click("Close")
+
+  for _ in 0..3 { tab.click("Zoom in") }
+  tab.press_in(css("canvas"), "enter")
+  for _ in 0..across.abs() {
+    tab.press(if across > 0 { "shift+right" } else { "shift+left" })
+  }
+
+  for _ in 0..down.abs() {
+    tab.press(if down > 0 { "shift+down" } else { "shift+up" })
+  }
+
+  wait(500ms)
+  expect tab.texts(css(".sounding")) == [touched]
+  (x, y) = middle_of_pin(tab)
+  expect 280 < x < 820 and 0 < y < 580
+
+  tab.click("Show all")
+  (far_x, far_y) = middle_of_pin(tab)
+  expect far_x.is_near(552.5 + F64(across) * 5, 1) and far_y.is_near(292.5 + F64(down) * 5, 1)
+}
+
+fn middle_of_pin(tab: BrowserTab) -> (F64, F64) {
+  box = tab.bounding_box(css(".pin"))
+  (box.x + box.width / 2, box.y + box.height / 2)
+}
