@@ -62,6 +62,17 @@ h1, h2, p { margin: 0; }
   box-shadow: 0 0 0 2px var(--paper);
   pointer-events: none;
 }
+.paper.keys {
+  display: none;
+  position: absolute;
+  inset: 2px 0 auto;
+  width: min(90%, 24em);
+  margin-inline: auto;
+  padding-block: 2px;
+  font-size: 13px;
+  pointer-events: none;
+}
+canvas:focus-visible ~ .keys { display: block; }
 .notice { position: absolute; top: 50%; left: 50%; translate: -50% -50%; }
 
 .papers { display: contents; }

@@ -1,11 +1,20 @@
 // The bowl, with its place names over it. It can be dragged and zoomed like any map.
 import browser
+import shading { Vec2, vec2 }
 import extra/gestures { Motion }
 import extra/zoomable/buttons { Buttons }
 import ../land/grid
 import ./labels
 import ./session
 import ./viewport
+
+table heading_of(key: Str) -> Vec2? {
+  "ArrowLeft"  => vec2(-1, 0)
+  "ArrowRight" => vec2(1, 0)
+  "ArrowUp"    => vec2(0, -1)
+  "ArrowDown"  => vec2(0, 1)
+  else         => none
+}
 
 pub view Chart() {
   var pointers = gestures.Pointers.new()
@@ -15,27 +24,35 @@ pub view Chart() {
     session.look(Motion { x: session.sight.width / 2, y: session.sight.height / 2, scale })
   }
 
-  fn touch(event: PointerEvent) {
-    plot = grid.plot_at(session.sight.place_at(event.x, event.y))
+  fn touch(x: F64, y: F64) {
+    plot = grid.plot_at(session.sight.place_at(x, y))
     if grid.is_in_bowl(plot) { session.pin(plot) } else { session.unpin() }
   }
 
   fn steer(event: KeyEvent) {
-    motion = gestures.key(event, session.sight.width, session.sight.height) else return
+    (width, height) = (session.sight.width, session.sight.height)
+    if event.key == "Enter" {
+      touch(width / 2, height / 2)
+    } else if event.shift and heading_of(event.key) is some(step) and session.pinned is some(plot) {
+      session.move_pin(grid.plot_at(grid.center(plot) + step))
+    } else {
+      session.look(gestures.key(event, width, height) else return)
+    }
+
     event.prevent_default()
-    session.look(motion)
   }
 
   <div id="map" class="map">
     <canvas
       role="img"
-      aria-label="A bowl of tomato soup, with islands of pasta letters. Use + and - to zoom, and the arrows to move."
+      aria-label="A bowl of tomato soup, with islands of pasta letters."
+      aria-describedby="keys"
       tabindex="0"
       on.mount={session.draw_on(element)}
       on.keydown={steer(event)}
       on.pointerdown={@pointers.press(event)}
       on.pointermove={if @pointers.move(event) is some(motion) { session.look(motion) }}
-      on.pointerup={if @pointers.lift(event) { touch(event) }}
+      on.pointerup={if @pointers.lift(event) { touch(event.x, event.y) }}
       on.pointercancel={@pointers.cancel(event)}
       on.wheel.prevent={session.look(gestures.wheel(event, always_zooms: true))}
     ></canvas>
@@ -53,6 +70,9 @@ pub view Chart() {
       (x, y) = session.sight.pixel_of(grid.center(plot))
       <span class="pin" style.left="{x}px" style.top="{y}px"></span>
     }
+    <p id="keys" class="paper keys">
+      "+ and - zoom, and the arrows move. Enter puts in a pin, and Shift with an arrow moves it."
+    </p>
     <div class="zoom">
       <Buttons
         can_zoom_in={session.sight.lens.scale < viewport.closest}

@@ -75,7 +75,7 @@ test "a spot can be sounded from the keyboard" {
   tab.press_in(css("canvas"), "enter")
   wait(1s)
   expect tab.count(css(".pin")) == 1 and tab.count(css(".sounding")) == 1
-  expect tab.is_focused(css("canvas"))
+  expect tab.is_focused(css("canvas")) and tab.is_visible(css(".keys"))
 }
 
 // The first four are as far as the soup goes, and then come a knoll and a fjord.
@@ -113,6 +113,21 @@ test "the keys find out what a touch does, anywhere in the bowl, and keep the pi
   tab.click("Show all")
   (far_x, far_y) = middle_of_pin(tab)
   expect far_x.is_near(552.5 + F64(across) * 5, 1) and far_y.is_near(292.5 + F64(down) * 5, 1)
+}
+
+test "the keys can't take the pin out of the bowl, and a plain arrow moves only the map" {
+  set_time_limit(240s)
+  tab = open_tab("/")
+  tab.resize(1100, 580)
+  tab.set_frame_rate(4)
+  wait(1s)
+  tab.press_in(css("canvas"), "enter")
+  for _ in 0..52 { tab.press("shift+down") }
+  expect middle_of_pin(tab).1.is_near(292.5 + 48 * 5, 1)
+
+  tab.click("Zoom in")
+  tab.press_in(css("canvas"), "down")
+  expect middle_of_pin(tab).1.is_near(295 + 48 * 10 - 58, 1)
 }
 
 fn middle_of_pin(tab: BrowserTab) -> (F64, F64) {

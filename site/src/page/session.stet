@@ -42,11 +42,18 @@ pub fn look(motion: Motion) { @sight.follow(motion) }
 
 pub fn pin(plot: Plot) { (@pinned, @visited) = (plot, none) }
 
+// The pin stops at the side of the bowl. The map follows it, unless it all shows anyway.
+pub fn move_pin(plot: Plot) {
+  if not grid.is_in_bowl(plot) { return }
+  pin(plot)
+  if @sight.lens.scale > 1 { @sight.center_on(grid.center(plot)) }
+}
+
 pub fn unpin() { (@pinned, @visited, @sounding) = (none, none, none) }
 
 pub fn visit(place: Place) {
   (@pinned, @visited) = (place.heart, place)
-  @sight.close_in_on(grid.center(place.heart))
+  @sight.center_on(grid.center(place.heart), least_scale: 3)
 }
 
 pub fn set_pace(chosen: Pace) { @pace = chosen }

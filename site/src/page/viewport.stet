@@ -19,9 +19,9 @@ pub fn Viewport.follow(edit self, motion: Motion) {
   @lens.follow(motion, across, down, closest)
 }
 
-pub fn Viewport.close_in_on(edit self, place: Vec2) {
+pub fn Viewport.center_on(edit self, place: Vec2, least_scale: F64 = 1) {
   share = (place / span + 0.5).to_f64()
-  @lens = Zoom.new(max(@lens.scale, 3), share.x, share.y)
+  @lens = Zoom.new(max(@lens.scale, least_scale), share.x, share.y)
 }
 
 pub fn Viewport.place_at(self, x: F64, y: F64) -> Vec2 {
