@@ -45,7 +45,13 @@ pub fn Country.new(take rng: Rng) -> Country {
   }
 }
 
-// Whether a word could float here, clear of the land, the whirlpool and the side of the bowl.
+// The whirlpool widens with each swap, both in the picture and to the touch.
+pub fn Country.whirlpool_radius(self) -> F32 {
+  swaps = F32(@chronicle.swaps)
+  4 + 6 * swaps / (swaps + 200)
+}
+
+// Whether a word could float here, clear of the land, the whirlpool's throat and the bowl's side.
 pub fn Country.is_open_water(self, place: Vec2) -> Bool {
   place.length() < grid.radius - 2
     and (place - @whirlpool).length() > 5.5

@@ -5,10 +5,9 @@ import ./grid { Plot }
 import ./landmark { Place, made_at }
 
 pub const most_listed = 6
-const whirlpool_reach: F32 = 4
 
 // `swapped` counts the pairs that have gone round the whirlpool, if the plot is in it. `latest`
-// has the last few corrections that touched the plot, newest first.
+// has the last few corrections of the plot's history, newest first.
 pub data Provenance {
   height: Int,
   served: Int,
@@ -27,13 +26,12 @@ spec fn Provenance.adds_up(self, plot: Plot, soup: Bowl) -> Bool {
     and @height == @served + @stranded - @quarried - sea_level
 }
 
-// Every correction that has touched a plot, oldest first.
+// Every correction that has moved a letter to or from a plot, oldest first. If none has, a plot in
+// the whirlpool has the swaps. They're so many that they'd crowd out the others.
 spec fn history(plot: Plot, land: Country) -> [Correction] {
-  land.bowl.corrections.filter(
-    one => one.stranded_at == plot
-      or one.quarried_at == plot
-      or (is_in_whirlpool(plot, land) and one.fix.mend is :swap(_))
-  )
+  own = land.bowl.corrections.filter(one => one.stranded_at == plot or one.quarried_at == plot)
+  if own.size > 0 or not is_in_whirlpool(plot, land) { return own }
+  land.bowl.corrections.filter(one => one.fix.mend is :swap(_))
 }
 
 // Whether `latest` has as many of the last corrections as there's room for, newest first.
@@ -43,7 +41,8 @@ pub spec fn is_last_few(latest: [Correction], all: [Correction]) -> Bool {
 }
 
 fn is_in_whirlpool(plot: Plot, land: Country) -> Bool {
-  (grid.center(plot) - land.whirlpool).length() < whirlpool_reach
+  not land.bowl.is_dry(plot)
+    and (grid.center(plot) - land.whirlpool).length() < land.whirlpool_radius()
 }
 
 pub fn Provenance.of(plot: Plot, land: Country) -> Provenance {
@@ -63,19 +62,22 @@ pub fn Provenance.of(plot: Plot, land: Country) -> Provenance {
     result.stranded == 0 and result.quarried == 0 and result.swapped == 0
   }
 
-  lists_swaps = is_in_whirlpool(plot, land)
-  found = land.bowl.corrections.filter(
-    one => one.stranded_at == plot
-      or one.quarried_at == plot
-      or (lists_swaps and one.fix.mend is :swap(_))
-  )
+  // A hill or a bay lists only words that shaped it.
+  claim if result.stranded + result.quarried > 0 {
+    every one in result.latest { one.stranded_at == plot or one.quarried_at == plot }
+  }
+
+  record = land.bowl.corrections
+  is_stirred = is_in_whirlpool(plot, land)
+  var found = record.filter(one => one.stranded_at == plot or one.quarried_at == plot)
+  if found.is_empty() and is_stirred { found = record.filter(one => one.fix.mend is :swap(_)) }
 
   Provenance {
     height: land.bowl.height(plot),
     served: land.bowl.served[plot].size,
     stranded: found.count(one => one.stranded_at == plot),
     quarried: found.count(one => one.quarried_at == plot),
-    swapped: found.count(one => one.fix.mend is :swap(_)),
+    swapped: if is_stirred { land.chronicle.swaps } else { 0 },
     latest: found[max(found.size - most_listed, 0)..].reversed(),
   }
 }

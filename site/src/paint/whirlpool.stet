@@ -6,11 +6,7 @@ pub data Whirlpool { at: Vec2, radius: F32, strength: F32 }
 
 pub fn Whirlpool.of(land: Country) -> Whirlpool {
   swaps = F32(land.chronicle.swaps)
-  Whirlpool {
-    at: land.whirlpool,
-    radius: 4 + 6 * swaps / (swaps + 200),
-    strength: swaps / (swaps + 5),
-  }
+  Whirlpool { at: land.whirlpool, radius: land.whirlpool_radius(), strength: swaps / (swaps + 5) }
 }
 
 // Darkens the water toward the throat, and streaks it with arms of foam.
