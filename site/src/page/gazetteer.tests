@@ -172,3 +172,17 @@ test "in any window, choosing any place shows its pin and its heading, and keeps
     tab.click("Close")
   }
 }
+
+test "the heading over a chosen place's words follows its title" {
+  set_time_limit(240s)
+  tab = open_tab("/")
+  tab.set_frame_rate(4)
+  tab.type("Add a line of your own", "verry ")
+  wait(2s)
+  tab.click("Your Rock 1 letter of yours")
+  wait(1s)
+  tab.type("Add a line of your own", "verry ".repeat(4))
+  wait(6s)
+  expect tab.texts(css(".place")) == ["Your Skerries"]
+  expect tab.texts(css(".sounding h3")) == ["Words that made Your Skerries"]
+}
