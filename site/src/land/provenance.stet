@@ -7,7 +7,8 @@ import ./landmark { Place, made_at }
 pub const most_listed = 6
 
 // `swapped` counts the pairs that have gone round the whirlpool, if the plot is in it. `latest`
-// has the last few corrections of the plot's history, newest first.
+// has the last few corrections of the plot's history, newest first. If they're a named place's own
+// words instead, `place_name` says whose.
 pub data Provenance {
   height: Int,
   served: Int,
@@ -15,6 +16,7 @@ pub data Provenance {
   quarried: Int,
   swapped: Int,
   latest: List<Correction>,
+  place_name: Text? = none,
 }
 
 // Whether its counts are those of the bowl's record, and add up to the plot's height.
@@ -97,7 +99,14 @@ pub fn Provenance.of_place(place: Place, land: Country) -> Provenance? {
       and found.adds_up(place.heart, land.bowl)
   }
 
+  // Its words are headed by the name that the map has for it now, however long ago it was chosen.
+  claim if result is some(found) {
+    found.place_name is some(name) and every charted in land.chronicle.places(land.bowl) {
+      if charted.id == place.id { charted.name == name }
+    }
+  }
+
   if not land.chronicle.accounts_for(place) { return none }
   latest = land.chronicle.landmarks[place.id].latest_at(place.heart)
-  Provenance { ..Provenance.of(place.heart, land), latest }
+  Provenance { ..Provenance.of(place.heart, land), latest, place_name: place.name }
 }

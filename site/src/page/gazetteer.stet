@@ -40,7 +40,7 @@ pub view Sounding(found: Provenance) {
   >
     <h2>{altitude(found.height)}</h2>
     <p>{account(found)}</p>
-    if session.visited is some(place) { <h3>"Words that made {place.name}"</h3> }
+    if found.place_name is some(name) { <h3>"Words that made {name}"</h3> }
     <ol>
       for position, correction in found.latest key position { <Entry correction={correction}/> }
     </ol>

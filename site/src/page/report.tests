@@ -89,7 +89,7 @@ test "a place that was chosen early on still lists only its own words at the hou
     (found, by_hand) = (chosen(place, dinner), Provenance.of(place.heart, dinner.country))
     expect found.latest.size > 0 and found.latest.all(correction => made(correction, place))
     expect found.latest.all(correction => dinner.country.bowl.corrections.has(correction))
-    expect Provenance { ..found, latest: by_hand.latest } == by_hand
+    expect Provenance { ..found, latest: by_hand.latest, place_name: none } == by_hand
   }
 }
 
