@@ -134,7 +134,9 @@ fn credit(
 // The places on the map. The guest's own comes first, and then the others from the greatest down.
 pub fn Chronicle.places(self, soup: Bowl) -> List<Place> {
   claim every place in result {
-    @accounts_for(place) and place.corrections == @landmarks[place.id].marks.size
+    @accounts_for(place)
+      and place.corrections == @landmarks[place.id].marks.size
+      and place.name == @landmarks[place.id].name(soup)
   }
 
   claim every place in result { place.is_borne_out(soup) }

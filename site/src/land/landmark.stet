@@ -121,6 +121,7 @@ pub fn Landmark.on_map(self, id: Size, soup: Bowl) -> Place? {
   claim if result is some(place) {
     place.id == id
       and place.kind == @kind
+      and place.name == @name(soup)
       and place.corrections == @marks.size
       and @latest_at(place.heart).size > 0
   }

@@ -107,6 +107,7 @@ pub fn Provenance.of_place(place: Place, land: Country) -> Provenance? {
   }
 
   if not land.chronicle.accounts_for(place) { return none }
-  latest = land.chronicle.landmarks[place.id].latest_at(place.heart)
-  Provenance { ..Provenance.of(place.heart, land), latest, place_name: place.name }
+  known = land.chronicle.landmarks[place.id]
+  latest = known.latest_at(place.heart)
+  Provenance { ..Provenance.of(place.heart, land), latest, place_name: known.name(land.bowl) }
 }
