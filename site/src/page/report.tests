@@ -111,3 +111,14 @@ test "the guest is told when no shore has the letter that a word needs" {
   expect remark_on(Floater { ..word, outcome: :short })
     == "The soup would mend “lovly”, but can’t find the letter for it."
 }
+
+test "the guest is told when the land has no room for a spare letter" {
+  set_time_limit(240s)
+  var dinner = Meal.new(1)
+  adrift = dinner.country.bowl.adrift[alphabet.rank('r')]
+  dinner.take_dictation("verry ".repeat(adrift + 1))
+  while dinner.country.chronicle.stranded < adrift { dinner.advance(1) }
+  dinner.advance(5)
+  expect Report.of(dinner).remark
+    == "The soup would mend “verry”, but the land can’t take another R."
+}
