@@ -93,6 +93,13 @@ pub fn Country.proofread(
     :wrong(_) => result is :short
   }
 
+  // A word is only said to be short of a letter if it is.
+  claim if result is :short {
+    speller.judge(word, @dictionary) is :wrong(fix)
+      and fix.missing() is some(letter)
+      and not shore.is_on_a_shore(letter, old @bowl)
+  }
+
   // A missing letter comes from the nearest shore that had it.
   claim if result is :corrected(correction) { shore.digs_nearest(correction, place, old @bowl) }
 
