@@ -1,7 +1,7 @@
 // The soup at work: it reads a word, and finds places in the bowl for the letters that must move.
 import random { Rng }
 import shading { Vec2 }
-import ../spelling/alphabet { Word, rank }
+import ../spelling/alphabet { Letter, Word, rank }
 import ../spelling/dictionary { Dictionary }
 import ../spelling/mend { Fix }
 import ../spelling/speller { is_sure_of }
@@ -12,8 +12,9 @@ import ./ranges { Ranges }
 import ./serving { Layout }
 import ./shore
 
-// A word is `short` if the soup is sure of it, but can't move the letters that would mend it.
-pub type Outcome = right | unsure | short | corrected(Correction)
+// The soup may be sure of a word and yet not mend it. It's `short` if no shore has its missing
+// letter, and `glutted` if every copy of its spare one is in a pile already.
+pub type Outcome = right | unsure | short | glutted(Letter) | corrected(Correction)
 
 pub type Country {
   pub readonly bowl: Bowl,
@@ -58,12 +59,6 @@ pub fn Country.is_open_water(self, place: Vec2) -> Bool {
     and not @bowl.is_dry(grid.plot_at(place))
 }
 
-// A missing letter has to be on a shore, and a spare one has to be adrift.
-spec fn can_move_letters(fix: Fix, soup: Bowl) -> Bool {
-  (if fix.missing() is some(letter) { shore.is_on_a_shore(letter, soup) })
-    and (if fix.spare() is some(letter) { soup.adrift[rank(letter)] > 0 })
-}
-
 // Corrects a word that has floated up at `place`, if the soup is sure of it.
 pub fn Country.proofread(
   edit self,
@@ -84,20 +79,16 @@ pub fn Country.proofread(
     else => identical(@bowl, old @bowl)
   }
 
-  // A word that it's sure of does get mended, unless its letters can't be moved.
+  // A word that it's sure of does get mended, or else the true reason is given. A missing letter
+  // has to be on a shore, and a spare one has to be adrift.
   claim match speller.judge(word, @dictionary) {
     :right => result is :right
     :unsure => result is :unsure
-    :wrong(fix) if can_move_letters(fix, old @bowl) =>
-      result is :corrected(correction) and correction.fix == fix
-    :wrong(_) => result is :short
-  }
-
-  // A word is only said to be short of a letter if it is.
-  claim if result is :short {
-    speller.judge(word, @dictionary) is :wrong(fix)
-      and fix.missing() is some(letter)
-      and not shore.is_on_a_shore(letter, old @bowl)
+    :wrong(fix) if fix.missing() is some(letter) and not shore.is_on_a_shore(letter, old @bowl) =>
+      result is :short
+    :wrong(fix) if fix.spare() is some(letter) and (old @bowl).adrift[rank(letter)] == 0 =>
+      result == :glutted(letter)
+    :wrong(fix) => result is :corrected(correction) and correction.fix == fix
   }
 
   // A missing letter comes from the nearest shore that had it.
@@ -108,7 +99,10 @@ pub fn Country.proofread(
     :unsure => :unsure
     :wrong(fix) => {
       correction = @plan(fix, place, writer, second) else return :short
-      if not @bowl.correct(correction) { return :short }
+      if not @bowl.correct(correction) {
+        return :glutted(fix.spare() else panic("its missing letter was just found"))
+      }
+
       @chronicle.note(correction, @whirlpool)
       :corrected(correction)
     }

@@ -124,7 +124,7 @@ test "a word floats by unmended once every copy of its spare letter is ashore" {
     expect write(edit country, "verry", :guest) is :corrected(_)
   }
 
-  expect write(edit country, "verry", :guest) == :short
+  expect write(edit country, "verry", :guest) == :glutted('r')
   expect write(edit country, "tomorow") is :corrected(_)
   expect write(edit country, "verry", :guest) is :corrected(_)
 }

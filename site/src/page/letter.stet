@@ -21,7 +21,7 @@ view MarkedWord(word: Floater) {
 
   match word.outcome {
     :right => <span>{text}</span>
-    :unsure | :short => <span class="let-be">{text}</span>
+    :unsure | :short | :glutted(_) => <span class="let-be">{text}</span>
     :corrected(correction) => <span>
       {text[..correction.fix.mend.at()]}
       match correction.fix.mend {

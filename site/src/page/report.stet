@@ -51,6 +51,8 @@ fn remark_on(word: Floater) -> Text {
     :right => "“{word.text}” is quite right. The soup is a little disappointed."
     :unsure => "The soup isn’t sure about “{word.text}”, and lets it float by."
     :short => "The soup would mend “{word.text}”, but can’t find the letter for it."
+    :glutted(letter) =>
+      "The soup would mend “{word.text}”, but the land can’t take another {capital(letter)}."
     :corrected(correction) =>
       "“{text_of(correction.fix.mended())}”, surely. {deed(correction.fix)}."
   }
