@@ -45,6 +45,11 @@ test "it leaves alone a real word that looks like a slip" {
   expect changed(words.words().list(), Dictionary.english()) == []
 }
 
+test "it leaves alone the endings of its lookalikes and odd words, and some short everyday ones" {
+  words = "aced acing pouched wiling polos polices funnest fro til meta DNA CPU ETA"
+  expect changed(words.words().list(), Dictionary.english()) == []
+}
+
 // If a new word or a new kind of slip makes this fail, add what it shows to words/lookalikes.
 test "it changes none of some thousands of everyday words and first names" {
   set_time_limit(120s)
