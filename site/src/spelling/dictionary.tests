@@ -32,6 +32,14 @@ test "no word with an ending is taken for a slip, unless there's no such word" {
     formed.extend([ending(adjective, "er"), ending(adjective, "est"), "{adjective}ness"])
   }
 
+  // The rest could be any part of speech.
+  for list in [others, lookalike_nouns, lookalike_verbs, lookalike_adjectives, lookalike_others] {
+    for word in list.words() {
+      formed.extend([with_s(word), with_ing(word)])
+      formed.extend(["ed", "er", "est"].map(suffix => ending(word, suffix)))
+    }
+  }
+
   english = Dictionary.english()
   mistaken = formed.filter(word => speller.judge(word_of(word), english) is :wrong(_))
   not_english = false_endings.words().list()

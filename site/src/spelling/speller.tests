@@ -2,6 +2,7 @@ import ./alphabet { text_of, word_of }
 
 const everyday_words: Str = embed "samples/everyday.txt"
 const first_names: Str = embed "samples/first_names.txt"
+const short_forms: Str = embed "samples/short_forms.txt"
 
 // Each word as the soup leaves it, with a question mark if it wasn't sure.
 fn proofread(text: Str, dictionary: Dictionary) -> Text {
@@ -53,7 +54,7 @@ test "it leaves alone the endings of its lookalikes and odd words, and some shor
 // If a new word or a new kind of slip makes this fail, add what it shows to words/lookalikes.
 test "it changes none of some thousands of everyday words and first names" {
   set_time_limit(120s)
-  words = "{everyday_words} {first_names}"
+  words = "{everyday_words} {first_names} {short_forms}"
   expect changed(words.words().list(), Dictionary.english()) == []
 }
 
