@@ -8,12 +8,12 @@ free froth fund fuse gambol garb gig gild gorge graft grain gripe groove gust gy
 heed heel hiss hoop hoot hoover hurtle impart indict instill insulate joggle joint jug jut keel kit
 knee lather lessen lisp loose loot lop lope lounge lunch lunge mar maul memorize misplay misuse moon
 mope mourn needle nobble notch pad pain pall pan pare party patter peach peal peter piece pill pine
-plane plate plop plump ply poop pot prate predicate prick prickle prise prop pry puddle purse putt
-rack rally rat ready recode redact reenter reflate rein relay relive remand replay resole retrain
-retry retune reuse revel revere reword riffle robe room roost rotate roust rout rue sack sand scar
-scarf scorn scour scram scrap scupper sear secrete seed sever shack shear shell shimmer shin shoo
-short shred shrill shuck shuttle sift sight singe single site size skin skulk slash slate slick
-slink slop sluice smock smother snag snake sniffle snip snog soil solder sour spar spear spite
+plane plate plop plump ply poop pot prate predicate preform prick prickle prise prop pry puddle
+purse putt rack rally rat ready recode redact reenter reflate rein relay relive remand replay resole
+retrain retry retune reuse revel revere reword riffle robe room roost rotate roust rout rue sack
+sand scar scarf scorn scour scram scrap scupper sear secrete seed sever shack shear shell shimmer
+shin shoo short shred shrill shuck shuttle sift sight singe single site size skin skulk slash slate
+slick slink slop sluice smock smother snag snake sniffle snip snog soil solder sour spar spear spite
 splice spool sport squish stake stale stampede star stave steel steep stoop storm stream strew
 stripe strop suckle swaddle swerve tail tank tape team teethe thread thrust tier tipple top tot
 treadle treble trend trial trill truck twine unblock unpick untie varnish wad wage waggle warp weary
