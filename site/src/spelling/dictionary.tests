@@ -14,6 +14,13 @@ test "it knows regular endings, and not their usual misspellings" {
   for word in wrong.words() { expect not dictionary.knows(word_of(word)) }
 }
 
+test "it makes up no words by adding endings" {
+  english = Dictionary.english()
+  made_up = ["dullly", "stomaches", "usualest", "awfuler", "mainer"]
+  expect made_up.filter(word => english.knows(word_of(word))) == []
+  expect speller.judge(word_of("manier"), english) == :unsure
+}
+
 // English makes verbs of its nouns and adjectives, as in "striped" and "freeing", and nouns of its
 // verbs, as in "sticker". So this tries the endings that a word's own list doesn't give it.
 test "no word with an ending is taken for a slip, unless there's no such word" {
