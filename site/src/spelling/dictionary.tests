@@ -21,6 +21,21 @@ test "it makes up no words by adding endings" {
   expect speller.judge(word_of("manier"), english) == :unsure
 }
 
+test "no word that it knows has a shape that English forbids" {
+  english = Dictionary.english()
+  all = english.words.map(word => word) + english.lookalikes.map(word => word)
+  known = all.map(word => alphabet.text_of(word))
+  expect known.filter(word => word.bytes.any(byte => word.contains("{Char(byte)}".repeat(3)))) == []
+
+  // These take "more" and "most".
+  long_endings = ["ual", "nal", "tal", "gal", "mal", "ic", "ful", "ous", "ent", "ive", "est", "que"]
+  for adjective in "{adjectives} {lookalike_adjectives}".words() {
+    if long_endings.any(end => adjective.ends_with(end)) {
+      expect not english.knows(word_of(ending(adjective, "est")))
+    }
+  }
+}
+
 // English makes verbs of its nouns and adjectives, as in "striped" and "freeing", and nouns of its
 // verbs, as in "sticker". So this tries the endings that a word's own list doesn't give it.
 test "no word with an ending is taken for a slip, unless there's no such word" {
