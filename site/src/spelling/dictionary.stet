@@ -53,7 +53,7 @@ fn forms(noun_list: Str, verb_list: Str, adjective_list: Str, uninflected: Str) 
   for other in uninflected.words() { all.push(other) }
   for adjective in adjective_list.words() {
     all.extend([adjective, with_ly(adjective)])
-    if adjective.size <= 6 {
+    if takes_er(adjective) {
       all.extend([ending(adjective, "er"), ending(adjective, "est")])
     }
   }
@@ -74,12 +74,20 @@ fn with_ing(verb: Str) -> Text {
 
 fn with_ly(adjective: Str) -> Text {
   if adjective.ends_with("ic") { return "{adjective}ally" }
+  if adjective.ends_with("ll") { return "{adjective}y" }
   if adjective.ends_with("le") and outline(adjective).ends_with("ccv") {
     return "{without_last(adjective)}y"
   }
 
   if turns_y_to_i(adjective) and adjective.size > 3 { return "{without_last(adjective)}ily" }
   "{adjective}ly"
+}
+
+// A short adjective takes -er and -est if it has one run of vowels, not counting a final E or Y.
+// The few others that do, such as "clever", have those forms among the `others`.
+fn takes_er(adjective: Str) -> Bool {
+  shape = outline(adjective.strip_suffix("e") else adjective)
+  adjective.size <= 6 and shape.split('c').list().count(run => not run.is_empty()) <= 1
 }
 
 // Adds an ending that begins with a vowel, as in "hoped", "hurried" and "hopped".

@@ -2,9 +2,9 @@ absolute absurd accidental accurate active actual additional admirable affection
 alarming amazing ancient angry annual anxious appalling apparent appropriate approximate attentive
 attractive automatic awful awkward bad bald basic beautiful big bitter black bland blank bleak
 blind blond blue blunt bold brave brief bright brilliant brisk broad brown busy calm capable
-careful careless casual cautious central certain charming cheap cheerful chief chilly civil classic
-clean clear clever close cloudy clumsy coarse cold colossal comfortable comic common complete
-complex compliant confident conscious considerable consistent constant content continual continuous
+careful careless casual cautious central certain charming cheap cheerful chilly civil classic clean
+clear clever close cloudy clumsy coarse cold colossal comfortable comic common complete complex
+compliant confident conscious considerable consistent constant content continual continuous
 convenient cool correct cosy cozy crazy creamy creative crisp critical crooked cross crucial cruel
 curious current cute damp dangerous dark dead deaf dear decent deep definite deliberate delicate
 delicious delightful dense desperate different difficult dim direct dirty discreet dismal distant
@@ -19,9 +19,9 @@ handsome handy happy hard harmless harsh hasty healthy hearty heavy helpful help
 high historical hoarse hollow honest hopeful hopeless horrible horrid hot huge humble humorous
 hungry icy ideal identical idle immediate immense impatient important impossible impressive
 incidental incredible independent indignant individual inevitable initial innocent instant
-intelligent intense internal international irresistible jealous joint joyful keen kind large late
-lazy legal light literal local logical loose loud low loyal lucky lumpy mad magical magnificent
-main marvellous marvelous massive mature mean medical mental merciful mere merry messy mighty mild
+intelligent intense internal international irresistible jealous joyful keen kind large late lazy
+legal light literal local logical loose loud low loyal lucky lumpy mad magical magnificent
+marvellous marvelous massive mature mean medical mental merciful mere merry messy mighty mild
 mischievous miserable misty moderate modern modest moist moral mournful muddy musical mutual
 mysterious narrow nasty national natural naughty near neat necessary negative nervous new nice
 noble noisy normal noticeable obvious occasional odd official ordinary original painful pale

@@ -92,8 +92,8 @@ site situation size skeleton skill skin skipper skirt sky sleeve sleigh slipper 
 snake society sock sofa soil soldier sole solicitor solution son song soul soup source souvenir
 space spade spaniel sparrow speaker speech spelling sphere spice spider spine spirit sponge spoon
 spoonful sport sprout square squirrel stable stage stair staircase stake stall standard star
-statement station statue status steak steamer steeple stem stocking stomach stone stool storm story
-stove stranger strap straw strawberry stream street strength string stripe structure student style
+statement station statue status steak steamer steeple stem stocking stone stool storm story stove
+stranger strap straw strawberry stream street strength string stripe structure student style
 subject submarine success sugar suggestion suitcase suite sum summer summit sun sunday sunset super
 supper surface surgeon swan sweater sword symbol system table tablecloth tail tailor tale talent
 tank tape target tart task tax taxi tea teacher team teapot teaspoon technology telegram telephone

@@ -6,5 +6,5 @@ lira mali manly matte mets minster modesty mono moped morale mustache mustaches 
 northing oaky overflew pally panties parlous pasts polices polo polos poly pooched pooching postmen
 pouched pouching pre precis pto quarreled quarreling recentre reedier reediest reeding rehearing
 rehears remaking resets ridding rna roma sallows sawn scarped sentience sheaves sighter sightly
-singeing sleight smoggier snuggly sparkless sri stomachs stormer stringing sweatier testes til torus
-touche treaded truest twos whomever wiling wobblies woolen wooly
+singeing sleight smoggier snuggly sparkless sri stormer stringing sweatier testes til torus touche
+treaded truest twos whomever wiling wobblies woolen wooly
