@@ -4,7 +4,7 @@ import random
 import ./diner/diner { Diner }
 import ./diner/pen { Pen, Spot }
 import ./excerpt { Excerpt }
-import ./land/bowl { Writer }
+import ./land/bowl { Correction, Writer }
 import ./land/country { Country, Outcome }
 import ./land/landmark { Place }
 import ./land/shore
@@ -25,6 +25,7 @@ pub data Floater {
 }
 
 // `next_word` is the diner's, and is waiting for room, as the guest's are in `guest_words`.
+// `risen` has every word that has come up, which only proofs need.
 pub type Meal {
   pub readonly country: Country,
   pub readonly diner: Diner,
@@ -32,6 +33,7 @@ pub type Meal {
   pub readonly seconds: F64 = 0,
   pub readonly excerpt: Excerpt = Excerpt.new(),
   pub readonly last_guest_word: Floater? = none,
+  risen: ProofOnly<List<Floater>> = proof_only([]),
   ticks: Int = 0,
   next_word: Text,
   guest_words: Deque<Text> = Deque(),
@@ -46,6 +48,8 @@ pub type Meal {
         and @country.bowl.corrections.has(correction)
     }
   }
+  // Nothing is on the record but the corrections of words that came up, once each.
+  claim @country.bowl.corrections == @risen.flat_map(floater => corrections_of(floater))
   // The page may hold on to a place for as long as the meal lasts, and it will have words to list.
   claim every method {
     every place: Place {
@@ -57,6 +61,10 @@ pub type Meal {
     @country.bowl.served == old @country.bowl.served
       and (old @country.bowl.corrections).is_prefix_of(@country.bowl.corrections)
   }
+
+spec fn corrections_of(floater: Floater) -> [Correction] {
+  if floater.outcome is :corrected(correction) { [correction] } else { [] }
+}
 
 pub fn Meal.new(seed: Int) -> Meal {
   served = Country.new(random.stream(seed, 0))
@@ -111,24 +119,26 @@ fn Meal.let_diner_write(edit self) {
 fn Meal.float_up(edit self, take text: Text, spot: Spot, writer: Writer) {
   // The bowl changes only for the word that floats up, whose missing letter comes from the shore
   // that's nearest to where it floats.
-  claim @afloat.last() is some(risen) and match risen.outcome {
+  claim @afloat.last() is some(newest) and match newest.outcome {
     :corrected(correction) => @country.bowl.corrections
         == old @country.bowl.corrections + [correction]
-      and shore.digs_nearest(correction, risen.spot.center, old @country.bowl)
+      and shore.digs_nearest(correction, newest.spot.center, old @country.bowl)
     else => identical(@country.bowl, old @country.bowl)
   }
 
+  now = @tick_time()
   outcome = match plain_word(text) {
-    some(word) => @country.proofread(word, spot.center, writer, @tick_time().to_int_clamped())
+    some(word) => @country.proofread(word, spot.center, writer, now.to_int_clamped())
     none => :unsure
   }
 
-  floater = Floater { letters: word_of(text), text, spot, writer, outcome, risen_at: @tick_time() }
+  floater = Floater { letters: word_of(text), text, spot, writer, outcome, risen_at: now }
 
   match writer {
     :diner => @excerpt.overhear(floater)
     :guest => @last_guest_word = floater
   }
 
+  @risen = proof_only(@risen + [floater])
   @afloat.push(floater)
 }
