@@ -42,10 +42,10 @@ pub type Bowl {
   pub readonly served: List<Pile>,
   pub readonly corrections: List<Correction>,
 } where piles.size == plot_count and served.size == plot_count and adrift.size == letter_count
-  // No letter is ever made, lost or turned into another.
+  // No letter is ever made, lost or turned into another. The number is README.md's.
   claim every letter: Letter {
     @adrift[rank(letter)] >= 0
-      and @adrift[rank(letter)] + @piles.sum(pile => copies(letter, pile)) == supply
+      and @adrift[rank(letter)] + @piles.sum(pile => copies(letter, pile)) == 20_000
   }
   // Every hill and bay is accounted for, letter by letter, by the corrections on record.
   claim every plot: Plot {
@@ -85,7 +85,11 @@ pub fn Bowl.serve(piles: List<Pile>) -> Bowl? {
 // How far a pile stands above the soup, in letters. It's dry land from 1 up.
 pub fn Bowl.height(self, plot: Plot) -> Int { @piles[plot].size - sea_level }
 
-pub fn Bowl.is_dry(self, plot: Plot) -> Bool { @height(plot) > 0 }
+pub fn Bowl.is_dry(self, plot: Plot) -> Bool {
+  claim result == (@piles[plot].size > sea_level)
+
+  @height(plot) > 0
+}
 
 // How many letters the corrections have added to a pile, less those that they've taken.
 pub fn Bowl.rise(self, plot: Plot) -> Int { @piles[plot].size - @served[plot].size }

@@ -36,9 +36,9 @@ spec fn history(plot: Plot, land: Country) -> [Correction] {
   land.bowl.corrections.filter(one => one.fix.mend is :swap(_))
 }
 
-// Whether `latest` has as many of the last corrections as there's room for, newest first.
+// Whether `latest` has the last six corrections, newest first. The number is README.md's.
 pub spec fn is_last_few(latest: [Correction], all: [Correction]) -> Bool {
-  latest.size == min(all.size, most_listed)
+  latest.size == min(all.size, 6)
     and every age in 0..latest.size { latest[age] == all[all.size - 1 - age] }
 }
 
