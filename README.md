@@ -5,10 +5,21 @@ A diner is writing an endless letter home in his alphabet soup, and the soup can
     stet run    # serves it at http://127.0.0.1:8080, for a browser that has WebGPU
 
 - **Write** a line of your own. He waits for you, and your spare letters raise a blue island in the south.
-- **Touch** any spot to see the last words that shaped it. Choose a place in the gazetteer, and you're taken to one of its spots, and shown only that place's own words.
+- **Touch** any spot to see the last words that shaped it. Choose a place in the gazetteer, and you're taken to one of its spots, and shown only that place's own words. With the keyboard on the map, Enter puts in a pin, and Shift with an arrow moves it.
 - **Zoom** and drag, until you can read the letters that the land is made of.
 - **Boil** runs at 30 times the speed until the hour is up.
 - **Next diner** picks another seed. It's in the address, as in `?seed=143`, and decides his faults, his news and how the soup is served. A reload starts the meal again.
+
+## Open questions for the owner
+
+SPEC.md doesn't settle these. Each says what happens today, and then the alternative.
+
+- **Should your island be kept?** Next diner, Back or a reload throws it away without asking. The page could ask first, or save your words and replay them.
+- **May the diner quarry it?** It's a shore like any other, so he can dig a small one right away. It could be kept from him, but a letter wouldn't then always come from the nearest shore.
+- **Should the field take a long paste?** It keeps the first 400 characters, and drops the rest without a word. It could take more, but the diner waits about a second for each word of yours. It also says nothing of text that has no letter from A to Z, such as "42" or "привет", which doesn't come up.
+- **Is the dictionary large enough?** The soup can be sure and wrong, as the end of the next section shows. A full word list would make that rarer, and the page heavier.
+- **May two places share a name?** A place whose word is taken by an older one tries its next word. After three hours or more the words run short, so small places repeat or change their names. They could be numbered instead.
+- **May the Es run out?** At many tables there are minutes when no shore has one, and over half of the first hour at table 26. Then even "lovly", which the page suggests, floats by. At table 133 the hour moves only 19,035 letters. More Es could be served, which would redraw every table.
 
 ## Its rules
 
@@ -16,34 +27,35 @@ These are proved:
 
 - **Letters are only ever moved.** There are always 20,000 of each, either in piles on the bottom or adrift in the soup (land/bowl.stet).
 - **Every hill and bay traces back to corrections.** Each pile holds just what it was served with, plus what the recorded corrections stranded there, less what they dug out, letter by letter (land/bowl.stet). During a meal, what was served never changes, and the record only grows (meal.stet).
-- **The corrections are real.** A word that floats up changes the bowl only by its own correction, and any floating word's correction is on the record (meal.stet). A mend makes one change to a word, which keeps the same letters but for the one that's stranded and the one that's dug (spelling/mend.stet).
+- **The corrections are real.** A word that floats up changes the bowl only by its own correction, any floating word's correction is on the record, and nothing else is (meal.stet). A mend makes one change to a word, which keeps the same letters but for the one that's stranded and the one that's dug (spelling/mend.stet).
 - **The soup fixes only words that it's sure of.** It never touches a word that it knows. It's sure of any other just when the likely slips point to one word in its main list, and to no second one (spelling/speller.stet). That holds of every correction on the record, so none makes a mere lookalike (land/country.stet).
-- **It does fix those.** Proofreading mends a word that it's sure of, unless no shore has the missing letter, or all 20,000 of the spare one are already in piles (land/country.stet).
+- **It does fix those.** Proofreading mends a word that it's sure of, unless no shore has the missing letter, or all 20,000 of the spare one are already in piles. It then gives the true reason (land/country.stet).
 - **A missing letter comes from the nearest shore that has it,** measured from the plot where its word floats. A shore is a plot on either side of the waterline (land/shore.stet, meal.stet).
 - **The gazetteer's figures are the record's.** Its totals count every letter that was stranded or dug. Each such letter, and each swap, counts toward just one place of its kind, whether or not that's on the map (land/chronicle.stet, page/report.stet).
-- **A touched spot adds up.** Its counts are the record's, and give its height. It lists the last six words that touched it, newest first, and lists none only if none did (land/provenance.stet).
-- **A named place lists words that made it.** From the time that it's on the map until the meal ends, its list is never empty. That has the last six of its own words at one of its spots. Each is on the record, and dug or stranded the place's letter there. For your island it's a spare letter of yours, and for the whirlpool a swap (land/provenance.stet, meal.stet).
+- **A touched spot adds up.** Its counts are the record's, and give its height. It lists the last six words that moved a letter to or from it, newest first. If none did, it lists the last six swaps if it's in the whirlpool, and otherwise nothing (land/provenance.stet).
+- **A named place lists words that made it.** From the time that it's on the map until the meal ends, its list is never empty. That has the last six of its own words at one of its spots. Each is on the record, and dug or stranded the place's letter there. For your island it's a spare letter of yours, and for the whirlpool a swap. While the place is on the map, the list comes with the name that it has there (land/provenance.stet, meal.stet).
 - **The ground bears out each name on the map.** A cove, bay or fjord leads to a spot that it dug, which is a deep (12 letters lower than it was served) or an inlet (6 lower, wet, and with land on both sides). A shoal, hill or mountain leads to a spot that's higher than it was served, with its own letter on top. Your island leads to a raised spot too (land/landmark.stet, page/report.stet).
 - **Parsley grows only on dry land that has been raised** (land/chronicle.stet).
 
 The proofs stop here:
 
 - They're about calls that return, and don't rule out a panic.
-- They end at the figures and lists that are handed to the page. What page/session.stet holds on to is only tested: that it asks about the place that you chose, and forgets it at the next diner. If it asks about a place that this meal has no words for, it's proved to get no list. The heading over a list keeps the name that the place had when you chose it.
+- They end at the figures and lists that are handed to the page. What page/session.stet holds on to is only tested: that it asks about the place that you chose, and forgets it at the next diner. If it asks about a place that this meal has no words for, it's proved to get no list.
 - They take some definitions as they're written, and those are only tested: which words are in the dictionary, what a likely slip is, which typed text is a plain word, which plot a point is in, the distance between plots, how far the whirlpool reaches, and "land on both sides".
 
 These are only tested:
 
 - That the soup is sure of the usual slips, that each plain word is proofread, and that it never turns a word of the diner's into one that he didn't mean.
-- That it leaves alone some 6,000 more everyday words and first names, and the real words that its main list's nouns, verbs and adjectives make with -s, -ed, -ing, -er, -est, -less, -ful and -ness.
+- That it leaves alone some 6,000 more everyday words, abbreviations and first names, and the real words that its main list's nouns, verbs and adjectives make with -s, -ed, -ing, -er, -est, -less, -ful and -ness. Its other words and lookalikes, but for their list of names, are tried with the first five. No word that it knows has a letter three times running.
 - Where spare letters land, which nearby corrections make one place, the names of places, and when parsley does grow.
 - That a place whose ground bears it out does get on the map, and its title. A bay takes a humbler title if less than half of what a title needs is missing from its deeps. That a fjord's name is written by dark water, and never on open shallows, is tested at six tables, each minute for 75 minutes.
+- That the whirlpool reaches as far to a touch as it does in the picture.
 - That a seed gives the same corrections at any frame rate, for generated seeds and frames.
 - That words don't come up under each other, and that all of yours come up in order, for generated lengths and pauses.
 - That an hour moves over 20,000 letters, for three seeds, and that the letter is still going after six hours, for one.
-- All that the page shows. The tests look in the picture for the land, the sea, words, a traveling letter, hills, the fjord, the whirlpool, parsley and your island, read the page's text, and check that all of it has a paper or a ribbon behind it. They compare the piles that the GPU is given with the record. They use a GPU in software, so the frame rate on a real one hasn't been measured.
+- All that the page shows. The tests look in the picture for the land, the sea, words, a traveling letter, hills, the fjord, the whirlpool, parsley and your island, read the page's text, and check that all of it has a paper or a ribbon behind it. They check that the keys find out what a touch does, that a chosen place comes into view in six sizes of window, and that the pointer passes between the papers, which it doesn't in a wide window under 560 pixels high. They compare the piles that the GPU is given with the record. They use a GPU in software, so the frame rate on a real one hasn't been measured.
 
-"Sure" goes by the soup's own dictionary, and its own idea of a likely slip. It mends slips into a main list of about 4,400 words and their endings. It also knows about 700 lookalikes and their endings, which it only leaves alone. Those are the everyday words, British or American, and the common first names, that it would otherwise take for slips, such as "dairy", "striped" and "Brian". The lists are written by hand, so it can still take a rare word or a surname for a misspelling, and turns "coir" into "choir". A slip that makes a real word, such as "loosing" for "losing", floats by. The letters of a floating word count as adrift, and aren't tracked one by one.
+"Sure" goes by the soup's own dictionary, and its own idea of a likely slip. It mends slips into a main list of about 4,400 words and their endings. It also knows about 750 lookalikes and their endings, which it only leaves alone. Those are the everyday words, British or American, and the common first names, that it would otherwise take for slips, such as "dairy", "striped" and "Brian". The lists are written by hand, so it can still take a rare word or a surname for a misspelling, and turns "coir" into "choir". It can also mend a slip into the wrong word, if the right one isn't in its main list, and turns "reseting" into "resting". A slip that makes a real word, such as "loosing" for "losing", floats by. The letters of a floating word count as adrift, and aren't tracked one by one.
 
 ## The code
 
