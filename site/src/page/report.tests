@@ -122,3 +122,12 @@ test "the guest is told when the land has no room for a spare letter" {
   expect Report.of(dinner).remark
     == "The soup would mend “verry”, but the land can’t take another R."
 }
+
+test "at the first table at 16:00, the soup mends the “lovly” that the page suggests" {
+  set_time_limit(240s)
+  var dinner = Meal.new(143)
+  dinner.advance(16 * 60)
+  dinner.take_dictation("lovly")
+  dinner.advance(1)
+  expect Report.of(dinner).remark == "“lovely”, surely. Your E is dug from the nearest shore."
+}
