@@ -1,6 +1,6 @@
 # Islands of Bad Spelling
 
-A diner is writing an endless letter home in his alphabet soup, and the soup can't help correcting him. It strands his spare letters on shoals, digs the missing ones from the nearest shore, and sends muddled pairs round a whirlpool. In an hour, some twenty thousand letters turn three flat banks of pasta into a country, with the Untill Mountains, Dearst Fjord, and parsley on the older slopes. About every three minutes he learns one lesson and picks up another fault.
+A diner is writing an endless letter home in his alphabet soup, and the soup can't help correcting him. It strands his spare letters on shoals, digs the missing ones from the nearest shore, and sends muddled pairs round a whirlpool. In an hour, some twenty thousand letters turn three flat banks of pasta into a country, with the Untill Mountains, Dearst Fjord, and parsley on the older slopes. About every three minutes he learns one lesson and picks up another fault. He takes to leaving out Es by his ninth lesson, if not before, and gives that up out of turn when fewer than 500 are left on the shores and in their seam.
 
     stet run    # serves it at http://127.0.0.1:8080, for a browser that has WebGPU
 
@@ -19,7 +19,6 @@ SPEC.md doesn't settle these. Each says what happens today, and then the alterna
 - **Should the field take a long paste?** It keeps the first 400 characters, and drops the rest without a word. It could take more, but the diner waits about a second for each word of yours. It also says nothing of text that has no letter from A to Z, such as "42" or "привет", which doesn't come up.
 - **Is the dictionary large enough?** The soup can be sure and wrong, as the end of the next section shows. A full word list would make that rarer, and the page heavier.
 - **May two places share a name?** A place whose word is taken by an older one tries its next word. After three hours or more the words run short, so small places repeat or change their names. They could be numbered instead.
-- **May the Es run out?** At many tables there are minutes when no shore has one, and over half of the first hour at table 26. Then even "lovly", which the page suggests, floats by. At table 133 the hour moves only 19,035 letters. More Es could be served, which would redraw every table.
 
 ## Its rules
 

@@ -44,9 +44,10 @@ pub fn watch_first_hour(seed: Int, has_guest: Bool) {
   expect places.any(place => place.name.ends_with("Mountains"))
 }
 
+// The diner at table 83 is one of the few who are slow to take to leaving out Es.
 test "if nobody types, a shore has an E all hour, which leaves a fjord of them and mountains" {
   set_time_limit(960s)
-  watch_first_hour(each(143, 26, 77, 50007, 50009), false)
+  watch_first_hour(each(143, 26, 77, 50007, 50009, 83), false)
 }
 
 test "a guest who asks for an E a minute gets all sixty, each from the nearest shore" {

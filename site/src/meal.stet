@@ -14,6 +14,9 @@ pub const seconds_afloat = 6.5
 const seconds_a_lesson = 170.0
 const ticks_a_second = 16.0
 
+// Counting the Es takes a look at every plot, so it's only done once a second.
+const ticks_a_count = 16
+
 // A word that's on the surface. `text` is just what was written, and `letters` are its pasta.
 pub data Floater {
   text: Text,
@@ -92,6 +95,7 @@ fn Meal.tick(edit self) {
   now = @tick_time()
   @afloat.retain(floater => now - floater.risen_at < seconds_afloat)
   if now >= F64(@diner.lessons.size + 1) * seconds_a_lesson { @diner.learn(@country.bowl) }
+  if @ticks % ticks_a_count == 0 { @diner.spare_the_last_es(@country.bowl) }
 
   @let_guest_write()
 

@@ -1,6 +1,8 @@
 // The diner, who writes his news a word at a time, and trades one bad habit for another.
 import random { Rng }
 import ../land/bowl { Bowl }
+import ../land/grid
+import ../land/shore
 import ../spelling/alphabet { Letter, capitalized, plain_word, text_of, word_of }
 import ./habit { Effect, Habit }
 import ./news { News }
@@ -16,12 +18,18 @@ const most_raised = 16_000
 const most_raised_of_one = 6000
 const least_to_dig = 900
 
+// He gets through Es faster than the land can supply them, so he leaves this many. That's enough
+// for a guest, even after his later mistakes have buried some and cut others off from the shore.
+const least_es_left = 500
+
 pub data Lesson { learned: Habit, picked_up: Habit }
 
-// `unwritten` has the rest of the sentence that he's on, with its last word first.
+// `turn` is the place in `habits` of the next one to go. `unwritten` has the rest of the sentence
+// that he's on, with its last word first.
 pub type Diner {
   pub readonly habits: List<Habit> = [],
   pub readonly lessons: List<Lesson> = [],
+  turn: Int = 0,
   news: News,
   unwritten: List<Text> = [],
   rng: Rng,
@@ -74,11 +82,22 @@ fn Diner.spell(edit self, meant: Str) -> Text {
   if meant == capitalized(meant) { capitalized(written) } else { written }
 }
 
-// He gives up his oldest habit, and picks up another.
+// He gives up the habit whose turn it is, and picks up another.
 pub fn Diner.learn(edit self, soup: Bowl) {
-  oldest = @lessons.size % weak_spots.size
-  lesson = Lesson { learned: @habits[oldest], picked_up: @new_habit(weak_spots[oldest], soup) }
-  @habits[oldest] = lesson.picked_up
+  @trade_habit(@turn, soup)
+  @turn = (@turn + 1) % weak_spots.size
+}
+
+// A habit that would use up the Es doesn't wait for its turn.
+pub fn Diner.spare_the_last_es(edit self, soup: Bowl) {
+  for at in 0..@habits.size {
+    if takes_the_last_es(@habits[at], soup) { @trade_habit(at, soup) }
+  }
+}
+
+fn Diner.trade_habit(edit self, at: Int, soup: Bowl) {
+  lesson = Lesson { learned: @habits[at], picked_up: @new_habit(weak_spots[at], soup) }
+  @habits[at] = lesson.picked_up
   @lessons.push(lesson)
 }
 
@@ -86,9 +105,13 @@ fn Diner.new_habit(edit self, wanted: Effect, soup: Bowl) -> Habit {
   is_full = soup.piles.sum(pile => pile.size) - soup.served.sum(pile => pile.size) > most_raised
   effect = if is_full and wanted == :raises { Effect.digs } else { wanted }
 
+  if effect == :digs and @is_overdue_to_drop_es() and not takes_the_last_es(:drops_e, soup) {
+    return :drops_e
+  }
+
   // The others keep a very small chance, in case no habit with that effect is left.
   weights = habit.odds.map(((candidate, odds)) => {
-    if @habits.has(candidate) { return 0.0 }
+    if @habits.has(candidate) or takes_the_last_es(candidate, soup) { return 0.0 }
     if candidate.effect() == effect and can_afford(soup, candidate) {
       odds
     } else if candidate.effect() == :raises {
@@ -99,6 +122,29 @@ fn Diner.new_habit(edit self, wanted: Effect, soup: Bowl) -> Habit {
   })
 
   habit.odds[@rng.weighted(weights) else panic("there are more habits than he can have")].0
+}
+
+// Every hour leaves a fjord, so he only gets through one round of lessons without leaving out Es.
+fn Diner.is_overdue_to_drop_es(self) -> Bool {
+  @lessons.size >= weak_spots.size
+    and not @habits.has(:drops_e)
+    and not @lessons.any(lesson => lesson.learned == :drops_e)
+}
+
+fn takes_the_last_es(candidate: Habit, soup: Bowl) -> Bool {
+  candidate.missing() == 'e' and es_left(soup) < least_es_left
+}
+
+// Those on a shore, and those that still lie in their seam, since digging follows that to its end.
+fn es_left(soup: Bowl) -> Int {
+  var left = 0
+  for plot in 0..grid.plot_count {
+    if shore.is_shore(soup, plot) or (soup.is_dry(plot) and soup.rise(plot) == 0) {
+      left += soup.piles[plot].count(letter => letter == 'e')
+    }
+  }
+
+  left
 }
 
 fn can_afford(soup: Bowl, candidate: Habit) -> Bool {

@@ -58,6 +58,11 @@ fn Layout.lay_great_seam(edit self, edit rng: Rng) {
   }
 
   @seams.append(trunk)
+
+  // Its mouth spreads along the coast, so that a stray hill can't shut it off from the sea.
+  for angle in [pi - 0.45, pi + 0.45] {
+    @seams.push(Seam { letter: 'e', from: bank.coast(pi), to: bank.coast(F32(angle)), radius: 1.4 })
+  }
 }
 
 fn Layout.lay_lesser_seams(edit self, edit rng: Rng) {

@@ -28,12 +28,15 @@ test "at table 77 at the hour, each bay lists a word that lacked its letter" {
   expect bays >= 3 and strangers == []
 }
 
-test "at table 77 at the hour, the Es that were dug from a heap of Es have left no fjord" {
+test "at table 143 at the hour, the Es that were dug from a heap of Es have left no fjord" {
   set_time_limit(240s)
-  var dinner = Meal.new(77)
+  var dinner = Meal.new(143)
   dinner.advance(3600)
   names = charted(dinner).map(place => place.name)
-  expect names.filter(name => name.ends_with("Fjord")) == ["Mothr Fjord", "Confiscatd Fjord"]
+  expect names.filter(name => name.ends_with("Fjord")) == ["Dearst Fjord", "Albrt Fjord"]
+  expect dinner.country.chronicle.landmarks.any(
+    known => known.namesake == "Wilfrd" and known.kind == :pit('e') and known.corrections > 1000
+  )
 }
 
 // Whether a correction did what the gazetteer says of a place, at the spot that it leads to.
