@@ -1,4 +1,4 @@
-import test_tabs { css, open_tab, role, wait }
+import test_tabs { becomes_true, css, open_tab, role, wait }
 
 with test_tabs
 
@@ -74,4 +74,16 @@ test "on a phone, the field lies just below the bowl, and nothing spills sideway
   tab.resize(390, 800)
   expect 390 < tab.bounding_box(field).y < 500
   expect not tab.overflows_horizontally(css("html"))
+}
+
+test "a paste of 409 characters goes in whole, and only its one mistake is corrected" {
+  set_time_limit(480s)
+  tab = open_tab("/")
+  tab.set_frame_rate(4)
+  tab.paste(field, "{"the ".repeat(98)}committee untill ")
+  tab.press_in(field, "enter")
+  expect becomes_true(2m, () => tab.has_text(role(:status), "surely"))
+  wait(2s)
+  expect tab.texts(role(:status)) == ["“until”, surely. Your spare L goes to your shoal."]
+  expect tab.texts(css(".totals")) == ["1 stranded and 0 dug out, in all."]
 }
