@@ -87,3 +87,26 @@ test "a paste of 409 characters goes in whole, and only its one mistake is corre
   expect tab.texts(role(:status)) == ["“until”, surely. Your spare L goes to your shoal."]
   expect tab.texts(css(".totals")) == ["1 stranded and 0 dug out, in all."]
 }
+
+// The characters take one, two and four bytes, and the browser counts the last as two.
+test "the field cuts nothing, and up to 1,000 characters go in whole, but of more none does" {
+  set_time_limit(960s)
+  (character, ending) = (each("x", "я", "🍅"), each("", " "))
+  tab = open_tab("/")
+  tab.set_frame_rate(4)
+  for length in [3, 400, 401, 1000, 1001, 5000] {
+    word = "q" + character.repeat(length - 1 - ending.size)
+    remark = tab.texts(role(:status))
+    tab.type(field, "")
+    tab.paste(field, word + ending)
+    tab.press_in(field, "enter")
+    wait(4s)
+    if length <= 1000 {
+      expect tab.has_text(role(:status), "“{word}”")
+      expect tab.value(field) == "" and not tab.has_text(css(".guest"), "too long")
+    } else {
+      expect tab.value(field) == word + ending and tab.texts(role(:status)) == remark
+      expect tab.has_text(css(".guest"), "too long") and tab.has_text(css(".guest"), "1,000")
+    }
+  }
+}
