@@ -125,6 +125,10 @@ header h1 {
 .guest { order: -1; gap: 6px; }
 .guest input { font-size: 17px; font-weight: normal; letter-spacing: 0; color: var(--blue-ink); }
 .guest p { min-height: 2.7em; font-style: italic; overflow-wrap: anywhere; }
+.guest [role="alert"] { color: var(--red-ink); }
+
+/* A remark quotes its word, which may be a thousand letters long. */
+.guest [role="status"] { max-height: 8.1em; overflow-y: auto; }
 
 .gazetteer { rotate: 0.8deg; }
 .gazetteer button {

@@ -109,7 +109,7 @@ test "long frames don't shift his lessons" {
   compare_paces(each(143, -1, Int.max_value()), List.filled(48, 7500), 400.01)
 }
 
-type WordLength = Int where 1 <= it <= 400
+type WordLength = Int where 1 <= it <= 1000
 type Typing = word(WordLength) | pause(Milliseconds)
 
 test "no word of the guest's comes up under another, or is lost, whatever its length" (
@@ -136,6 +136,16 @@ test "a long word that starts the guest's lines afresh waits for the words that 
   meal.take_dictation("One truly unquestionable conclusion")
   for _ in 0..8 * 16 { watch_tick(edit meal, edit risen) }
   expect risen == ["One", "truly", "unquestionable", "conclusion"]
+}
+
+test "every word of a long paste comes up, in order, and only its one mistake is corrected" {
+  set_time_limit(240s)
+  paste = each("{"the ".repeat(98)}committee untill ", "{"the ".repeat(248)}untill. ")
+  var meal = Meal.new(143), risen = List<Text>()
+  meal.take_dictation(paste)
+  while not meal.guest_words.is_empty() { watch_tick(edit meal, edit risen) }
+  expect risen.join(" ") == paste.trim()
+  expect meal.country.bowl.corrections.map(one => one.fix.written) == [word_of("untill")]
 }
 
 // Checks each word that comes up in the next tick, and adds the guest's to `risen`.

@@ -2,23 +2,30 @@
 import ./report { clock }
 import ./session { Pace }
 
+const most_characters = 1000
+
 pub view GuestCard() {
   var draft = ""
+  live is_too_long = @draft.char_count() > most_characters
 
   // Each word goes into the soup as soon as there's a space after it.
-  fn send_finished_words() {
+  fn send_finished_words(change: TextEvent) {
+    if @is_too_long or is_mid_word(change) { return }
     (finished, some(rest)) = @draft.cut_last(' ') else return
     session.dictate(finished)
     @draft = rest
   }
 
-  <form class="paper guest" on.submit={session.dictate(replace(edit @draft, ""))}>
+  fn send_all() {
+    if not @is_too_long { session.dictate(replace(edit @draft, "")) }
+  }
+
+  <form class="paper guest" on.submit={send_all()}>
     <label>
       "Add a line of your own"
       <input
         value={edit @draft}
-        on.input={send_finished_words()}
-        maxlength="400"
+        on.input={send_finished_words(event)}
         placeholder="Spell badly…"
         autocomplete="off"
         autocapitalize="off"
@@ -26,8 +33,20 @@ pub view GuestCard() {
         spellcheck="false"
       />
     </label>
+    if @is_too_long {
+      <p role="alert">
+        "That’s too long. The soup takes up to {most_characters.with_commas()} characters at a time."
+      </p>
+    }
     <p role="status">{session.news.remark}</p>
   </form>
+}
+
+// A text that's being cut down may reach the limit halfway through a word, which the soup would
+// take for a slip. So nothing is sent by a deletion, or by a key that isn't a space.
+fn is_mid_word(change: TextEvent) -> Bool {
+  change.input_type.starts_with("delete")
+    or (not change.text.is_empty() and not change.text.bytes.any(byte => byte.is_space()))
 }
 
 pub view Stove() {

@@ -110,3 +110,59 @@ test "the field cuts nothing, and up to 1,000 characters go in whole, but of mor
     }
   }
 }
+
+test "a paste of 1,000 characters goes in, and so does one of 1,001 once it's been cut down" {
+  set_time_limit(960s)
+  tab = open_tab("/")
+  tab.set_frame_rate(4)
+  if each(false, true) {
+    tab.paste(field, "{"the ".repeat(248)}untill. ")
+  } else {
+    tab.paste(field, "{"the ".repeat(248)}untill.. ")
+    tab.press_in(field, "enter")
+    wait(3s)
+    expect tab.value(field) == "{"the ".repeat(248)}untill.. "
+    expect tab.texts(role(:alert))
+      == ["That’s too long. The soup takes up to 1,000 characters at a time."]
+    expect tab.texts(role(:status)) == ["Try “untill”, “lovly” or “freind”."]
+    for key in ["left", "backspace"] { tab.press(key) }
+    expect tab.count(role(:alert)) == 0
+    tab.press("enter")
+  }
+
+  expect tab.value(field) == ""
+  tab.click("Boil")
+  wait(8s)
+  expect tab.texts(role(:status)) == ["“until”, surely. Your spare L goes to your shoal."]
+  expect tab.texts(css(".gazetteer button"))[0] == "Your Rock 1 letter of yours"
+}
+
+test "a word that's half changed as a text is cut down doesn't go in until it's finished" {
+  set_time_limit(240s)
+  tab = open_tab("/")
+  tab.set_frame_rate(4)
+  rest = " {"the ".repeat(247)}end"
+  tab.paste(field, "committee{rest}")
+  tab.press("home")
+  for _ in 0..9 { tab.press("right") }
+  tab.press("backspace")
+  expect tab.value(field) == "committe{rest}" and tab.count(role(:alert)) == 0
+  for key in ["backspace", "e"] { tab.press(key) }
+  expect tab.value(field) == "committe{rest}"
+
+  for key in ["backspace", "backspace", "space"] { tab.press(key) }
+  expect tab.value(field) == "end"
+}
+
+test "a remark on a word of 1,000 letters leaves the field in the window" {
+  set_time_limit(240s)
+  tab = open_tab("/")
+  tab.resize(900, 500)
+  tab.set_frame_rate(4)
+  tab.paste(field, "w".repeat(1000))
+  tab.press("enter")
+  wait(2s)
+  expect tab.has_text(role(:status), "lets it float by")
+  card = tab.bounding_box(css(".guest"))
+  expect 0 <= card.y <= 500 - card.height
+}

@@ -46,7 +46,7 @@ test "whatever the guest types can be floated and drawn" {
     "“UNTILL!”",
     "e-mail 3rd",
     "llllllll",
-    "x".repeat(400),
+    "x".repeat(1000),
   )
   expect cast(after(text, 3)).pieces.all(piece => piece.at.length() < grid.radius)
 }
