@@ -166,3 +166,23 @@ test "a remark on a word of 1,000 letters leaves the field in the window" {
   card = tab.bounding_box(css(".guest"))
   expect 0 <= card.y <= 500 - card.height
 }
+
+test "a word with no letter from A to Z gets a remark in its turn" {
+  set_time_limit(240s)
+  on_until = "“until”, surely. Your spare L goes to your shoal."
+  (line, remarks) = each(
+    ("untill привет ", [on_until, "The soup has no pasta for “привет”."]),
+    ("42 untill ", ["The soup has no pasta for “42”.", on_until]),
+  )
+  tab = open_tab("/")
+  tab.set_frame_rate(4)
+  tab.type(field, line)
+  for remark in remarks {
+    expect becomes_true(2s, () => tab.texts(role(:status)) == [remark])
+  }
+
+  wait(3s)
+  expect tab.texts(role(:status)) == [remarks[1]]
+  expect tab.texts(css(".gazetteer button")) == ["Your Rock 1 letter of yours"]
+  expect tab.texts(css(".totals")) == ["1 stranded and 0 dug out, in all."]
+}
