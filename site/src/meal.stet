@@ -77,6 +77,10 @@ pub fn Meal.new(seed: Int) -> Meal {
 }
 
 pub fn Meal.take_dictation(edit self, text: Str) {
+  // Every word joins the queue, whole and in order.
+  claim @guest_words.stand_in()
+    == old @guest_words.stand_in() + text.words().list().map(word => "{word}")
+
   for word in text.words() {
     if not word_of(word).is_empty() { @guest_words.push_back(word) }
   }

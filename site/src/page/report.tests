@@ -134,3 +134,39 @@ test "at the first table at 16:00, the soup mends the “lovly” that the page 
   dinner.advance(1)
   expect Report.of(dinner).remark == "“lovely”, surely. Your E is dug from the nearest shore."
 }
+
+table Script | sample: Str {
+  latin      | "x"
+  digits     | "4"
+  cyrillic   | "я"
+  accented   | "é"
+  emoji      | "🍅"
+  dashes     | "—"
+}
+
+type Length = Int where 1 <= it <= 30
+type Line = List<(Script, Length)> where it.size <= 6
+
+// The page may read the report as seldom as four times a second.
+test "the guest sees a remark on each word in turn, and only those with pasta float" (line: Line) {
+  set_time_limit(240s)
+  var dinner = Meal.new(1), words = List<Text>(), seen = List<Text>(), floated = List<Text>()
+  for position, (script, length) in line { words.push("{script.sample.repeat(length)}{position}") }
+
+  dinner.take_dictation(words.join(" "))
+  for _ in 0..4 * 6 * line.size {
+    dinner.advance(0.25)
+    remark = Report.of(dinner).remark
+    if remark != (seen.last() else Report {}.remark) { seen.push(remark) }
+    for word in dinner.afloat {
+      if word.writer == :guest and not floated.has(word.text) { floated.push(word.text) }
+    }
+  }
+
+  expect floated == words.filter(word => word.has('x'))
+  expect seen == words.map(word => if word.has('x') {
+    "The soup isn’t sure about “{word}”, and lets it float by."
+  } else {
+    "The soup has no pasta for “{word}”."
+  })
+}
