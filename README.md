@@ -4,7 +4,7 @@ A diner is writing an endless letter home in his alphabet soup, and the soup can
 
     stet run    # serves it at http://127.0.0.1:8080, for a browser that has WebGPU
 
-- **Write** a line of your own. He waits for you, and your spare letters raise a blue island in the south. A word goes in once there's a space after it, or on Enter. The field never cuts text, and takes up to 1,000 characters (Unicode code points) at a time. If it holds more, none goes in, and the card says so. Once you've cut it down, it waits for a space or Enter, so that no word goes in half deleted.
+- **Write** a line of your own. He waits for you, and your spare letters raise a blue island in the south. A word goes in once there's a space after it, or on Enter. The field never cuts text, and takes up to 1,000 characters (Unicode code points) at a time. If it holds more, none goes in, and the card says so. Once you've cut it down, it waits for a space or Enter, so that no word goes in half deleted. Each word gets a remark in its turn. One with no letter from A to Z, such as "42", doesn't float up, and has a second to itself.
 - **Touch** any spot to see the last words that shaped it. Choose a place in the gazetteer, and you're taken to one of its spots, and shown only that place's own words. With the keyboard on the map, Enter puts in a pin, and Shift with an arrow moves it.
 - **Zoom** and drag, until you can read the letters that the land is made of.
 - **Boil** runs at 30 times the speed until the hour is up.
@@ -16,7 +16,6 @@ SPEC.md doesn't settle these. Each says what happens today, and then the alterna
 
 - **Should your island be kept?** Next diner, Back or a reload throws it away without asking. The page could ask first, or save your words and replay them.
 - **May the diner quarry it?** It's a shore like any other, so he can dig a small one right away. It could be kept from him, but a letter wouldn't then always come from the nearest shore.
-- **Should every word get a reply?** It says nothing of text that has no letter from A to Z, such as "42" or "привет", which doesn't come up.
 - **Is the dictionary large enough?** The soup can be sure and wrong, as the end of the next section shows. A full word list would make that rarer, and the page heavier.
 - **May two places share a name?** A place whose word is taken by an older one tries its next word. After three hours or more the words run short, so small places repeat or change their names. They could be numbered instead.
 

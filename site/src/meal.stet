@@ -12,6 +12,7 @@ import ./spelling/alphabet { Word, plain_word, word_of }
 
 pub const seconds_afloat = 6.5
 const seconds_a_lesson = 170.0
+const seconds_without_pasta: F32 = 1
 const ticks_a_second = 16.0
 
 // Counting the Es takes a look at every plot, so it's only done once a second.
@@ -27,6 +28,9 @@ pub data Floater {
   risen_at: F64,
 }
 
+// A word of the guest's that has had its turn. It can't float if it has no letter from A to Z.
+pub type GuestWord = floated(Floater) | no_pasta(Text)
+
 // `next_word` is the diner's, and is waiting for room, as the guest's are in `guest_words`.
 // `risen` has every word that has come up, which only proofs need.
 pub type Meal {
@@ -35,7 +39,7 @@ pub type Meal {
   pub readonly afloat: List<Floater> = [],
   pub readonly seconds: F64 = 0,
   pub readonly excerpt: Excerpt = Excerpt.new(),
-  pub readonly last_guest_word: Floater? = none,
+  pub readonly last_guest_word: GuestWord? = none,
   risen: ProofOnly<List<Floater>> = proof_only([]),
   ticks: Int = 0,
   next_word: Text,
@@ -81,9 +85,7 @@ pub fn Meal.take_dictation(edit self, text: Str) {
   claim @guest_words.stand_in()
     == old @guest_words.stand_in() + text.words().list().map(word => "{word}")
 
-  for word in text.words() {
-    if not word_of(word).is_empty() { @guest_words.push_back(word) }
-  }
+  for word in text.words().list() { @guest_words.push_back(word) }
 }
 
 // Things happen in ticks of a fixed length, so a seed gives the same country at any frame rate.
@@ -103,13 +105,21 @@ fn Meal.tick(edit self) {
 
   @let_guest_write()
 
-  // He's polite enough to wait while the guest has words in the bowl.
-  if not @afloat.any(floater => floater.writer == :guest) { @let_diner_write() }
+  // He's polite enough to wait while the guest has words in the bowl, or still to come.
+  is_guests_turn = not @guest_words.is_empty() or @afloat.any(floater => floater.writer == :guest)
+  if not is_guests_turn { @let_diner_write() }
 }
 
 fn Meal.let_guest_write(edit self) {
   @guest_pen.wait(1 / ticks_a_second)
   while @guest_words.first() is some(word) {
+    if word_of(word).is_empty() {
+      // The pen rests, or the next word's remark would replace this one's before it was seen.
+      if not @guest_pen.rest(seconds_without_pasta) { return }
+      @last_guest_word = :no_pasta(@guest_words.pop_front() else return)
+      continue
+    }
+
     taken = @afloat.map(floater => floater.spot)
     spot = @guest_pen.find_room(word_of(word).size, @country, taken: taken) else return
     @float_up(@guest_words.pop_front() else return, spot, :guest)
@@ -144,7 +154,7 @@ fn Meal.float_up(edit self, take text: Text, spot: Spot, writer: Writer) {
 
   match writer {
     :diner => @excerpt.overhear(floater)
-    :guest => @last_guest_word = floater
+    :guest => @last_guest_word = :floated(floater)
   }
 
   @risen = proof_only(@risen + [floater])

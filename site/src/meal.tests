@@ -44,7 +44,7 @@ test "a line that the guest spells rightly moves no letter, and raises no rock" 
     "My cousin Brian is a blonde teen who has given up dairy and wears a striped scarf."
   )
   meal.advance(30)
-  expect meal.last_guest_word?.text == "scarf."
+  expect meal.last_guest_word is some(:floated(word)) and word.text == "scarf."
   expect meal.country.bowl.corrections.filter(one => one.writer == :guest) == []
   expect not meal.country.chronicle.landmarks.any(place => place.kind == :guest_heap)
 }

@@ -54,6 +54,13 @@ pub fn Pen.for_guest() -> Pen {
 // A pen that has nothing to write can't save up its time.
 pub fn Pen.wait(edit self, seconds: F32) { @credit = min(@credit, 0) + seconds }
 
+// Takes a turn without writing, or returns false if the last one isn't over.
+pub fn Pen.rest(edit self, seconds: F32) -> Bool {
+  if @credit <= 0 { return false }
+  @credit -= seconds
+  true
+}
+
 // Moves on to open water that has room for this many letters, or returns none if the pen can't get
 // there yet, or if a word in `taken` is still there.
 pub fn Pen.find_room(edit self, letters: Size, land: Country, taken: [Spot] = []) -> Spot? {

@@ -41,7 +41,12 @@ pub fn Report.of(dinner: Meal) -> Report {
     quarried: dinner.country.chronicle.quarried,
   }
 
-  if dinner.last_guest_word is some(word) { report.remark = remark_on(word) }
+  match dinner.last_guest_word {
+    some(:floated(word)) => report.remark = remark_on(word)
+    some(:no_pasta(text)) => report.remark = "The soup has no pasta for “{text}”."
+    none => {}
+  }
+
   report
 }
 
