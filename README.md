@@ -8,7 +8,7 @@ A diner is writing an endless letter home in his alphabet soup, and the soup can
 - **Touch** any spot to see the last words that shaped it. Choose a place in the gazetteer, and you're taken to one of its spots, and shown only that place's own words. With the keyboard on the map, Enter puts in a pin, and Shift with an arrow moves it.
 - **Zoom** and drag, until you can read the letters that the land is made of.
 - **Boil** runs at 30 times the speed until the hour is up.
-- **Next diner** picks another seed. It's in the address, as in `?seed=143`, and decides his faults, his news and how the soup is served. A reload starts the meal again.
+- **Next diner** picks another seed. It's in the address, as in `?seed=143`, and decides his faults, his news and how the soup is served. If words of yours were still waiting, the card says how many. A reload starts the meal again.
 
 ## Open questions for the owner
 

@@ -88,6 +88,8 @@ pub fn Meal.take_dictation(edit self, text: Str) {
   for word in text.words().list() { @guest_words.push_back(word) }
 }
 
+pub fn Meal.guest_words_waiting(self) -> Int { @guest_words.size }
+
 // Things happen in ticks of a fixed length, so a seed gives the same country at any frame rate.
 pub fn Meal.advance(edit self, seconds: F64) {
   @seconds += seconds

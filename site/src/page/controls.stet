@@ -37,6 +37,9 @@ pub view GuestCard() {
       <p role="alert">
         "That’s too long. The soup takes up to {most_characters.with_commas()} characters at a time."
       </p>
+    } else if session.words_cut_short > 0 {
+      words = session.words_cut_short.with_noun("word", "words")
+      <p role="alert">"The last bowl was taken away with {words} of yours still to come."</p>
     }
     <p role="status">{session.news.remark}</p>
   </form>

@@ -28,10 +28,12 @@ pub var sight = Viewport {}
 pub var pinned: Plot? = none
 pub var visited: Place? = none  // This is none if the pin was put in by hand.
 pub var sounding: Provenance? = none
+pub var words_cut_short = 0  // These were still waiting when the last meal ended.
 pub var has_gpu: Bool? = none
 
 var screen: HTMLCanvasElement? = none
 var dictation = ""
+var words_waiting = 0
 
 // This counts up whenever the browser hands over a GPU, on which everything has to be made afresh.
 var gpu_number = 0
@@ -64,6 +66,7 @@ pub fn next_diner() { router.push("?seed={Random.below(100_000)}") }
 pub fn dictate(text: Str) {
   @dictation += " {text}"
   @pace = :normal
+  @words_cut_short = 0
 }
 
 // A browser may take its GPU away, as after a long sleep, and then have none for a while.
@@ -86,6 +89,7 @@ task play {
 
   @pace = :normal
   @news = Report {}
+  @words_cut_short = replace(edit @words_waiting, 0)
   @sight = Viewport { width: @sight.width, height: @sight.height }
   unpin()
 
@@ -118,6 +122,7 @@ fn move_on(edit dinner: Meal, seconds: F64) {
   if not @dictation.is_empty() { dinner.take_dictation(replace(edit @dictation, "")) }
   hour = (dinner.seconds / 3600).floor()
   dinner.advance(seconds * @pace.speed)
+  @words_waiting = dinner.guest_words_waiting()
 
   // The soup comes off the boil on the hour, so that it doesn't race on with nobody watching.
   if (dinner.seconds / 3600).floor() > hour { @pace = :normal }
