@@ -111,3 +111,18 @@ test "the title and all other writing have a paper or a ribbon behind them" {
   expect tab.texts(css("{writing}:not(:empty, .paper, .paper *, .place, .zoom *)")) == []
   expect tab.texts(css(".paper h1")) == ["Islands of Bad Spelling"]
 }
+
+test "at 900 by 600, the picture has only rim and cloth under the papers" {
+  set_time_limit(1920s)
+  tab = open_page("/")
+  tab.resize(900, 600)
+  skip(tab, 750ms)
+  for paper in tab.bounding_boxes(css(".paper")) {
+    x = F64(450).clamp(paper.x, paper.x + paper.width)
+    y = F64(300).clamp(paper.y, paper.y + paper.height)
+    expect not is_soup(tab.color_at(css("canvas"), x, y))
+  }
+
+  // The soup still takes up most of the room between them.
+  expect [250.0, 650.0].all(x => is_soup(tab.color_at(css("canvas"), x, 300)))
+}
