@@ -134,3 +134,84 @@ fn middle_of_pin(tab: BrowserTab) -> (F64, F64) {
   box = tab.bounding_box(css(".pin"))
   (box.x + box.width / 2, box.y + box.height / 2)
 }
+
+// The soup's middle and radius in pixels, going by a pin that's at (40.5, 0.5).
+fn soup_circle(tab: BrowserTab) -> (F64, F64, F64) {
+  (picture, (pin_x, pin_y)) = (tab.bounding_box(css("canvas")), middle_of_pin(tab))
+  (x, y) = (picture.x + picture.width / 2, picture.y + picture.height / 2)
+  plot_width = (pin_x - x) / 40.5
+  expect pin_y.is_near(y + plot_width / 2, 1)
+  (x, y, plot_width * 50)
+}
+
+// The notice only shows while there's no soup to see.
+fn papers_on(tab: BrowserTab, soup: (F64, F64, F64)) -> List<BoundingBox> {
+  (x, y, radius) = soup
+  tab.bounding_boxes(css(".paper:not(.notice), .zoom button")).filter(paper => {
+    across = x.clamp(paper.x, paper.x + paper.width) - x
+    down = y.clamp(paper.y, paper.y + paper.height) - y
+    across * across + down * down < radius * radius
+  })
+}
+
+// The sizes lie on both sides of each point where the style sheet changes its mind.
+test "with no zoom, no paper covers any soup, in any window from 360 by 500 up" {
+  set_time_limit(960s)
+  var windows = List<(Int, Int)>()
+  for width in [360, 600, 899, 900, 960, 1024, 1100, 1280, 1920, 3840] {
+    for height in [500, 559, 560, 600, 601, 640, 682, 733, 853, 1280, 2160] {
+      windows.push((width, height))
+    }
+  }
+
+  tab = open_tab("/")
+  tab.set_frame_rate(4)
+  tab.click("Boil")
+  wait(6s)
+  tab.click("Pause")
+
+  // First with a spot's words and the note on the keys, and then with a full gazetteer.
+  tab.press_in(css("canvas"), "enter")
+  for _ in 0..40 { tab.press("shift+right") }
+  var circles = List<(F64, F64, F64)>()
+  for (width, height) in windows {
+    tab.resize(width, height)
+    wait(250ms)
+    soup = soup_circle(tab)
+    expect tab.is_visible(css(".keys")) and soup.2 > F64(min(width, height)) * 0.3
+    expect (width, height, papers_on(tab, soup)) == (width, height, [])
+    circles.push(soup)
+  }
+
+  tab.click("Close")
+  for k, (width, height) in windows {
+    tab.resize(width, height)
+    expect (width, height, papers_on(tab, circles[k])) == (width, height, [])
+  }
+}
+
+test "after Show all, the soup is clear, and the field and the pace buttons can be reached" {
+  set_time_limit(480s)
+  (width, height) = each((900, 600), (960, 640), (1280, 540), (360, 500))
+  tab = open_tab("/")
+  tab.resize(width, height)
+  tab.set_frame_rate(4)
+  wait(1s)
+  tab.press_in(css("canvas"), "enter")
+  tab.click("Zoom in")
+  tab.focus(css("canvas"))
+  for _ in 0..40 { tab.press("shift+right") }
+  tab.click("Show all")
+  wait(500ms)
+  expect papers_on(tab, soup_circle(tab)) == []
+
+  for pace in ["Boil", "Simmer", "Pause"] {
+    tab.click(pace)
+    expect tab.attribute(pace, "aria-pressed") == "true"
+  }
+
+  tab.click("Add a line of your own")
+  tab.type("Add a line of your own", "verry ")
+  wait(2s)
+  expect tab.has_text(css(".guest"), "“very”, surely.")
+}
