@@ -6,7 +6,7 @@ A diner is writing an endless letter home in his alphabet soup, and the soup can
 
 - **Write** a line of your own. He waits for you, and your spare letters raise a blue island in the south. A word goes in once there's a space after it, or on Enter. The field never cuts text, and takes up to 1,000 characters (Unicode code points) at a time. If it holds more, none goes in, and the card says so. Once you've cut it down, it waits for a space or Enter, so that no word goes in half deleted. Each word gets a remark in its turn. One with no letter from A to Z, such as "42", doesn't float up, and has a second to itself.
 - **Touch** any spot to see the last words that shaped it. Choose a place in the gazetteer, and you're taken to one of its spots, and shown only that place's own words. With the keyboard on the map, Enter puts in a pin, and Shift with an arrow moves it.
-- **Zoom** and drag, until you can read the letters that the land is made of.
+- **Zoom** and drag, until you can read the letters that the land is made of. With no zoom, no paper covers any soup, in any window from 360 by 500 up.
 - **Boil** runs at 30 times the speed until the hour is up.
 - **Next diner** picks another seed. It's in the address, as in `?seed=143`, and decides his faults, his news and how the soup is served. If words of yours were still waiting, the card says how many. A reload starts the meal again.
 

@@ -64,15 +64,16 @@ h1, h2, p { margin: 0; }
 }
 .paper.keys {
   display: none;
-  position: absolute;
-  inset: 2px 0 auto;
+  position: fixed;
+  z-index: 1;
+  inset: auto 0 2px;
   width: min(90%, 24em);
   margin-inline: auto;
   padding-block: 2px;
   font-size: 13px;
   pointer-events: none;
 }
-canvas:focus-visible ~ .keys { display: block; }
+.map:has(canvas:focus-visible) ~ .keys { display: block; }
 .notice { position: absolute; top: 50%; left: 50%; translate: -50% -50%; }
 
 .papers { display: contents; }
@@ -159,8 +160,9 @@ header h1 {
 .stove .segmented { display: flex; width: 100%; background: #e7dabb; }
 .stove .segmented button { flex: 1; }
 
-/* In a wide one, the bowl fills the window's height, and they lie on the cloth beside it. */
+/* In a wide one, they lie on the cloth beside the bowl, which is as large as they leave room for. */
 @media (min-aspect-ratio: 3 / 2) and (min-width: 900px) {
+  main { --column: clamp(240px, 50vw - 47vh, 350px); }
   .map { position: fixed; inset: 0; height: auto; }
   .papers > * { width: 100%; }
   .papers {
@@ -169,11 +171,12 @@ header h1 {
     gap: 14px;
     position: fixed;
     inset-block: 0;
-    width: clamp(240px, 50vw - 47vh, 350px);
+    width: var(--column);
     padding: 16px;
     overflow-y: auto;
   }
-  .zoom { right: clamp(240px, 50vw - 47vh, 350px); }
+  .zoom { right: var(--column); }
+  .paper.keys { inset: auto 16px 112px auto; width: calc(var(--column) - 32px); }
   .papers.left { left: 0; }
   .papers.right { right: 0; }
   .guest, .stove { position: sticky; bottom: 0; order: 0; margin-top: auto; }

@@ -1,4 +1,5 @@
 // The page: a bowl on a table, with papers on either side of it.
+import browser
 import ./page/chart { Chart }
 import ./page/controls { GuestCard, Stove }
 import ./page/gazetteer { Gazetteer, Sounding }
@@ -8,7 +9,7 @@ import ./page/session
 view Page() {
   <main class="light">
     <Chart/>
-    <div class="papers left">
+    <div class="papers left" on.mount={session.keep_clear_of(element)}>
       <header class="paper">
         <h1>"Islands of Bad Spelling"</h1>
         <p>"A diner is writing home in his soup, and the soup can’t help correcting him."</p>

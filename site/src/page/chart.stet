@@ -70,9 +70,6 @@ pub view Chart() {
       (x, y) = session.sight.pixel_of(grid.center(plot))
       <span class="pin" style.left="{x}px" style.top="{y}px"></span>
     }
-    <p id="keys" class="paper keys">
-      "+ and - zoom, and the arrows move. Enter puts in a pin, and Shift with an arrow moves it."
-    </p>
     <div class="zoom">
       <Buttons
         can_zoom_in={session.sight.lens.scale < viewport.closest}
@@ -82,4 +79,7 @@ pub view Chart() {
     </div>
     if session.has_gpu == false { <p class="paper notice">"This page needs WebGPU."</p> }
   </div>
+  <p id="keys" class="paper keys">
+    "+ and - zoom, and the arrows move. Enter puts in a pin, and Shift with an arrow moves it."
+  </p>
 }

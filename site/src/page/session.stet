@@ -32,6 +32,7 @@ pub var words_cut_short = 0  // These were still waiting when the last meal ende
 pub var has_gpu: Bool? = none
 
 var screen: HTMLCanvasElement? = none
+var column: HTMLElement? = none
 var dictation = ""
 var words_waiting = 0
 
@@ -39,6 +40,9 @@ var words_waiting = 0
 var gpu_number = 0
 
 pub fn draw_on(canvas: HTMLCanvasElement) { @screen = canvas }
+
+// The two columns of papers are alike. In a narrow window they take no room beside the bowl.
+pub fn keep_clear_of(papers: HTMLElement) { @column = papers }
 
 pub fn look(motion: Motion) { @sight.follow(motion) }
 
@@ -90,7 +94,7 @@ task play {
   @pace = :normal
   @news = Report {}
   @words_cut_short = replace(edit @words_waiting, 0)
-  @sight = Viewport { width: @sight.width, height: @sight.height }
+  @sight = Viewport { width: @sight.width, height: @sight.height, margin: @sight.margin }
   unpin()
 
   var dinner = Meal.new(@seed)
@@ -134,8 +138,14 @@ fn sound(dinner: Meal) -> Provenance? {
 }
 
 fn measure(canvas: HTMLCanvasElement) {
-  size = (F64(max(canvas.client_width, 1)), F64(max(canvas.client_height, 1)))
-  if size != (@sight.width, @sight.height) { (@sight.width, @sight.height) = size }
+  measured = Viewport {
+    width: F64(max(canvas.client_width, 1)),
+    height: F64(max(canvas.client_height, 1)),
+    margin: F64(@column?.offset_width else 0),
+    lens: @sight.lens,
+  }
+
+  if measured != @sight { @sight = measured }
 }
 
 fn draw(edit artist: Painter, canvas: HTMLCanvasElement, dinner: Meal, time: F32) {

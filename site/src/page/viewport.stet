@@ -2,17 +2,24 @@
 import shading { Camera2d, Vec2, vec2 }
 import extra/gestures { Motion }
 import extra/zoomable/zoom { Extent, Zoom, drawn_at, point_at }
+import ../land/grid
 
 // The bowl and a little of the cloth are this many plots across.
 const span = 116.0
 pub const closest = 8.0
 
-// `width` and `height` are the canvas's, in the page's pixels.
-pub data Viewport { width: F64 = 1, height: F64 = 1, lens: Zoom = Zoom.new() }
+// `width` and `height` are the canvas's, in the page's pixels, and papers lie on a `margin` at each
+// side of it.
+pub data Viewport { width: F64 = 1, height: F64 = 1, margin: F64 = 0, lens: Zoom = Zoom.new() }
 
-fn Viewport.across(self) -> Extent { Extent.new(@width, min(@width, @height)) }
+// The size of the span with no zoom. It fits the canvas, and the soup fits between the margins.
+fn Viewport.whole(self) -> F64 {
+  min(min(@width, @height), (@width - 2 * @margin) * span / F64(2 * grid.radius))
+}
 
-fn Viewport.down(self) -> Extent { Extent.new(@height, min(@width, @height)) }
+fn Viewport.across(self) -> Extent { Extent.new(@width, @whole()) }
+
+fn Viewport.down(self) -> Extent { Extent.new(@height, @whole()) }
 
 pub fn Viewport.follow(edit self, motion: Motion) {
   (across, down) = (@across(), @down())
