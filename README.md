@@ -1,23 +1,24 @@
 # Islands of Bad Spelling
 
-A diner is writing an endless letter home in his alphabet soup, and the soup can't help correcting him. It strands his spare letters on shoals, digs the missing ones from the nearest shore, and sends muddled pairs round a whirlpool. In an hour, some twenty thousand letters turn three flat banks of pasta into a country, with the Untill Mountains, Dearst Fjord, and parsley on the older slopes. About every three minutes he learns one lesson and picks up another fault. He takes to leaving out Es by his ninth lesson, if not before, and gives that up out of turn when fewer than 500 are left on the shores and in their seam.
+A diner is writing an endless letter home in his alphabet soup, and the soup can't help correcting him. It strands his spare letters on shoals, digs the missing ones from the nearest shore, and sends muddled pairs round a whirlpool. In an hour, some twenty thousand letters turn three flat banks of pasta into a country, with the Untill Mountains, Dearst Fjord, and parsley on the older slopes. About every three minutes he learns one lesson and picks up another fault. He takes to leaving out Es by his ninth lesson, if there are enough. When fewer than 500 are left on the shores and in their seam, he gives that up at once, in place of his next lesson.
 
     stet run    # serves it at http://127.0.0.1:8080, for a browser that has WebGPU
 
-- **Write** a line of your own. He waits for you, and your spare letters raise a blue island in the south. A word goes in once there's a space after it, or on Enter. The field never cuts text, and takes up to 1,000 characters (Unicode code points) at a time. If it holds more, none goes in, and the card says so. Once you've cut it down, it waits for a space or Enter, so that no word goes in half deleted. Each word gets a remark in its turn. One with no letter from A to Z, such as "42", doesn't float up, and has a second to itself.
+- **Write** a line of your own. He waits for you, and your spare letters raise a blue island in the south. A word goes in once there's a space after it, or on Enter, and gets a remark in its turn. One with no letter from A to Z, such as "42", doesn't float up, and has the card to itself for a second.
+- **Paste** if you like. The field never cuts text, and takes up to 1,000 characters (Unicode code points) at a time. If it holds more, none goes in, and the card says so. Once you've cut it down, it waits for a space or Enter, so that no word goes in half deleted.
 - **Touch** any spot to see the last words that shaped it. Choose a place in the gazetteer, and you're taken to one of its spots, and shown only that place's own words. With the keyboard on the map, Enter puts in a pin, and Shift with an arrow moves it.
 - **Zoom** and drag, until you can read the letters that the land is made of. With no zoom, no paper covers any soup, in any window from 360 by 500 up.
 - **Boil** runs at 30 times the speed until the hour is up.
 - **Next diner** picks another seed. It's in the address, as in `?seed=143`, and decides his faults, his news and how the soup is served. If words of yours were still waiting, the card says how many. A reload starts the meal again.
 
-## Open questions for the owner
+## Its limits
 
-SPEC.md doesn't settle these. Each says what happens today, and then the alternative.
-
-- **Should your island be kept?** Next diner, Back or a reload throws it away without asking. The page could ask first, or save your words and replay them.
-- **May the diner quarry it?** It's a shore like any other, so he can dig a small one right away. It could be kept from him, but a letter wouldn't then always come from the nearest shore.
-- **Is the dictionary large enough?** The soup can be sure and wrong, as the end of the next section shows. A full word list would make that rarer, and the page heavier.
-- **May two places share a name?** A place whose word is taken by an older one tries its next word. After three hours or more the words run short, so small places repeat or change their names. They could be numbered instead.
+- **Your island isn't kept.** Next diner, Back or a reload throws it away without asking. A reload also takes any words that were waiting, and can't tell you so.
+- **The diner may quarry it,** like any other shore, so he can dig a small one right away.
+- **The dictionary is small, and stays so.** The soup can be sure and wrong, as the end of the next section shows.
+- **Small places may repeat or change their names** after three hours or more. A place whose word is taken by an older one tries its next word, and by then the words run short.
+- **An hour may move a little under 20,000 letters.** About one table in fifty does, and the average is near 23,700.
+- **A letter may run out,** and the soup then says so. The Es last the first hour, unless you dig far more than one a minute. No other letter is kept back, and at about one table in a hundred the Is run short within the hour.
 
 ## Its rules
 
@@ -26,6 +27,7 @@ These are proved:
 - **Letters are only ever moved.** There are always 20,000 of each, either in piles on the bottom or adrift in the soup (land/bowl.stet).
 - **Every hill and bay traces back to corrections.** Each pile holds just what it was served with, plus what the recorded corrections stranded there, less what they dug out, letter by letter (land/bowl.stet). During a meal, what was served never changes, and the record only grows (meal.stet).
 - **The corrections are real.** A word that floats up changes the bowl only by its own correction, any floating word's correction is on the record, and nothing else is (meal.stet). A mend makes one change to a word, which keeps the same letters but for the one that's stranded and the one that's dug (spelling/mend.stet).
+- **Each word that the meal is handed joins its queue,** whole and in order (meal.stet). Getting it there from the field, and giving it its turn, are only tested.
 - **The soup fixes only words that it's sure of.** It never touches a word that it knows. It's sure of any other just when the likely slips point to one word in its main list, and to no second one (spelling/speller.stet). That holds of every correction on the record, so none makes a mere lookalike (land/country.stet).
 - **It does fix those.** Proofreading mends a word that it's sure of, unless no shore has the missing letter, or all 20,000 of the spare one are already in piles. It then gives the true reason (land/country.stet).
 - **A missing letter comes from the nearest shore that has it,** measured from the plot where its word floats. A shore is a plot on either side of the waterline (land/shore.stet, meal.stet).
@@ -43,13 +45,16 @@ The proofs stop here:
 
 These are only tested:
 
+- That in the first hour some shore always has an E, that no word goes without one, and that the hour leaves mountains and a fjord of dug Es. The gate looks after every tick at tables 143, 26, 77, 83, 50007 and 50009 with nobody typing. At 143 and 26, it checks that a guest gets an E a minute, each from the nearest shore. `slow/tables.sh FIRST COUNT` watches any range of tables, both with that guest and without, and has passed at tables 0 to 499 and 50,000 to 50,299. Other tables have the same rule, but haven't been tried.
 - That the soup is sure of the usual slips, that each plain word is proofread, and that it never turns a word of the diner's into one that he didn't mean.
 - That it leaves alone some 6,000 more everyday words, abbreviations and first names, and the real words that its main list's nouns, verbs and adjectives make with -s, -ed, -ing, -er, -est, -less, -ful and -ness. Its other words and lookalikes, but for their list of names, are tried with the first five. No word that it knows has a letter three times running.
 - Where spare letters land, which nearby corrections make one place, the names of places, and when parsley does grow.
 - That a place whose ground bears it out does get on the map, and its title. A bay takes a humbler title if less than half of what a title needs is missing from its deeps. That a fjord's name is written by dark water, and never on open shallows, is tested at six tables, each minute for 75 minutes.
 - That the whirlpool reaches as far to a touch as it does in the picture.
 - That a seed gives the same corrections at any frame rate, for generated seeds and frames.
-- That words don't come up under each other, and that all of yours come up in order, for generated lengths and pauses.
+- That words don't come up under each other, and that all of yours come up in order, for generated lengths and pauses. That each gets its remark, for generated lines in six scripts.
+- That the field cuts nothing, for pastes of 3 to 5,000 characters.
+- That no paper covers any soup, in 110 sizes of window from 360 by 500 to 3840 by 2160.
 - That an hour moves over 20,000 letters, for three seeds, and that the letter is still going after six hours, for one.
 - All that the page shows. The tests look in the picture for the land, the sea, words, a traveling letter, hills, the fjord, the whirlpool, parsley and your island, read the page's text, and check that all of it has a paper or a ribbon behind it. They check that the keys find out what a touch does, that a chosen place comes into view in six sizes of window, and that the pointer passes between the papers, which it doesn't in a wide window under 560 pixels high. They compare the piles that the GPU is given with the record. They use a GPU in software, so the frame rate on a real one hasn't been measured.
 
@@ -57,7 +62,7 @@ These are only tested:
 
 ## The code
 
-It's in site/src. Start with meal.stet, which is the whole world without its picture.
+It's in site/src, and slow/ has a check that takes too long for the gate. Start with meal.stet, which is the whole world without its picture.
 
 | | |
 |-|-|
