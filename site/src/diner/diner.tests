@@ -35,7 +35,7 @@ test "each lesson trades one habit for one that he didn't have" {
 // A bowl whose only land is a bank along the top, with this many Es on its shore.
 fn bank_with_es(count: Int) -> Bowl {
   piles = List.filled_by(grid.plot_count, plot => {
-    es = if plot < grid.side { (count - plot * 25).clamp(0, 25) } else { 0 }
+    es = (count - plot * 25).clamp(0, 25)
     word_of(if plot < grid.side { "e".repeat(es) + "o".repeat(25 - es) } else { "" })
   })
 
