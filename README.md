@@ -6,15 +6,31 @@ A diner is writing an endless letter home in his alphabet soup, and the soup can
 
 - **Write** a line of your own. He waits for you, and your spare letters raise a blue island in the south. A word goes in once there's a space after it, or on Enter, and gets a remark in its turn. One with no letter from A to Z, such as "42", doesn't float up, and has the card to itself for a second.
 - **Paste** if you like. The field never cuts text, and takes up to 1,000 characters (Unicode code points) at a time. If it holds more, none goes in, and the card says so. Once you've cut it down, it waits for a space or Enter, so that no word goes in half deleted.
+- **Your letter** has every word that you've sent at this table, as you typed it, and a tally. Mended words have red marks, those that were let by or had no pasta are underlined, and waiting ones are gray. A long one scrolls to follow the word whose turn it is, unless you've scrolled that out of sight.
+- **Choose a word** that has had its turn, to see the time of that turn and its remark. A mended one takes you to its spot and pins it, and is shown there beside the spot's history. A trade has a button for each of its two spots. The letter is one stop for Tab, and Left, Right, Home and End move within it.
 - **Touch** any spot to see the last words that shaped it. Choose a place in the gazetteer, and you're taken to one of its spots, and shown only that place's own words. With the keyboard on the map, Enter puts in a pin, and Shift with an arrow moves it.
 - **Zoom** and drag, until you can read the letters that the land is made of. With no zoom, no paper covers any soup, in any window from 360 by 500 up.
 - **Boil** runs at 30 times the speed until the hour is up.
-- **Next diner** picks another seed. It's in the address, as in `?seed=143`, and decides his faults, his news and how the soup is served. If words of yours were still waiting, the card says how many. A reload starts the meal again.
+- **Next diner** picks another seed. It's in the address, as in `?seed=143`, and decides his faults, his news and how the soup is served. The table that you leave is kept. If words of yours were still waiting and couldn't be kept, the card says how many.
+- **Fresh bowl** forgets this table's meal, and starts it from 0:00. If you've written here, it asks first.
+
+## Coming back
+
+This browser keeps each table's meal. After a reload or Back, or on another day, you find the same clock, land, names, faults and letter, and waiting words still come up in order.
+
+- **No time passes while you're away.** The meal comes back paused if you left it so, and otherwise at Simmer. If it wasn't paused it may lose the last moments that you watched, never more than five seconds, but no word that you sent.
+- **A long meal takes a while to restore.** The page says so, and holds what you type until it's ready.
+- **With two tabs at one table,** the one that was opened or reloaded last is kept, and starts from the kept meal. The other plays on, and says that it's no longer being kept. Nothing done there changes what's kept, not even Fresh bowl.
+- **If the browser won't store the meal,** the card says so, and the soup goes on. If what's kept can't be read, the card says so, and the table starts from 0:00.
+
+Two rules must always hold:
+
+- Your letter and the land agree. Each mended word in it is one recorded correction of yours, and each of those is in it once.
+- A meal that you come back to is, letter for letter, the one that you'd have had by staying.
 
 ## Its limits
 
-- **Your island isn't kept.** Next diner, Back or a reload throws it away without asking. A reload also takes any words that were waiting, and can't tell you so.
-- **The diner may quarry it,** like any other shore, so he can dig a small one right away.
+- **The diner may quarry your island,** like any other shore, so he can dig a small one right away.
 - **The dictionary is small, and stays so.** The soup can be sure and wrong, as the end of the next section shows.
 - **Small places may repeat or change their names** after three hours or more. A place whose word is taken by an older one tries its next word, and by then the words run short.
 - **An hour may move a little under 20,000 letters.** About one table in fifty does, and the average is near 23,700.
