@@ -29,9 +29,30 @@ pub data Floater {
 }
 
 // A word of the guest's that has had its turn. It can't float if it has no letter from A to Z.
-pub type GuestWord = floated(Floater) | no_pasta(Text)
+pub type Turn = floated(Floater) | no_pasta(text: Text, second: Int)
 
-// `next_word` is the diner's, and is waiting for room, as the guest's are in `guest_words`.
+pub fn Turn.text(self) -> Text {
+  match self {
+    :floated(word) => word.text
+    :no_pasta(text, _) => text
+  }
+}
+
+pub fn Turn.second(self) -> Int {
+  match self {
+    :floated(word) => word.risen_at.to_int_clamped()
+    :no_pasta(_, second) => second
+  }
+}
+
+pub fn Turn.correction(self) -> Correction? {
+  :floated(word) = self else return none
+  :corrected(correction) = word.outcome else return none
+  correction
+}
+
+// `next_word` is the diner's, and is waiting for room, as the guest's are in `guest_words`. Those
+// go on to `turns`, so the two lists make up the guest's letter.
 // `risen` has every word that has come up, which only proofs need.
 pub type Meal {
   pub readonly country: Country,
@@ -39,11 +60,11 @@ pub type Meal {
   pub readonly afloat: List<Floater> = [],
   pub readonly seconds: F64 = 0,
   pub readonly excerpt: Excerpt = Excerpt.new(),
-  pub readonly last_guest_word: GuestWord? = none,
+  pub readonly turns: List<Turn> = [],
+  pub readonly guest_words: Deque<Text> = Deque(),
   risen: ProofOnly<List<Floater>> = proof_only([]),
   ticks: Int = 0,
   next_word: Text,
-  guest_words: Deque<Text> = Deque(),
   diner_pen: Pen = Pen.for_diner(),
   guest_pen: Pen = Pen.for_guest(),
 }
@@ -88,8 +109,6 @@ pub fn Meal.take_dictation(edit self, text: Str) {
   for word in text.words().list() { @guest_words.push_back(word) }
 }
 
-pub fn Meal.guest_words_waiting(self) -> Int { @guest_words.size }
-
 // Things happen in ticks of a fixed length, so a seed gives the same country at any frame rate.
 pub fn Meal.advance(edit self, seconds: F64) {
   @seconds += seconds
@@ -118,7 +137,8 @@ fn Meal.let_guest_write(edit self) {
     if word_of(word).is_empty() {
       // The pen rests, or the next word's remark would replace this one's before it was seen.
       if not @guest_pen.rest(seconds_without_pasta) { return }
-      @last_guest_word = :no_pasta(@guest_words.pop_front() else return)
+      text = @guest_words.pop_front() else return
+      @turns.push(:no_pasta(text, @tick_time().to_int_clamped()))
       continue
     }
 
@@ -156,7 +176,7 @@ fn Meal.float_up(edit self, take text: Text, spot: Spot, writer: Writer) {
 
   match writer {
     :diner => @excerpt.overhear(floater)
-    :guest => @last_guest_word = :floated(floater)
+    :guest => @turns.push(:floated(floater))
   }
 
   @risen = proof_only(@risen + [floater])

@@ -44,7 +44,7 @@ test "a line that the guest spells rightly moves no letter, and raises no rock" 
     "My cousin Brian is a blonde teen who has given up dairy and wears a striped scarf."
   )
   meal.advance(30)
-  expect meal.last_guest_word is some(:floated(word)) and word.text == "scarf."
+  expect meal.turns.last() is some(:floated(word)) and word.text == "scarf."
   expect meal.country.bowl.corrections.filter(one => one.writer == :guest) == []
   expect not meal.country.chronicle.landmarks.any(place => place.kind == :guest_heap)
 }
@@ -173,4 +173,21 @@ test "spare letters land inside the bowl, the guest's in the south and the diner
   }
 
   expect not meal.country.bowl.is_dry(grid.plot_at(meal.country.whirlpool))
+}
+
+test "the guest's letter has each word in order, and its mends are the guest's on the record" {
+  var meal = Meal.new(143)
+  meal.advance(20)
+  meal.take_dictation("Untill, 42 untill")
+  meal.advance(20)
+  meal.take_dictation("soup xyzzy seperate")
+  expect meal.turns.map(turn => (turn.text(), turn.second()))
+    == [("Untill,", 20), ("42", 21), ("untill", 22)]
+  expect meal.guest_words.stand_in() == ["soup", "xyzzy", "seperate"]
+
+  meal.advance(20)
+  record = meal.country.bowl.corrections
+  mends = meal.turns.filter_map(turn => turn.correction())
+  expect meal.turns.size == 6 and mends.size == 3 and record.size > 20
+  expect mends == record.filter(one => one.writer == :guest)
 }

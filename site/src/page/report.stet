@@ -2,7 +2,7 @@
 import ../diner/diner { Lesson }
 import ../diner/habit { Habit }
 import ../land/landmark { Place }
-import ../meal { Floater, Meal }
+import ../meal { Floater, Meal, Turn }
 import ../spelling/alphabet { capital, text_of }
 import ../spelling/mend { Fix }
 
@@ -41,16 +41,18 @@ pub fn Report.of(dinner: Meal) -> Report {
     quarried: dinner.country.chronicle.quarried,
   }
 
-  match dinner.last_guest_word {
-    some(:floated(word)) => report.remark = remark_on(word)
-    some(:no_pasta(text)) => report.remark = "The soup has no pasta for “{text}”."
-    none => {}
-  }
-
+  if dinner.turns.last() is some(turn) { report.remark = remark_for(turn) }
   report
 }
 
 // What the soup has to say to the guest.
+pub fn remark_for(turn: Turn) -> Text {
+  match turn {
+    :floated(word) => remark_on(word)
+    :no_pasta(text, _) => "The soup has no pasta for “{text}”."
+  }
+}
+
 fn remark_on(word: Floater) -> Text {
   match word.outcome {
     :right => "“{word.text}” is quite right. The soup is a little disappointed."

@@ -110,7 +110,7 @@ test "the guest is told when no shore has the letter that a word needs" {
   var dinner = Meal.new(1)
   dinner.take_dictation("lovly")
   dinner.advance(1)
-  some(:floated(word)) = dinner.last_guest_word else panic("it has come up")
+  some(:floated(word)) = dinner.turns.last() else panic("it has come up")
   expect remark_on(Floater { ..word, outcome: :short })
     == "The soup would mend “lovly”, but can’t find the letter for it."
 }

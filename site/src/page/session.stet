@@ -126,7 +126,7 @@ fn move_on(edit dinner: Meal, seconds: F64) {
   if not @dictation.is_empty() { dinner.take_dictation(replace(edit @dictation, "")) }
   hour = (dinner.seconds / 3600).floor()
   dinner.advance(seconds * @pace.speed)
-  @words_waiting = dinner.guest_words_waiting()
+  @words_waiting = dinner.guest_words.size
 
   // The soup comes off the boil on the hour, so that it doesn't race on with nobody watching.
   if (dinner.seconds / 3600).floor() > hour { @pace = :normal }
