@@ -111,10 +111,23 @@ header h1 {
   line-height: 28px;
   background: linear-gradient(#0000 22px, #27468c26 22px 23px, #0000 23px) 0 0 / 100% 28px;
 }
-.letter :is(del, ins, mark) { color: var(--red-ink); font-weight: bold; background: none; }
-.letter ins { position: relative; top: -0.4em; font-size: 0.85em; text-decoration: none; }
-.letter mark { padding: 0 1px; border: 1px solid; border-radius: 50%; }
-.letter .let-be { text-decoration: underline dotted; }
+del, ins, mark { color: var(--red-ink); font-weight: bold; background: none; }
+ins { position: relative; top: -0.4em; font-size: 0.85em; text-decoration: none; }
+mark { padding: 0 1px; border: 1px solid; border-radius: 50%; }
+.let-be { text-decoration: underline dotted; }
+
+.yours { order: -1; flex: none; }
+.words {
+  max-height: clamp(56px, round(down, 16svh, 28px), 280px);
+  overflow-y: auto;
+  font-size: 18px;
+  font-style: italic;
+  line-height: 28px;
+  overflow-wrap: anywhere;
+  color: var(--blue-ink);
+}
+.words .waiting { color: #6e6e6e; }
+.tally { margin-top: 6px; font-size: 13px; color: var(--faded-ink); }
 
 .faults { rotate: 0.6deg; }
 .faults ul { margin: 0; padding: 0; list-style: none; }

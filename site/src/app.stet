@@ -5,6 +5,7 @@ import ./page/controls { GuestCard, Stove }
 import ./page/gazetteer { Gazetteer, Sounding }
 import ./page/letter { Faults, LetterHome }
 import ./page/session
+import ./page/your_letter { YourLetter }
 
 view Page() {
   <main class="light">
@@ -19,6 +20,7 @@ view Page() {
       <GuestCard/>
     </div>
     <div class="papers right">
+      if session.letter.word_count() > 0 { <YourLetter/> }
       if session.sounding is some(found) { <Sounding found={found}/> } else { <Gazetteer/> }
       <Stove/>
     </div>

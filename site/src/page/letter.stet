@@ -1,6 +1,6 @@
 // The diner's letter with the soup's marks on it, and a list of his faults.
 import ../meal { Floater }
-import ../spelling/alphabet { capitalized, text_of }
+import ../spelling/alphabet { Letter, capital, capitalized, text_of }
 import ./session
 
 pub view LetterHome() {
@@ -15,25 +15,32 @@ pub view LetterHome() {
   </section>
 }
 
-// The diner puts no punctuation before a word, so a mend's position is the same in his text.
-view MarkedWord(word: Floater) {
+pub view MarkedWord(word: Floater) {
   text = word.text
 
   match word.outcome {
     :right => <span>{text}</span>
     :unsure | :short | :glutted(_) => <span class="let-be">{text}</span>
-    :corrected(correction) => <span>
-      {text[..correction.fix.mend.at()]}
-      match correction.fix.mend {
-        :pluck(at) => { <del>{text[at..at + 1]}</del>{text[at + 1..]} }
-        :insert(at, letter) => { <ins>{text_of([letter])}</ins>{text[at..]} }
-        :exchange(at, letter) => {
-          <del>{text[at..at + 1]}</del><ins>{text_of([letter])}</ins>{text[at + 1..]}
+    :corrected(correction) => {
+      at = alphabet.first_letter_at(text) + correction.fix.mend.at()
+      <span>
+        {text[..at]}
+        match correction.fix.mend {
+          :pluck(_) => { <del>{text[at..at + 1]}</del>{text[at + 1..]} }
+          :insert(_, letter) => { <ins>{in_case_of(text, letter)}</ins>{text[at..]} }
+          :exchange(_, letter) => {
+            <del>{text[at..at + 1]}</del><ins>{in_case_of(text, letter)}</ins>{text[at + 1..]}
+          }
+          :swap(_) => { <mark>{text[at..at + 2]}</mark>{text[at + 2..]} }
         }
-        :swap(at) => { <mark>{text[at..at + 2]}</mark>{text[at + 2..]} }
-      }
-    </span>
+      </span>
+    }
   }
+}
+
+// A word that's all in capitals is mended with one.
+fn in_case_of(text: Str, letter: Letter) -> Text {
+  if text == text.upper_ascii() { capital(letter) } else { text_of([letter]) }
 }
 
 pub view Faults() {

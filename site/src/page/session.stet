@@ -9,6 +9,7 @@ import ../land/landmark { Place }
 import ../land/provenance { Provenance }
 import ../meal { Meal }
 import ../paint/painter { Painter }
+import ./guest_letter { GuestLetter }
 import ./report { Report }
 import ./viewport { Viewport }
 
@@ -24,6 +25,7 @@ pub table Pace | label: Str | speed: F64 {
 pub live seed = router.query("seed")?.to_int() else first_seed
 pub var pace = Pace.normal
 pub var news = Report {}
+pub var letter = GuestLetter {}
 pub var sight = Viewport {}
 pub var pinned: Plot? = none
 pub var visited: Place? = none  // This is none if the pin was put in by hand.
@@ -92,7 +94,7 @@ task play {
   restart on @seed
 
   @pace = :normal
-  @news = Report {}
+  (@news, @letter) = (Report {}, GuestLetter {})
   @words_cut_short = replace(edit @words_waiting, 0)
   @sight = Viewport { width: @sight.width, height: @sight.height, margin: @sight.margin }
   unpin()
@@ -110,6 +112,7 @@ task play {
     ripple_time += seconds * min(@pace.speed, 3)
     if now - reported_at >= 200 {
       @news = Report.of(dinner)
+      if @letter.is_behind(dinner) { @letter = GuestLetter.of(dinner) }
       @sounding = sound(dinner)
       if @sounding is none { unpin() }
       reported_at = now

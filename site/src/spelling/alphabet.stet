@@ -34,6 +34,12 @@ pub fn plain_word(text: Str) -> Word? {
   word
 }
 
+// Where a plain word starts in its text, after any brackets or quotes.
+pub fn first_letter_at(text: Str) -> Size {
+  text.lower_ascii().bytes.find_where(byte => Letter.of(byte) is not none)
+    else panic("a plain word has a letter")
+}
+
 pub fn text_of(word: [Letter]) -> Text {
   var text = ""
   for letter in word { text.push(letter) }
@@ -47,6 +53,7 @@ pub fn capitalized(text: Str) -> Text {
 
 expect text_of(word_of("Don't, Zoë!")) == "dontzo"
 expect plain_word("“Untill!”") == word_of("untill")
+expect ["untill", "(Untill)", "(“UNTILL"].map(text => first_letter_at(text)) == [0, 1, 4]
 expect ["we'll", "café", "2nd", "...", ""].all(text => plain_word(text) is none)
 expect ["untill", "", "élan"].map(text => capitalized(text)) == ["Untill", "", "élan"]
 
