@@ -118,7 +118,7 @@ mark { padding: 0 1px; border: 1px solid; border-radius: 50%; }
 
 .yours { order: -1; flex: none; }
 .words {
-  max-height: clamp(56px, round(down, 16svh, 28px), 280px);
+  max-height: clamp(56px, round(down, 18svh, 28px), 280px);
   overflow-y: auto;
   font-size: 18px;
   font-style: italic;
@@ -126,8 +126,17 @@ mark { padding: 0 1px; border: 1px solid; border-radius: 50%; }
   overflow-wrap: anywhere;
   color: var(--blue-ink);
 }
+.words .word { max-width: 100%; font: inherit; color: inherit; }
+.word:hover, .word[aria-current="true"] { background: #27468c22; }
+.word:focus-visible { outline-offset: -2px; }
 .words .waiting { color: #6e6e6e; }
 .tally { margin-top: 6px; font-size: 13px; color: var(--faded-ink); }
+.yours .note:not(.sr-only) { max-height: 5.4em; margin-top: 6px; overflow-y: auto; }
+.note, .traced q { font-style: italic; overflow-wrap: anywhere; }
+.traced { margin-bottom: 8px; padding-bottom: 8px; border-bottom: 1px solid #74593c55; }
+.traced q { font-size: 18px; color: var(--blue-ink); quotes: none; }
+.traced button { display: block; margin-top: 2px; text-align: left; }
+.traced [aria-pressed="true"] { font-weight: bold; text-decoration: none; }
 
 .faults { rotate: 0.6deg; }
 .faults ul { margin: 0; padding: 0; list-style: none; }
@@ -191,7 +200,8 @@ mark { padding: 0 1px; border: 1px solid; border-radius: 50%; }
   .zoom { right: var(--column); }
   .paper.keys { inset: auto 16px 112px auto; width: calc(var(--column) - 32px); }
   .papers.left { left: 0; }
-  .papers.right { right: 0; }
+  .papers.right { right: 0; scroll-padding-bottom: 130px; }
+  .yours { order: -3; }
   .guest, .stove { position: sticky; bottom: 0; order: 0; margin-top: auto; }
 }
 

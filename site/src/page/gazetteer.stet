@@ -4,6 +4,7 @@ import ../land/provenance { Provenance }
 import ../spelling/alphabet { text_of }
 import ./report { clock }
 import ./session
+import ./your_letter { TracedWord }
 
 const most_listed = 7
 
@@ -38,6 +39,7 @@ pub view Sounding(found: Provenance) {
     tabindex="-1"
     on.mount={if session.visited is not none { show_chosen_place() }}
   >
+    if session.traced is some(position) { <TracedWord key={position} position={position}/> }
     <h2>{altitude(found.height)}</h2>
     <p>{account(found)}</p>
     if found.place_name is some(name) { <h3>"Words that made {name}"</h3> }

@@ -1,5 +1,9 @@
 // All that the guest has sent at this table. It can be long, so it's no part of each report.
+import shading { Vec2 }
+import ../land/bowl { Correction }
+import ../land/grid { Plot }
 import ../meal { Meal, Turn }
+import ../spelling/alphabet { capital }
 
 // The words that have had their `turns` come first, and then those that are `waiting`.
 pub data GuestLetter {
@@ -9,6 +13,7 @@ pub data GuestLetter {
   stranded: Int = 0,
   quarried: Int = 0,
   swapped: Int = 0,
+  whirlpool: Vec2 = Vec2.zero(),
 }
 
 pub fn GuestLetter.of(dinner: Meal) -> GuestLetter {
@@ -20,6 +25,7 @@ pub fn GuestLetter.of(dinner: Meal) -> GuestLetter {
     stranded: mends.count(one => one.stranded_at is not none),
     quarried: mends.count(one => one.quarried_at is not none),
     swapped: mends.count(one => one.fix.mend is :swap(_)),
+    whirlpool: dinner.country.whirlpool,
   }
 }
 
@@ -37,4 +43,25 @@ pub fn GuestLetter.tally(self) -> Text {
   swapped = @swapped.with_noun("pair", "pairs")
   "{words}, {waiting} waiting, {@mended.with_commas()} mended. "
     + "{stranded} stranded, {@quarried.with_commas()} dug out and {swapped} turned round."
+}
+
+// A spot where a mended word left its mark.
+pub data Trace { plot: Plot, label: Text }
+
+// A trade has two, and any other mend has one.
+pub fn GuestLetter.traces_of(self, correction: Correction) -> List<Trace> {
+  var traces = List<Trace>()
+  if correction.stranded_at is some(plot) and correction.fix.spare() is some(letter) {
+    traces.push(Trace { plot, label: "Where its {capital(letter)} landed" })
+  }
+
+  if correction.quarried_at is some(plot) and correction.fix.missing() is some(letter) {
+    traces.push(Trace { plot, label: "Where its {capital(letter)} was dug" })
+  }
+
+  if correction.fix.mend is :swap(_) {
+    traces.push(Trace { plot: grid.plot_at(@whirlpool), label: "Where its pair was turned round" })
+  }
+
+  traces
 }

@@ -28,7 +28,8 @@ pub var news = Report {}
 pub var letter = GuestLetter {}
 pub var sight = Viewport {}
 pub var pinned: Plot? = none
-pub var visited: Place? = none  // This is none if the pin was put in by hand.
+pub var visited: Place? = none  // This is none unless the gazetteer put the pin in.
+pub var traced: Size? = none  // If a word of the guest's put it in, this is its place in the letter.
 pub var sounding: Provenance? = none
 pub var words_cut_short = 0  // These were still waiting when the last meal ended.
 pub var has_gpu: Bool? = none
@@ -48,7 +49,7 @@ pub fn keep_clear_of(papers: HTMLElement) { @column = papers }
 
 pub fn look(motion: Motion) { @sight.follow(motion) }
 
-pub fn pin(plot: Plot) { (@pinned, @visited) = (plot, none) }
+pub fn pin(plot: Plot) { (@pinned, @visited, @traced) = (plot, none, none) }
 
 // The pin stops at the side of the bowl. The map follows it, unless it all shows anyway.
 pub fn move_pin(plot: Plot) {
@@ -57,11 +58,21 @@ pub fn move_pin(plot: Plot) {
   if @sight.lens.scale > 1 { @sight.center_on(grid.center(plot)) }
 }
 
-pub fn unpin() { (@pinned, @visited, @sounding) = (none, none, none) }
+pub fn unpin() { (@pinned, @visited, @traced, @sounding) = (none, none, none, none) }
 
 pub fn visit(place: Place) {
-  (@pinned, @visited) = (place.heart, place)
-  @sight.center_on(grid.center(place.heart), least_scale: 3)
+  go_to(place.heart)
+  @visited = place
+}
+
+pub fn trace_word(position: Size, plot: Plot) {
+  go_to(plot)
+  @traced = position
+}
+
+fn go_to(plot: Plot) {
+  pin(plot)
+  @sight.center_on(grid.center(plot), least_scale: 3)
 }
 
 pub fn set_pace(chosen: Pace) { @pace = chosen }

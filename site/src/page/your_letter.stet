@@ -1,20 +1,93 @@
-// The guest's letter, with the soup's marks on it.
+// The guest's letter, with the soup's marks on it. Each word can be traced to its spot.
+import widgets/list_keys
+import ../land/grid { Plot }
 import ../meal { Turn }
 import ./letter { MarkedWord }
+import ./report { clock, remark_for }
 import ./session
 
 pub view YourLetter() {
+  var chosen: Size? = none
+  var focused: Size? = none
+
+  // Only one word is a stop for Tab, so that the keyboard can pass the letter.
+  live tab_stop: Int = @focused else @chosen else session.letter.turns.size - 1
+
+  fn choose(position: Size) {
+    @chosen = position
+    correction = session.letter.turns[position].correction() else return
+    go_to_spot(position, session.letter.traces_of(correction)[0].plot)
+  }
+
+  // The other keys are left to scroll the letter, which is how its waiting words are read.
+  fn steer(event: KeyEvent) {
+    move = list_keys.move_for(event.key, :row) else return
+    if move is :next_page | :previous_page { return }
+    next = list_keys.item_after(move, @focused, session.letter.turns.size, :stop, _ => true)
+    Window.focus("word-{next else return}")
+    event.prevent_default()
+  }
+
   <section class="paper yours">
-    <h2>"Your letter"</h2>
-    <div class="words">
+    <h2 id="yours">"Your letter"</h2>
+    <div class="words" role="toolbar" aria-labelledby="yours">
       for position, turn in session.letter.turns key position {
-        <span class="word"><MarkedTurn turn={turn}/></span>
+        <button
+          id="word-{position}"
+          class="plain word"
+          tabindex={if position == @tab_stop { 0 } else { -1 }}
+          aria-current={@chosen == position}
+          on.click={choose(position)}
+          on.keydown={steer(event)}
+          on.focus={@focused = position}
+          on.blur={@focused = none}
+        >
+          <MarkedTurn turn={turn}/>
+        </button>
         " "
       }
       <span class="waiting">{session.letter.waiting.join(" ")}</span>
     </div>
     <p class="tally">{session.letter.tally()}</p>
+    // While the note is shown at the word's spot, this copy is only for a screen reader.
+    <p class="note" class.sr-only={@chosen is none or @chosen == session.traced} aria-live="polite">
+      if @chosen is some(position) and session.letter.turns.get(position) is some(turn) {
+        <Note turn={turn}/>
+      }
+    </p>
   </section>
+}
+
+// The word that led to the pin, which is shown above the spot's own history.
+pub view TracedWord(position: Size) {
+  turn = session.letter.turns.get(position) else return
+  correction = turn.correction() else return
+
+  <div id="traced" class="traced" on.mount={show_spot()}>
+    <h2>"Your word"</h2>
+    <q><MarkedTurn turn={turn}/></q>
+    <p class="note"><Note turn={turn}/></p>
+    for spot in session.letter.traces_of(correction) key spot.label {
+      <button
+        class="link"
+        aria-pressed={session.pinned == spot.plot}
+        on.click={go_to_spot(position, spot.plot)}
+      >
+        {spot.label}
+      </button>
+    }
+  </div>
+}
+
+fn go_to_spot(position: Size, plot: Plot) {
+  session.trace_word(position, plot)
+  show_spot()
+}
+
+// In a low window the word may be far down its column, and in a narrow one the map is far above.
+fn show_spot() {
+  Window.scroll_into_view("traced")
+  Window.scroll_to("map")
 }
 
 view MarkedTurn(turn: Turn) {
@@ -23,3 +96,5 @@ view MarkedTurn(turn: Turn) {
     :no_pasta(text, _) => <span class="let-be">{text}</span>
   }
 }
+
+view Note(turn: Turn) { <small>"{clock(turn.second())} "</small>{remark_for(turn)} }

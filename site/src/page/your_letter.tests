@@ -1,4 +1,6 @@
 import test_tabs { BrowserTab, css, open_tab, wait }
+import ../land/grid { Plot }
+import ../meal { Meal }
 
 with test_tabs
 
@@ -13,6 +15,7 @@ fn send(tab: BrowserTab, line: Str) {
 // A tab at the first table, in which this line was sent 20 seconds ago.
 fn after_sending(line: Str) -> BrowserTab {
   tab = open_tab("/")
+  tab.resize(1100, 580)
   tab.set_frame_rate(4)
   send(tab, line)
   wait(20s)
@@ -74,4 +77,147 @@ test "a long paste is in the letter at once, and its words are gray until their 
 
   // The pen writes five of these to a line, and takes three and a half seconds over each line.
   expect tab.count(css(".word")) == 9
+}
+
+// The same meal, run separately, which says where the pin ought to go.
+fn twin_after(line: Str) -> Meal {
+  var twin = Meal.new(143)
+  twin.take_dictation(line)
+  twin.advance(20)
+  twin
+}
+
+fn choose(tab: BrowserTab, position: Int) {
+  tab.click(css("#word-{position}"))
+  wait(500ms)
+}
+
+// The map should have moved to the pin. With no zoom, a plot is five pixels wide.
+fn expect_pin_at(tab: BrowserTab, plot: Plot?) {
+  spot = grid.center(plot else panic("that mend has such a spot")).to_f64()
+  near = tab.bounding_box(css(".pin"))
+  expect (near.x + near.width / 2).is_near(550, 260)
+    and (near.y + near.height / 2).is_near(290, 130)
+  tab.click("Show all")
+  far = tab.bounding_box(css(".pin"))
+  expect (far.x + far.width / 2).is_near(550 + spot.x * 5, 1)
+  expect (far.y + far.height / 2).is_near(290 + spot.y * 5, 1)
+}
+
+test "a mended word leads to its spot, and a trade to both of its own" {
+  set_time_limit(240s)
+  tab = after_sending(to_mum)
+  [_, lovly, parcell, definately, ..] =
+    twin_after(to_mum).country.bowl.corrections else panic("it has four mends")
+  choose(tab, 5)
+  expect_pin_at(tab, lovly.quarried_at)
+  choose(tab, 6)
+  expect_pin_at(tab, parcell.stranded_at)
+  expect tab.texts(css(".traced q")) == ["parcell."]
+  expect tab.texts(css(".traced .note"))
+    == ["0:05 “parcel”, surely. Your spare L goes to your shoal."]
+  expect tab.texts(css(".sounding li")).has("0:05 you wrote parcell for parcel")
+
+  choose(tab, 7)
+  expect tab.texts(css(".traced button")) == ["Where its A landed", "Where its I was dug"]
+  expect_pin_at(tab, definately.stranded_at)
+  tab.click("Where its I was dug")
+  expect_pin_at(tab, definately.quarried_at)
+  tab.click("Where its A landed")
+  expect_pin_at(tab, definately.stranded_at)
+
+  // A touch elsewhere is no longer about that word.
+  tab.press_in(css("canvas"), "enter")
+  expect tab.count(css(".traced")) == 0
+}
+
+test "a word that wasn't mended gives its time and its remark, and moves neither map nor pin" {
+  set_time_limit(240s)
+  tab = after_sending(to_mum)
+  choose(tab, 7)
+  before = tab.bounding_boxes(css(".pin, .place"))
+  notes = [
+    (9, "0:11 The soup isn’t sure about “tommorow”, and lets it float by."),
+    (11, "0:13 The soup has no pasta for “10”."),
+    (0, "0:00 “Dear” is quite right. The soup is a little disappointed."),
+  ]
+
+  for (position, note) in notes {
+    choose(tab, position)
+    expect tab.texts(css(".yours .note:not(.sr-only)")) == [note]
+    expect tab.bounding_boxes(css(".pin, .place")) == before
+  }
+}
+
+test "a word is still shown at the whirlpool when the last six there are all his" {
+  set_time_limit(480s)
+  tab = after_sending(to_mum)
+  tab.click("Boil")
+  wait(20s)
+  tab.click("Pause")
+  choose(tab, 3)
+  expect_pin_at(tab, grid.plot_at(Meal.new(143).country.whirlpool))
+  history = tab.texts(css(".sounding li"))
+  expect history.size == 6 and history.all(line => line.contains("he wrote"))
+  expect tab.texts(css(".traced q")) == ["recieved"]
+  expect tab.texts(css(".traced .note"))
+    == ["0:01 “received”, surely. Two letters go round the whirlpool."]
+}
+
+test "each of two like words leads to the spot of its own letter" {
+  set_time_limit(240s)
+  line = "(untill) “LOVLY!” untill"
+  tab = after_sending(line)
+  [first, _, second, ..] =
+    twin_after(line).country.bowl.corrections else panic("it has three mends")
+  expect first.stranded_at != second.stranded_at
+  choose(tab, 0)
+  expect_pin_at(tab, first.stranded_at)
+  choose(tab, 2)
+  expect_pin_at(tab, second.stranded_at)
+}
+
+test "the keys reach every word and both spots of a trade, and Tab stops just once in the letter" {
+  set_time_limit(240s)
+  tab = after_sending(to_mum)
+  tab.press_in(field, "tab")
+  expect tab.is_focused(css("#word-11"))
+  tab.press("home")
+  for position in 0..12 {
+    expect tab.is_focused(css("#word-{position}"))
+    tab.press("right")
+  }
+
+  for _ in 0..4 { tab.press("left") }
+  tab.press("enter")
+  wait(500ms)
+  expect tab.is_focused(css("#word-7")) and tab.count(css(".pin")) == 1
+  for label in ["Where its A landed", "Where its I was dug"] {
+    tab.press("tab")
+    expect tab.is_focused(label)
+  }
+
+  tab.press("enter")
+  expect tab.attribute("Where its I was dug", "aria-pressed") == "true"
+  for _ in 0..2 { tab.press("shift+tab") }
+  expect tab.is_focused(css("#word-7"))
+  tab.press("shift+tab")
+  expect tab.is_focused(field)
+}
+
+test "in any window, a mended word that's chosen shows its pin and its note" {
+  set_time_limit(960s)
+  (width, height) = each((320, 568), (390, 700), (800, 360), (820, 1100), (900, 560), (1280, 400))
+  tab = after_sending(to_mum)
+  tab.resize(width, height)
+  for position in [6, 6, 7] {
+    tab.tap(css("#word-{position}"))
+    wait(500ms)
+    for part in [".pin", ".traced .note"] {
+      box = tab.bounding_box(css(part))
+      expect 0 <= box.x <= F64(width) - box.width and 0 <= box.y <= F64(height) - box.height
+    }
+
+    expect not tab.bounding_box(css(".traced .note")).overlaps(tab.bounding_box(css(".stove")))
+  }
 }
