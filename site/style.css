@@ -118,6 +118,7 @@ mark { padding: 0 1px; border: 1px solid; border-radius: 50%; }
 
 .yours { order: -1; flex: none; }
 .words {
+  position: relative;
   max-height: clamp(56px, round(down, 18svh, 28px), 280px);
   overflow-y: auto;
   font-size: 18px;

@@ -166,6 +166,10 @@ test "with no zoom, no paper covers any soup, in any window from 360 by 500 up" 
 
   tab = open_tab("/")
   tab.set_frame_rate(4)
+  if each(false, true) {
+    tab.paste("Add a line of your own", "a verry long letter ".repeat(20))
+  }
+
   tab.click("Boil")
   wait(6s)
   tab.click("Pause")

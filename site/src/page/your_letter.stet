@@ -1,4 +1,5 @@
 // The guest's letter, with the soup's marks on it. Each word can be traced to its spot.
+import browser
 import widgets/list_keys
 import ../land/grid { Plot }
 import ../meal { Turn }
@@ -30,7 +31,7 @@ pub view YourLetter() {
 
   <section class="paper yours">
     <h2 id="yours">"Your letter"</h2>
-    <div class="words" role="toolbar" aria-labelledby="yours">
+    <Scroller>
       for position, turn in session.letter.turns key position {
         <button
           id="word-{position}"
@@ -47,7 +48,7 @@ pub view YourLetter() {
         " "
       }
       <span class="waiting">{session.letter.waiting.join(" ")}</span>
-    </div>
+    </Scroller>
     <p class="tally">{session.letter.tally()}</p>
     // While the note is shown at the word's spot, this copy is only for a screen reader.
     <p class="note" class.sr-only={@chosen is none or @chosen == session.traced} aria-live="polite">
@@ -56,6 +57,42 @@ pub view YourLetter() {
       }
     </p>
   </section>
+}
+
+// Follows the word whose turn it is, unless the guest has scrolled it out of sight.
+view Scroller(children: view()) {
+  var last_word = 0
+  var last_top = 0.0
+
+  task follow_turns {
+    restart on session.letter.turns.size
+
+    await next_draw()
+    if session.letter.turns.is_empty() { return }
+    box = document.element("div#words")
+    is_away = box.scroll_top != @last_top and not is_in_sight(word_at(@last_word), box)
+    @last_word = session.letter.turns.size - 1
+    if is_away { return }
+
+    // It goes on the second line, so that the words on both sides of it show too.
+    word = word_at(@last_word)
+    if not is_in_sight(word, box) {
+      box.scroll_top = word.offset_top - min(word.offset_height, box.client_height / 2)
+    }
+
+    @last_top = box.scroll_top
+  }
+
+  <div id="words" class="words" role="toolbar" aria-labelledby="yours">children()</div>
+}
+
+fn word_at(position: Int) -> HTMLElement {
+  document.element("#word-{position}").as<HTMLElement>() else panic("each word is a button")
+}
+
+fn is_in_sight(word: HTMLElement, box: HTMLElement) -> Bool {
+  top = F64(word.offset_top) - box.scroll_top
+  top >= -1 and top + F64(word.offset_height) <= F64(box.client_height) + 1
 }
 
 // The word that led to the pin, which is shown above the spot's own history.

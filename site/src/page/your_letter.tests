@@ -221,3 +221,52 @@ test "in any window, a mended word that's chosen shows its pin and its note" {
     expect not tab.bounding_box(css(".traced .note")).overlaps(tab.bounding_box(css(".stove")))
   }
 }
+
+fn shows(tab: BrowserTab, target: Str) -> Bool {
+  (box, word) = (tab.bounding_box(css(".words")), tab.bounding_box(css(target)))
+  box.y - 1 <= word.y and word.y + word.height <= box.y + box.height + 1
+}
+
+fn shows_latest(tab: BrowserTab) -> Bool { shows(tab, "#word-{tab.count(css(".word")) - 1}") }
+
+test "a long letter follows the word whose turn it is, except while it's scrolled away" {
+  set_time_limit(480s)
+  tab = after_sending("{"the ".repeat(248)}untill. ")
+  for pace in ["Simmer", "Boil", "Simmer"] {
+    tab.click(pace)
+    for _ in 0..5 {
+      wait(250ms)
+      expect shows_latest(tab) and not shows(tab, "#word-0")
+    }
+  }
+
+  tab.scroll_by(css(".words"), 0, -5000)
+  wait(10s)
+  send(tab, "soup")
+  wait(1s)
+  expect shows(tab, "#word-0") and not shows_latest(tab)
+
+  tab.press_in(css("#word-0"), "end")
+  wait(20s)
+  expect shows_latest(tab)
+}
+
+test "the words that are waiting can be read to their end, and stay while others have their turn" {
+  set_time_limit(240s)
+  tab = after_sending("{"the ".repeat(248)}untill. ")
+  tab.scroll_by(css(".words"), 0, 5000)
+  wait(10s)
+  (box, rest) = (tab.bounding_box(css(".words")), tab.bounding_box(css(".waiting")))
+  expect box.y < rest.y + rest.height <= box.y + box.height and not shows_latest(tab)
+}
+
+test "a word of 1,000 letters spills nowhere, and leaves the pace buttons in the window" {
+  set_time_limit(240s)
+  (width, height) = each((900, 560), (360, 500))
+  tab = after_sending("w".repeat(1000))
+  tab.resize(width, height)
+  choose(tab, 0)
+  expect not tab.overflows_horizontally(css("html, .yours, .words, .note"))
+  expect tab.bounding_box(css(".yours")).height < 300
+  tab.click("Pause")
+}
