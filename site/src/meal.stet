@@ -109,9 +109,13 @@ pub fn Meal.take_dictation(edit self, text: Str) {
   for word in text.words().list() { @guest_words.push_back(word) }
 }
 
+pub fn Meal.words_sent(self) -> Int { @turns.size + @guest_words.size }
+
+pub fn Meal.advance(edit self, seconds: F64) { @advance_to(@seconds + seconds) }
+
 // Things happen in ticks of a fixed length, so a seed gives the same country at any frame rate.
-pub fn Meal.advance(edit self, seconds: F64) {
-  @seconds += seconds
+pub fn Meal.advance_to(edit self, seconds: F64) {
+  @seconds = seconds
   while F64(@ticks + 1) / ticks_a_second <= @seconds { @tick() }
 }
 

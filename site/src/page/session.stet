@@ -4,6 +4,7 @@ import gpu
 import graphics
 import router
 import extra/gestures { Motion }
+import ../diary { Diary }
 import ../land/grid { Plot }
 import ../land/landmark { Place }
 import ../land/provenance { Provenance }
@@ -15,6 +16,9 @@ import ./viewport { Viewport }
 
 // This diner doubles his Ls, leaves out his Es, and muddles I and E.
 pub const first_seed = 143
+
+// The meal catches up with its diary this much at a time, which is more than any frame adds.
+const seconds_a_slice = 8.0
 
 pub table Pace | label: Str | speed: F64 {
   paused       | "Pause"    | 0
@@ -36,7 +40,7 @@ pub var has_gpu: Bool? = none
 
 var screen: HTMLCanvasElement? = none
 var column: HTMLElement? = none
-var dictation = ""
+var diary = Diary.new()
 var words_waiting = 0
 
 // This counts up whenever the browser hands over a GPU, on which everything has to be made afresh.
@@ -81,7 +85,7 @@ pub fn next_diner() { router.push("?seed={Random.below(100_000)}") }
 
 // Typing sets the usual pace, so that the guest can watch what becomes of the words.
 pub fn dictate(text: Str) {
-  @dictation += " {text}"
+  @diary.write(text)
   @pace = :normal
   @words_cut_short = 0
 }
@@ -104,7 +108,7 @@ task play {
   run while @screen is some(canvas)
   restart on @seed
 
-  @pace = :normal
+  (@diary, @pace) = (Diary.new(), :normal)
   (@news, @letter) = (Report {}, GuestLetter {})
   @words_cut_short = replace(edit @words_waiting, 0)
   @sight = Viewport { width: @sight.width, height: @sight.height, margin: @sight.margin }
@@ -137,9 +141,9 @@ task play {
 }
 
 fn move_on(edit dinner: Meal, seconds: F64) {
-  if not @dictation.is_empty() { dinner.take_dictation(replace(edit @dictation, "")) }
   hour = (dinner.seconds / 3600).floor()
-  dinner.advance(seconds * @pace.speed)
+  @diary.pass(seconds * @pace.speed)
+  _ = @diary.replay(edit dinner, seconds_a_slice)
   @words_waiting = dinner.guest_words.size
 
   // The soup comes off the boil on the hour, so that it doesn't race on with nobody watching.

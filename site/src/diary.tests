@@ -1,0 +1,111 @@
+type Milliseconds = Int where 0 <= it <= 7500
+type Slice = Int where 1 <= it <= 30
+
+table Phrase | text: Str {
+  right      | "soup"
+  spare      | "(untill)"
+  missing    | "“LOVLY!”"
+  trade      | "Definately"
+  no_pasta   | "42 🍅"
+  several    | " freind  verry\txyzzy\n"
+  blank      | " "
+}
+
+type Step = frame(Milliseconds) | send(Phrase) | come_back(Slice)
+type Steps = List<Step> where it.size <= 12
+
+fn restored(diary: Diary, seed: Int, slice: F64) -> Meal {
+  var dinner = Meal.new(seed)
+  while not diary.replay(edit dinner, slice) {}
+  dinner
+}
+
+fn expect_alike(one: Meal, other: Meal) {
+  expect one.seconds == other.seconds
+  expect one.turns == other.turns and one.guest_words == other.guest_words
+  expect one.afloat == other.afloat and one.excerpt.words == other.excerpt.words
+  expect one.diner.habits == other.diner.habits and one.diner.lessons == other.diner.lessons
+  (soup, other_soup) = (one.country.bowl, other.country.bowl)
+  expect soup.corrections == other_soup.corrections and soup.piles == other_soup.piles
+  expect one.country.chronicle.places(soup) == other.country.chronicle.places(other_soup)
+}
+
+// The meal that stays has no diary, and is handed each frame and each line as it comes.
+test "a meal that's left and come back to is the one that stayed" (seed: Int, steps: Steps) {
+  set_time_limit(960s)
+  var stayed = Meal.new(seed), dinner = Meal.new(seed), diary = Diary.new()
+  for step in steps + [:frame(7500)] {
+    match step {
+      :frame(time) => {
+        stayed.advance(F64(time) / 1000)
+        diary.pass(F64(time) / 1000)
+        expect diary.replay(edit dinner, 8)
+      }
+      :send(phrase) => {
+        stayed.take_dictation(phrase.text)
+        diary.write(phrase.text)
+        expect diary.replay(edit dinner, 8)
+      }
+      :come_back(slice) => {
+        diary = json.decode<Diary>(json.encode(diary))
+        dinner = restored(diary, seed, F64(slice) / 3)
+      }
+    }
+  }
+
+  expect_alike(dinner, stayed)
+}
+
+test "an hour comes back pile for pile, and ten minutes on it has the record of one that stayed" {
+  set_time_limit(960s)
+  line = "Dear Mum, I recieved your lovly parcell. Definately home tommorow at 10"
+  var stayed = Meal.new(143), diary = Diary.new()
+  for frame in 0..7000 {
+    if frame % 3000 == 1 {
+      stayed.take_dictation(line)
+      diary.write(line)
+    }
+
+    stayed.advance(3600.0 / 7000)
+    diary.pass(3600.0 / 7000)
+  }
+
+  var dinner = restored(json.decode<Diary>(json.encode(diary)), 143, 8)
+  expect dinner.turns.size == 36
+  expect_alike(dinner, stayed)
+  dinner.advance(600)
+  stayed.advance(600)
+  expect_alike(dinner, stayed)
+}
+
+test "a word that's sent while the meal is catching up goes in at the end" {
+  var diary = Diary.new(), dinner = Meal.new(143)
+  diary.write("untill")
+  diary.pass(30)
+  expect not diary.replay(edit dinner, 8) and dinner.seconds == 8
+  diary.write("lovly")
+  while not diary.replay(edit dinner, 8) { expect dinner.words_sent() == 1 }
+  expect dinner.seconds == 30 and dinner.guest_words.stand_in() == ["lovly"]
+}
+
+test "whatever is typed can be read back" (line: Text) {
+  var diary = Diary.new()
+  diary.pass(0.1)
+  diary.write(line)
+  expect json.try_decode<Diary>(json.encode(diary)) == diary
+}
+
+test "a diary that no meal could have left can't be read" {
+  expect json.try_decode<Diary>(`{"words":[{"second":1,"text":"a"}],"seconds":2}`) is not none
+  text = each(
+    `{}`,
+    `{"words":[],"seconds":-1}`,
+    `{"words":[],"seconds":1e999}`,
+    `{"words":[{"second":3,"text":"a"}],"seconds":2}`,
+    `{"words":[{"second":-1,"text":"a"}],"seconds":2}`,
+    `{"words":[{"second":1,"text":""}],"seconds":2}`,
+    `{"words":[{"second":1,"text":"a b"}],"seconds":2}`,
+    `{"words":[{"second":1,"text":"a"},{"second":0,"text":"b"}],"seconds":2}`,
+  )
+  expect json.try_decode<Diary>(text) is none
+}
