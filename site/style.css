@@ -32,6 +32,7 @@ h1, h2, p { margin: 0; }
   touch-action: none;
   cursor: crosshair;
 }
+.map .unready { visibility: hidden; }
 .zoom { position: absolute; right: 0; bottom: 0; }
 .place {
   position: absolute;
@@ -75,6 +76,7 @@ h1, h2, p { margin: 0; }
 }
 .map:has(canvas:focus-visible) ~ .keys { display: block; }
 .notice { position: absolute; top: 50%; left: 50%; translate: -50% -50%; }
+.restoring { white-space: nowrap; font-variant-numeric: tabular-nums; }
 
 .papers { display: contents; }
 .papers > * { width: min(100% - 28px, 34rem); margin-inline: auto; }

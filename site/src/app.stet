@@ -8,6 +8,8 @@ import ./page/session
 import ./page/your_letter { YourLetter }
 
 view Page() {
+  live is_ready = session.percent_restored is none
+
   <main class="light">
     <Chart/>
     <div class="papers left" on.mount={session.keep_clear_of(element)}>
@@ -15,13 +17,19 @@ view Page() {
         <h1>"Islands of Bad Spelling"</h1>
         <p>"A diner is writing home in his soup, and the soup can’t help correcting him."</p>
       </header>
-      <LetterHome/>
-      <Faults/>
+      if @is_ready {
+        <LetterHome/>
+        <Faults/>
+      }
       <GuestCard/>
     </div>
     <div class="papers right">
       if session.letter.word_count() > 0 { <YourLetter/> }
-      if session.sounding is some(found) { <Sounding found={found}/> } else { <Gazetteer/> }
+      if session.sounding is some(found) {
+        <Sounding found={found}/>
+      } else if @is_ready {
+        <Gazetteer/>
+      }
       <Stove/>
     </div>
   </main>

@@ -48,6 +48,7 @@ pub view Chart() {
       aria-label="A bowl of tomato soup, with islands of pasta letters."
       aria-describedby="keys"
       tabindex="0"
+      class.unready={session.percent_restored is not none}
       on.mount={session.draw_on(element)}
       on.keydown={steer(event)}
       on.pointerdown={@pointers.press(event)}
@@ -77,7 +78,11 @@ pub view Chart() {
         on.zoom={zoom_by(value)}
       />
     </div>
-    if session.has_gpu == false { <p class="paper notice">"This page needs WebGPU."</p> }
+    if session.percent_restored is some(percent) {
+      <p class="paper notice restoring">"Bringing your meal back… {percent}%"</p>
+    } else if session.has_gpu == false {
+      <p class="paper notice">"This page needs WebGPU."</p>
+    }
   </div>
   <p id="keys" class="paper keys">
     "+ and - zoom, and the arrows move. Enter puts in a pin, and Shift with an arrow moves it."

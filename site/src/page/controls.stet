@@ -41,7 +41,19 @@ pub view GuestCard() {
       words = session.words_cut_short.with_noun("word", "words")
       <p role="alert">"The last bowl was taken away with {words} of yours still to come."</p>
     }
-    <p role="status">{session.news.remark}</p>
+    if session.was_unreadable {
+      <p role="alert">"The kept meal couldn’t be read, so this one starts afresh."</p>
+    }
+    if session.keeping?.standing is some(:refused) {
+      <p role="alert">"This meal isn’t being kept. The browser won’t store it."</p>
+    }
+    <p role="status">
+      if session.percent_restored is none {
+        {session.news.remark}
+      } else {
+        "What you write will wait until your meal is back."
+      }
+    </p>
   </form>
 }
 

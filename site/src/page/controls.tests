@@ -187,7 +187,7 @@ test "a word with no letter from A to Z gets a remark in its turn" {
   expect tab.texts(css(".totals")) == ["1 stranded and 0 dug out, in all."]
 }
 
-test "the guest is told of words that were still waiting when the diner changed" {
+test "the guest is told of waiting words that couldn't be kept when the diner changed" {
   set_time_limit(480s)
   tab = open_tab("/")
   tab.set_frame_rate(4)
@@ -196,9 +196,11 @@ test "the guest is told of words that were still waiting when the diner changed"
   expect tab.count(role(:alert)) == 0
 
   // The first of these has its turn at once, and the next a second later.
+  tab.set_storage_full(true)
   tab.paste(field, "1 2 3 4 ")
   wait(500ms)
   if each(true, false) { tab.click("Next diner") } else { tab.back() }
+  tab.set_storage_full(false)
   wait(2s)
   expect tab.texts(role(:alert))
     == ["The last bowl was taken away with 3 words of yours still to come."]

@@ -11,6 +11,7 @@ import ../land/provenance { Provenance }
 import ../meal { Meal }
 import ../paint/painter { Painter }
 import ./guest_letter { GuestLetter }
+import ./keeper { Keeper }
 import ./report { Report }
 import ./viewport { Viewport }
 
@@ -35,13 +36,15 @@ pub var pinned: Plot? = none
 pub var visited: Place? = none  // This is none unless the gazetteer put the pin in.
 pub var traced: Size? = none  // If a word of the guest's put it in, this is its place in the letter.
 pub var sounding: Provenance? = none
-pub var words_cut_short = 0  // These were still waiting when the last meal ended.
+pub var words_cut_short = 0  // These were waiting when the last meal ended, and couldn't be kept.
+pub var was_unreadable = false
+pub var percent_restored: Int? = none  // This is none once the meal is ready.
+pub var keeping: Keeper? = none
 pub var has_gpu: Bool? = none
 
 var screen: HTMLCanvasElement? = none
 var column: HTMLElement? = none
 var diary = Diary.new()
-var words_waiting = 0
 
 // This counts up whenever the browser hands over a GPU, on which everything has to be made afresh.
 var gpu_number = 0
@@ -79,15 +82,41 @@ fn go_to(plot: Plot) {
   @sight.center_on(grid.center(plot), least_scale: 3)
 }
 
-pub fn set_pace(chosen: Pace) { @pace = chosen }
+pub fn set_pace(chosen: Pace) {
+  @pace = chosen
+  save()
+}
 
 pub fn next_diner() { router.push("?seed={Random.below(100_000)}") }
 
 // Typing sets the usual pace, so that the guest can watch what becomes of the words.
 pub fn dictate(text: Str) {
   @diary.write(text)
-  @pace = :normal
-  @words_cut_short = 0
+  (@words_cut_short, @was_unreadable) = (0, false)
+  set_pace(:normal)
+}
+
+fn save() {
+  if edit @keeping is some(ready) { ready.save(@diary, is_paused: @pace == :paused) }
+}
+
+// A word or a change of pace is saved at once, so this is only for the clock.
+task keep_the_clock {
+  loop {
+    await sleep(1s)
+    save()
+  }
+}
+
+fn change_tables() {
+  save()
+  @words_cut_short = @diary.words.size - max(@letter.turns.size, @keeping?.words_kept else 0)
+
+  var next = Keeper.new(@seed)
+  found = next.open()
+  (@keeping, @was_unreadable) = (next, found is none)
+  @diary = found?.diary else Diary.new()
+  set_pace(if found?.is_paused == true { :paused } else { :normal })
 }
 
 // A browser may take its GPU away, as after a long sleep, and then have none for a while.
@@ -108,13 +137,13 @@ task play {
   run while @screen is some(canvas)
   restart on @seed
 
-  (@diary, @pace) = (Diary.new(), :normal)
-  (@news, @letter) = (Report {}, GuestLetter {})
-  @words_cut_short = replace(edit @words_waiting, 0)
+  change_tables()
+  (@news, @letter) = (Report { seconds: @diary.seconds.to_int_clamped() }, GuestLetter {})
   @sight = Viewport { width: @sight.width, height: @sight.height, margin: @sight.margin }
   unpin()
 
-  var dinner = Meal.new(@seed)
+  var dinner = await restore()
+  report_on(dinner)
   var artist: Painter? = none, artist_gpu = 0
   var last_frame = await Window.next_frame(), reported_at = 0.0, ripple_time = 0.0
   loop {
@@ -126,10 +155,7 @@ task play {
     move_on(edit dinner, seconds)
     ripple_time += seconds * min(@pace.speed, 3)
     if now - reported_at >= 200 {
-      @news = Report.of(dinner)
-      if @letter.is_behind(dinner) { @letter = GuestLetter.of(dinner) }
-      @sounding = sound(dinner)
-      if @sounding is none { unpin() }
+      report_on(dinner)
       reported_at = now
     }
 
@@ -140,11 +166,29 @@ task play {
   }
 }
 
+// It rests between slices, so that the page can answer. The diary's clock stands still meanwhile.
+fn restore() -> Meal {
+  var dinner = Meal.new(@seed)
+  while not @diary.replay(edit dinner, seconds_a_slice) {
+    @percent_restored = (100 * dinner.seconds / @diary.seconds).to_int_clamped()
+    await sleep(4ms)
+  }
+
+  @percent_restored = none
+  dinner
+}
+
+fn report_on(dinner: Meal) {
+  @news = Report.of(dinner)
+  if @letter.is_behind(dinner) { @letter = GuestLetter.of(dinner) }
+  @sounding = sound(dinner)
+  if @sounding is none { unpin() }
+}
+
 fn move_on(edit dinner: Meal, seconds: F64) {
   hour = (dinner.seconds / 3600).floor()
   @diary.pass(seconds * @pace.speed)
   _ = @diary.replay(edit dinner, seconds_a_slice)
-  @words_waiting = dinner.guest_words.size
 
   // The soup comes off the boil on the hour, so that it doesn't race on with nobody watching.
   if (dinner.seconds / 3600).floor() > hour { @pace = :normal }

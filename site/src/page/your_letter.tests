@@ -4,10 +4,10 @@ import ../meal { Meal }
 
 with test_tabs
 
-const field = "Add a line of your own"
-const to_mum = "Dear Mum, I recieved your lovly parcell. Definately home tommorow at 10"
+pub const field = "Add a line of your own"
+pub const to_mum = "Dear Mum, I recieved your lovly parcell. Definately home tommorow at 10"
 
-fn send(tab: BrowserTab, line: Str) {
+pub fn send(tab: BrowserTab, line: Str) {
   tab.paste(field, line)
   tab.press_in(field, "enter")
 }

@@ -1,0 +1,181 @@
+import test_tabs { BrowserTab, becomes_true, css, open_blank_tab, role, wait }
+import ./your_letter { field, send, to_mum }
+
+with test_tabs
+
+const not_kept = "This meal isn’t being kept. The browser won’t store it."
+
+fn sit_down() -> BrowserTab {
+  tab = open_blank_tab()
+  tab.set_frame_rate(4)
+  tab.visit("/")
+  tab
+}
+
+fn reload(tab: BrowserTab) {
+  tab.reload()
+  expect becomes_true(1m, () => not tab.is_visible(css(".restoring")))
+  wait(500ms)
+}
+
+fn letter_in(tab: BrowserTab) -> Text { tab.texts(css(".words")).join("") }
+
+fn seconds_in(tab: BrowserTab) -> Int {
+  clock = tab.texts(role(:timer))[0]
+  (minutes, some(seconds)) = clock.cut(':') else panic("that's the clock's form")
+  (minutes.to_int() else panic("they're digits")) * 60
+    + (seconds.to_int() else panic("so are these"))
+}
+
+// diary.tests compares the piles, and the record ten minutes on.
+test "a meal that's paused at the hour comes back paused, with all that it showed" {
+  set_time_limit(960s)
+  tab = sit_down()
+  send(tab, to_mum)
+  tab.click("Boil")
+  wait(121s)
+  tab.click("Pause")
+  wait(500ms)
+  before = tab.screen()
+  expect seconds_in(tab) >= 3600 and tab.has_text(css(".tally"), "4 mended")
+
+  reload(tab)
+  wait(3s)
+  expect tab.screen() == before and tab.attribute("Pause", "aria-pressed") == "true"
+}
+
+test "a meal comes back at Simmer, and no time has passed while the tab was closed" {
+  set_time_limit(240s)
+  tab = sit_down()
+  tab.click(each("Simmer", "Boil"))
+  wait(10s)
+  tab.click("Simmer")
+  wait(8s)
+  left_at = seconds_in(tab)
+  tab.close()
+  wait(24h)
+
+  next = sit_down()
+  wait(1s)
+  expect left_at > 15 and left_at - 1 <= seconds_in(next) <= left_at + 1
+  expect next.attribute("Simmer", "aria-pressed") == "true"
+}
+
+test "a reload on the boil loses no more than a second of watching, and takes it off the boil" {
+  set_time_limit(240s)
+  tab = sit_down()
+  tab.click("Boil")
+  wait(5900ms)
+  left_at = seconds_in(tab)
+  reload(tab)
+  expect left_at > 150 and left_at - 30 <= seconds_in(tab) <= left_at + 1
+  expect tab.attribute("Simmer", "aria-pressed") == "true"
+}
+
+test "through two reloads, each of 250 words has one turn" {
+  set_time_limit(480s)
+  tab = sit_down()
+  tab.paste(field, "{"the ".repeat(248)}untill. ")
+  wait(30s)
+  reload(tab)
+  send(tab, "lovly")
+  reload(tab)
+  expect 40 < tab.count(css(".word")) < 50
+
+  tab.click("Boil")
+  expect becomes_true(10s, () => tab.has_text(css(".tally"), "none waiting"))
+  expect letter_in(tab) == "{"the ".repeat(248)}untill. lovely" and tab.count(css(".word")) == 250
+  expect tab.texts(css(".tally"))
+    == ["250 words, none waiting, 2 mended. 1 letter stranded, 1 dug out and 0 pairs turned round."]
+  expect tab.texts(css(".gazetteer button"))[0] == "Your Rock 1 letter of yours"
+}
+
+test "while a long meal is restored the page says so, and holds what's typed, even over a reload" {
+  set_time_limit(480s)
+  tab = open_blank_tab()
+  tab.set_frame_rate(4)
+  tab.store(:local, "meal/143", `{"diary":{"words":[],"seconds":900},"is_paused":true}`)
+  tab.visit("/")
+  expect tab.has_text(css(".restoring"), "Bringing your meal back")
+  expect tab.texts(role(:status)) == ["What you write will wait until your meal is back."]
+  send(tab, "untill")
+  expect tab.is_visible(css(".restoring")) and tab.value(field) == ""
+  if each(false, true) { tab.reload() }
+
+  expect becomes_true(1m, () => not tab.is_visible(css(".restoring")))
+  wait(1s)
+  tab.click(css("#word-0"))
+  wait(500ms)
+  expect letter_in(tab) == "untill" and tab.texts(css(".traced small")) == ["15:00"]
+}
+
+test "Next diner keeps the table that's left, even a word that was sent just before" {
+  set_time_limit(240s)
+  tab = sit_down()
+  send(tab, "untill")
+  tab.click("Next diner")
+  wait(1s)
+  expect not tab.is_visible("Your letter") and tab.count(role(:alert)) == 0
+
+  send(tab, "lovly")
+  tab.back()
+  wait(1s)
+  expect letter_in(tab) == "untill" and tab.count(role(:alert)) == 0
+  expect tab.texts(css(".gazetteer button")) == ["Your Rock 1 letter of yours"]
+
+  tab.forward()
+  wait(1s)
+  expect letter_in(tab) == "lovely"
+}
+
+test "with the storage full, a word is mended as usual, and the card says that it isn't kept" {
+  set_time_limit(240s)
+  tab = open_blank_tab()
+  tab.set_frame_rate(4)
+  tab.set_storage_full(true)
+  tab.visit("/")
+  send(tab, "untill")
+  wait(2s)
+  expect tab.texts(css(".words del")) == ["l"] and tab.has_text(role(:status), "“until”, surely.")
+  expect tab.texts(role(:alert)) == [not_kept]
+
+  // The whole meal is kept as soon as there's room.
+  tab.set_storage_full(false)
+  wait(2s)
+  expect tab.count(role(:alert)) == 0
+  reload(tab)
+  expect letter_in(tab) == "untill"
+}
+
+test "only the waiting words that couldn't be kept are said to have been taken away" {
+  set_time_limit(240s)
+  tab = sit_down()
+  tab.paste(field, "1 2 3 4 ")
+  tab.set_storage_full(true)
+  tab.paste(field, "5 6 ")
+  wait(500ms)
+  tab.click("Next diner")
+  wait(500ms)
+  expect tab.texts(role(:alert))
+    == ["The last bowl was taken away with 2 words of yours still to come.", not_kept]
+  tab.back()
+  wait(500ms)
+  expect letter_in(tab) == "1 2 3 4"
+}
+
+test "with rubbish in place of the meal, the page starts from 0:00, says so, and works as usual" {
+  set_time_limit(240s)
+  tab = open_blank_tab()
+  tab.set_frame_rate(4)
+  tab.store(:local, "meal/143", each("rubbish", "", "\{}", `{"diary":{"words":[],"seconds":9`))
+  tab.visit("/")
+  wait(750ms)
+  expect seconds_in(tab) == 0
+  expect tab.texts(role(:alert)) == ["The kept meal couldn’t be read, so this one starts afresh."]
+
+  send(tab, "untill")
+  wait(1s)
+  expect tab.has_text(role(:status), "“until”, surely.")
+  reload(tab)
+  expect letter_in(tab) == "untill" and tab.count(role(:alert)) == 0
+}
