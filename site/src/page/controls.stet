@@ -44,8 +44,11 @@ pub view GuestCard() {
     if session.was_unreadable {
       <p role="alert">"The kept meal couldn’t be read, so this one starts afresh."</p>
     }
-    if session.keeping?.standing is some(:refused) {
-      <p role="alert">"This meal isn’t being kept. The browser won’t store it."</p>
+    match session.keeping?.standing {
+      some(:refused) => <p role="alert">"This meal isn’t being kept. The browser won’t store it."</p>
+      some(:displaced) =>
+        <p role="alert">"This meal is no longer being kept. Its table was opened in another tab."</p>
+      some(:kept) | none => {}
     }
     <p role="status">
       if session.percent_restored is none {

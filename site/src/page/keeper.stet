@@ -1,22 +1,51 @@
-// Keeps one table's meal in the browser's storage.
+// Keeps one table's meal in the browser's storage, until another tab opens that table.
 import json { Json }
+import page
 import ../diary { Diary }
 
 pub data Kept { diary: Diary, is_paused: Bool }
 Kept is Json { is_saved = true }
 
-pub type Standing = kept | refused
+// A keeper is `displaced` for good once the table has been opened again, in another tab.
+pub type Standing = kept | refused | displaced
 
-// `words_kept` is how many of the guest's words were in the last diary that was stored.
+// Each keeper leaves its `mark` on the table, in place of the `last_mark`. That has a key of its
+// own, so that an older tab's late save can't take the table back. `words_kept` is how many of the
+// guest's words were in the last diary that was stored.
 pub type Keeper {
   pub readonly seed: Int,
   pub readonly standing: Standing = :kept,
   pub readonly words_kept: Int = 0,
+  mark: Text,
+  last_mark: Text?,
 }
+
+pub const marks = "keeper/"
 
 fn Keeper.meal_key(self) -> Text { "meal/{@seed}" }
 
-pub fn Keeper.new(seed: Int) -> Keeper { Keeper { seed } }
+fn mark_key(seed: Int) -> Text { "{marks}{seed}" }
+
+pub fn Keeper.new(seed: Int) -> Keeper {
+  var keeper = Keeper { seed, mark: page.uuid(), last_mark: Storage.get(:local, mark_key(seed)) }
+  keeper.hold_the_table()
+  keeper
+}
+
+// If the storage is too full for its mark, it tries again at each save.
+fn Keeper.hold_the_table(edit self) {
+  if @standing == :displaced { return }
+  found = Storage.get(:local, mark_key(@seed))
+  @standing = if found == @mark {
+    :kept
+  } else if found is not none and found != @last_mark {
+    :displaced
+  } else if Storage.set(:local, mark_key(@seed), @mark) {
+    :kept
+  } else {
+    :refused
+  }
+}
 
 // A table with nothing kept has a new diary. This is none if what's kept can't be read.
 pub fn Keeper.open(edit self) -> Kept? {
@@ -27,7 +56,11 @@ pub fn Keeper.open(edit self) -> Kept? {
 }
 
 pub fn Keeper.save(edit self, diary: Diary, is_paused: Bool) {
-  is_stored = Storage.set(:local, @meal_key(), json.encode(Kept { diary, is_paused }))
-  @standing = if is_stored { :kept } else { :refused }
-  if is_stored { @words_kept = diary.words.size }
+  @hold_the_table()
+  if @standing != :kept { return }
+  if Storage.set(:local, @meal_key(), json.encode(Kept { diary, is_paused })) {
+    @words_kept = diary.words.size
+  } else {
+    @standing = :refused
+  }
 }

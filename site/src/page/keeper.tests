@@ -4,6 +4,7 @@ import ./your_letter { field, send, to_mum }
 with test_tabs
 
 const not_kept = "This meal isn’t being kept. The browser won’t store it."
+const displaced = "This meal is no longer being kept. Its table was opened in another tab."
 
 fn sit_down() -> BrowserTab {
   tab = open_blank_tab()
@@ -178,4 +179,69 @@ test "with rubbish in place of the meal, the page starts from 0:00, says so, and
   expect tab.has_text(role(:status), "“until”, surely.")
   reload(tab)
   expect letter_in(tab) == "untill" and tab.count(role(:alert)) == 0
+}
+
+test "of two tabs at one table, only the one that was opened or reloaded last is kept" {
+  set_time_limit(480s)
+  first = sit_down()
+  send(first, "untill")
+  second = sit_down()
+  wait(500ms)
+  expect letter_in(second) == "untill" and second.count(role(:alert)) == 0
+  expect first.texts(role(:alert)) == [displaced]
+
+  send(second, "freind")
+  send(first, "lovly")
+  first.click("Boil")
+  wait(2s)
+  expect letter_in(first) == "untill lovely" and seconds_in(first) >= 55
+
+  reload(first)
+  expect letter_in(first) == "untill freind" and first.count(role(:alert)) == 0
+  expect (seconds_in(first) - seconds_in(second)).abs() <= 1
+  expect second.texts(role(:alert)) == [displaced]
+}
+
+test "nothing that's done in the older tab changes what's kept, even once the newer has gone" {
+  set_time_limit(240s)
+  first = sit_down()
+  send(first, "untill")
+  second = sit_down()
+  second.click("Pause")
+  second.close()
+  kept = first.stored(:local, "meal/143")
+  expect kept?.contains("untill") == true
+
+  first.paste(field, "1 2 3 4 ")
+  first.click("Pause")
+  wait(2s)
+  first.click("Next diner")
+  wait(2s)
+  expect first.stored(:local, "meal/143") == kept
+  expect first.texts(role(:alert))
+    == ["The last bowl was taken away with 4 words of yours still to come."]
+}
+
+test "a tab that hasn't heard of a newer one still saves nothing over it" {
+  set_time_limit(240s)
+  tab = sit_down()
+  kept = tab.stored(:local, "meal/143")
+  tab.store(:local, "keeper/143", "another tab's mark", is_heard: false)
+  send(tab, "untill")
+  expect tab.stored(:local, "meal/143") == kept and tab.texts(role(:alert)) == [displaced]
+}
+
+test "two tabs at different tables are both kept" {
+  set_time_limit(240s)
+  (first, second) = (sit_down(), sit_down())
+  second.click("Next diner")
+  reload(first)
+  for _ in 0..2 {
+    send(first, "soup")
+    send(second, "bowl")
+  }
+
+  expect first.count(role(:alert)) == 0 and second.count(role(:alert)) == 0
+  for tab in [first, second] { reload(tab) }
+  expect letter_in(first) == "soup soup" and letter_in(second) == "bowl bowl"
 }

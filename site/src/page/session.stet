@@ -3,6 +3,7 @@ import browser
 import gpu
 import graphics
 import router
+import storage
 import extra/gestures { Motion }
 import ../diary { Diary }
 import ../land/grid { Plot }
@@ -45,6 +46,9 @@ pub var has_gpu: Bool? = none
 var screen: HTMLCanvasElement? = none
 var column: HTMLElement? = none
 var diary = Diary.new()
+
+// This counts up whenever the meal has to be made again from its diary, at the same table.
+var bowl_number = 0
 
 // This counts up whenever the browser hands over a GPU, on which everything has to be made afresh.
 var gpu_number = 0
@@ -108,7 +112,24 @@ task keep_the_clock {
   }
 }
 
-fn change_tables() {
+// A save is also how a tab finds out that another has opened its table.
+live other_tabs = storage.watch(keeper.marks, on.outside_change: save())
+
+// Back may bring the page out of the browser's cache just as it was, which is coming back too.
+task welcome_back {
+  window.on_pageshow(event => if event.persisted { come_back() })
+  await until false
+}
+
+fn come_back() {
+  set_pace(if @pace == :paused { :paused } else { :normal })
+  if @keeping?.standing is some(:displaced) {
+    open_table()
+    @bowl_number += 1
+  }
+}
+
+fn open_table() {
   save()
   @words_cut_short = @diary.words.size - max(@letter.turns.size, @keeping?.words_kept else 0)
 
@@ -135,9 +156,9 @@ task find_gpu {
 
 task play {
   run while @screen is some(canvas)
-  restart on @seed
+  restart on @seed, @bowl_number
 
-  change_tables()
+  if @keeping?.seed != @seed { open_table() }
   (@news, @letter) = (Report { seconds: @diary.seconds.to_int_clamped() }, GuestLetter {})
   @sight = Viewport { width: @sight.width, height: @sight.height, margin: @sight.margin }
   unpin()
