@@ -184,6 +184,9 @@ mark { padding: 0 1px; border: 1px solid; border-radius: 50%; }
 }
 .stove .segmented { display: flex; width: 100%; background: #e7dabb; }
 .stove .segmented button { flex: 1; }
+.stove p { width: 100%; }
+
+dialog { color: var(--ink); background: var(--paper); }
 
 /* In a wide one, they lie on the cloth beside the bowl, which is as large as they leave room for. */
 @media (min-aspect-ratio: 3 / 2) and (min-width: 900px) {
@@ -201,9 +204,9 @@ mark { padding: 0 1px; border: 1px solid; border-radius: 50%; }
     overflow-y: auto;
   }
   .zoom { right: var(--column); }
-  .paper.keys { inset: auto 16px 112px auto; width: calc(var(--column) - 32px); }
+  .paper.keys { inset: auto 16px 138px auto; width: calc(var(--column) - 32px); }
   .papers.left { left: 0; }
-  .papers.right { right: 0; scroll-padding-bottom: 130px; }
+  .papers.right { right: 0; scroll-padding-bottom: 138px; }
   .yours { order: -3; }
   .guest, .stove { position: sticky; bottom: 0; order: 0; margin-top: auto; }
 }

@@ -1,5 +1,6 @@
 // The page: a bowl on a table, with papers on either side of it.
 import browser
+import widgets/dialog
 import ./page/chart { Chart }
 import ./page/controls { GuestCard, Stove }
 import ./page/gazetteer { Gazetteer, Sounding }
@@ -32,5 +33,6 @@ view Page() {
       }
       <Stove/>
     </div>
+    <dialog.ConfirmDialog/>
   </main>
 }

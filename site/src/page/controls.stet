@@ -1,4 +1,5 @@
-// What the guest can do: write, set the pace, and send for another diner.
+// What the guest can do: write, set the pace, and send for a fresh bowl or another diner.
+import widgets/dialog
 import ./report { clock }
 import ./session { Pace }
 
@@ -67,6 +68,20 @@ fn is_mid_word(change: TextEvent) -> Bool {
     or (not change.text.is_empty() and not change.text.bytes.any(byte => byte.is_space()))
 }
 
+action ask_for_fresh_bowl() {
+  skip if running
+
+  is_wanted = not session.has_written() or await dialog.confirm(
+    "Start this table again?",
+    detail: "Your letter and all of this meal’s land will be forgotten.",
+    accept: "Start again",
+    decline: "Keep my letter",
+    is_destructive: true,
+  )
+
+  if is_wanted { session.fresh_bowl() }
+}
+
 pub view Stove() {
   <section class="paper stove">
     <div class="segmented" role="group" aria-label="Pace">
@@ -77,6 +92,7 @@ pub view Stove() {
       }
     </div>
     <p><span role="timer">{clock(session.news.seconds)}</span>" at table {session.seed}"</p>
+    <button class="link" on.click={ask_for_fresh_bowl()}>"Fresh bowl"</button>
     <button class="link" on.click={session.next_diner()}>"Next diner"</button>
   </section>
 }

@@ -64,3 +64,10 @@ pub fn Keeper.save(edit self, diary: Diary, is_paused: Bool) {
     @standing = :refused
   }
 }
+
+// A full storage would refuse a new diary, so the old one is removed first.
+pub fn Keeper.forget(edit self) {
+  @hold_the_table()
+  if @standing != :displaced { _ = Storage.set(:local, @meal_key(), none) }
+  @words_kept = 0
+}

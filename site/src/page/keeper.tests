@@ -215,6 +215,13 @@ test "nothing that's done in the older tab changes what's kept, even once the ne
   first.paste(field, "1 2 3 4 ")
   first.click("Pause")
   wait(2s)
+  if each(false, true) {
+    for button in ["Fresh bowl", "Start again"] { first.click(button) }
+    wait(500ms)
+    expect letter_in(first) == "" and first.texts(role(:alert)) == [displaced]
+    first.paste(field, "1 2 3 4 ")
+  }
+
   first.click("Next diner")
   wait(2s)
   expect first.stored(:local, "meal/143") == kept
@@ -244,4 +251,47 @@ test "two tabs at different tables are both kept" {
   expect first.count(role(:alert)) == 0 and second.count(role(:alert)) == 0
   for tab in [first, second] { reload(tab) }
   expect letter_in(first) == "soup soup" and letter_in(second) == "bowl bowl"
+}
+
+test "Fresh bowl asks first, and then forgets this table's meal and no other" {
+  set_time_limit(240s)
+  tab = sit_down()
+  send(tab, "untill")
+  tab.click("Next diner")
+  send(tab, "lovly")
+  elsewhere = tab.address()
+  tab.back()
+  wait(3s)
+  tab.click("Pause")
+  wait(500ms)
+  (before, kept) = (tab.screen(), tab.stored(:local, "meal/143"))
+  for button in ["Fresh bowl", "Keep my letter"] { tab.click(button) }
+  wait(2s)
+  expect tab.screen() == before and tab.stored(:local, "meal/143") == kept
+  expect letter_in(tab) == "untill" and tab.count(css(".gazetteer button")) == 1
+
+  tab.set_storage_full(each(false, true))
+  for button in ["Fresh bowl", "Start again"] { tab.click(button) }
+  wait(750ms)
+  expect seconds_in(tab) == 0 and tab.attribute("Simmer", "aria-pressed") == "true"
+  expect not tab.is_visible("Your letter") and tab.count(css(".gazetteer button")) == 0
+  reload(tab)
+  expect not tab.is_visible("Your letter") and tab.count(css(".gazetteer button")) == 0
+
+  tab.visit(elsewhere)
+  wait(1s)
+  expect letter_in(tab) == "lovely"
+}
+
+test "Fresh bowl doesn't ask if you haven't written, and works on a meal that would never be back" {
+  set_time_limit(240s)
+  tab = open_blank_tab()
+  tab.set_frame_rate(4)
+  tab.store(:local, "meal/143", `{"diary":{"words":[],"seconds":1e300},"is_paused":false}`)
+  tab.visit("/")
+  expect tab.is_visible(css(".restoring"))
+  tab.click("Fresh bowl")
+  wait(750ms)
+  expect tab.count(role(:dialog)) == 0 and not tab.is_visible(css(".restoring"))
+  expect seconds_in(tab) == 0 and tab.is_visible("Gazetteer")
 }

@@ -93,6 +93,15 @@ pub fn set_pace(chosen: Pace) {
 
 pub fn next_diner() { router.push("?seed={Random.below(100_000)}") }
 
+pub fn has_written() -> Bool { not @diary.words.is_empty() }
+
+pub fn fresh_bowl() {
+  if edit @keeping is some(ready) { ready.forget() }
+  (@diary, @words_cut_short, @was_unreadable) = (Diary.new(), 0, false)
+  @bowl_number += 1
+  set_pace(:normal)
+}
+
 // Typing sets the usual pace, so that the guest can watch what becomes of the words.
 pub fn dictate(text: Str) {
   @diary.write(text)
