@@ -15,6 +15,8 @@ pub type Diary { pub readonly words: List<Sent>, pub readonly seconds: F64 }
 
 pub Diary is Json
 
+spec fn Diary.letter(self) -> [Text] { @words.map(word => word.text) }
+
 pub fn Diary.new() -> Diary { Diary { words: [], seconds: 0 } }
 
 pub fn Diary.pass(edit self, seconds: F64) {
@@ -24,11 +26,19 @@ pub fn Diary.pass(edit self, seconds: F64) {
 }
 
 pub fn Diary.write(edit self, line: Str) {
+  claim @letter() == old @letter() + line.words().list().map(word => "{word}")
+
   for text in line.words().list() { @words.push(Sent { second: @seconds, text }) }
 }
 
 // Runs the meal on by at most `most_seconds`, and returns true once it has caught up.
 pub fn Diary.replay(self, edit dinner: Meal, most_seconds: F64) -> Bool {
+  // However it's sliced, the meal is handed each word once and in order, and in the end has them
+  // all.
+  claim if (old dinner.letter()).is_prefix_of(@letter()) {
+    dinner.letter().is_prefix_of(@letter()) and (if result { dinner.letter() == @letter() })
+  }
+
   until = min(@seconds, dinner.seconds + most_seconds)
   while @words.get(dinner.words_sent()) is some(word) and word.second <= until {
     dinner.advance_to(word.second)

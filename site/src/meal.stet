@@ -78,6 +78,14 @@ pub type Meal {
   }
   // Nothing is on the record but the corrections of words that came up, once each.
   claim @country.bowl.corrections == @risen.flat_map(floater => corrections_of(floater))
+  // The mends in the guest's letter are just the guest's corrections on the record, once each.
+  claim @turns.filter_map(turn => turn.correction())
+    == @country.bowl.corrections.filter(one => one.writer == :guest)
+  // No word there has another's correction, and a turn that has been had is never changed.
+  claim every turn in @turns {
+    if turn.correction() is some(correction) { correction.fix.written == word_of(turn.text()) }
+  }
+  claim every method { (old @turns).is_prefix_of(@turns) }
   // The page may hold on to a place for as long as the meal lasts, and it will have words to list.
   claim every method {
     every place: Place {
@@ -94,7 +102,14 @@ spec fn corrections_of(floater: Floater) -> [Correction] {
   if floater.outcome is :corrected(correction) { [correction] } else { [] }
 }
 
+// Each word of the guest's as it was typed, whether or not it has had its turn.
+pub spec fn Meal.letter(self) -> [Text] {
+  @turns.map(turn => turn.text()) + @guest_words.stand_in()
+}
+
 pub fn Meal.new(seed: Int) -> Meal {
+  claim result.letter() == []
+
   served = Country.new(random.stream(seed, 0))
   var seated = Diner.new(random.stream(seed, 1), served.bowl)
   next_word = seated.next_word()
@@ -105,6 +120,7 @@ pub fn Meal.take_dictation(edit self, text: Str) {
   // Every word joins the queue, whole and in order.
   claim @guest_words.stand_in()
     == old @guest_words.stand_in() + text.words().list().map(word => "{word}")
+  claim identical(@turns, old @turns)
 
   for word in text.words().list() { @guest_words.push_back(word) }
 }
@@ -115,13 +131,22 @@ pub fn Meal.advance(edit self, seconds: F64) { @advance_to(@seconds + seconds) }
 
 // Things happen in ticks of a fixed length, so a seed gives the same country at any frame rate.
 pub fn Meal.advance_to(edit self, seconds: F64) {
+  // Taking their turns loses none of the guest's words, repeats none, and keeps their order.
+  claim @letter() == old @letter()
+
   @seconds = seconds
-  while F64(@ticks + 1) / ticks_a_second <= @seconds { @tick() }
+  while F64(@ticks + 1) / ticks_a_second <= @seconds {
+    invariant @letter() == old @letter()
+
+    @tick()
+  }
 }
 
 fn Meal.tick_time(self) -> F64 { F64(@ticks) / ticks_a_second }
 
 fn Meal.tick(edit self) {
+  claim @letter() == old @letter()
+
   @ticks += 1
   now = @tick_time()
   @afloat.retain(floater => now - floater.risen_at < seconds_afloat)
@@ -136,8 +161,12 @@ fn Meal.tick(edit self) {
 }
 
 fn Meal.let_guest_write(edit self) {
+  claim @letter() == old @letter()
+
   @guest_pen.wait(1 / ticks_a_second)
   while @guest_words.first() is some(word) {
+    invariant @letter() == old @letter()
+
     if word_of(word).is_empty() {
       // The pen rests, or the next word's remark would replace this one's before it was seen.
       if not @guest_pen.rest(seconds_without_pasta) { return }
@@ -153,8 +182,12 @@ fn Meal.let_guest_write(edit self) {
 }
 
 fn Meal.let_diner_write(edit self) {
+  claim @letter() == old @letter()
+
   @diner_pen.wait(1 / ticks_a_second)
   while @diner_pen.find_room(word_of(@next_word).size, @country) is some(spot) {
+    invariant @letter() == old @letter()
+
     following = @diner.next_word()
     @float_up(replace(edit @next_word, following), spot, :diner)
   }

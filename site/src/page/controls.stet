@@ -46,9 +46,12 @@ pub view GuestCard() {
       <p role="alert">"The kept meal couldn’t be read, so this one starts afresh."</p>
     }
     match session.keeping?.standing {
-      some(:refused) => <p role="alert">"This meal isn’t being kept. The browser won’t store it."</p>
-      some(:displaced) =>
-        <p role="alert">"This meal is no longer being kept. Its table was opened in another tab."</p>
+      some(:refused) => <p role="alert">
+        "This meal isn’t being kept. The browser won’t store it."
+      </p>
+      some(:displaced) => <p role="alert">
+        "This meal is no longer being kept. Its table was opened in another tab."
+      </p>
       some(:kept) | none => {}
     }
     <p role="status">
@@ -71,13 +74,14 @@ fn is_mid_word(change: TextEvent) -> Bool {
 action ask_for_fresh_bowl() {
   skip if running
 
-  is_wanted = not session.has_written() or await dialog.confirm(
-    "Start this table again?",
-    detail: "Your letter and all of this meal’s land will be forgotten.",
-    accept: "Start again",
-    decline: "Keep my letter",
-    is_destructive: true,
-  )
+  is_wanted = not session.has_written()
+    or await dialog.confirm(
+      "Start this table again?",
+      detail: "Your letter and all of this meal’s land will be forgotten.",
+      accept: "Start again",
+      decline: "Keep my letter",
+      is_destructive: true,
+    )
 
   if is_wanted { session.fresh_bowl() }
 }

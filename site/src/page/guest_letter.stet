@@ -17,6 +17,15 @@ pub data GuestLetter {
 }
 
 pub fn GuestLetter.of(dinner: Meal) -> GuestLetter {
+  claim identical(result.turns, dinner.turns) and result.waiting == dinner.guest_words.stand_in()
+
+  // The tally is that of the guest's corrections on the bowl's record.
+  spec own = dinner.country.bowl.corrections.filter(one => one.writer == :guest)
+  claim result.mended == own.size
+  claim result.stranded == own.count(one => one.fix.spare() is not none)
+  claim result.quarried == own.count(one => one.fix.missing() is not none)
+  claim result.swapped == own.count(one => one.fix.mend is :swap(_))
+
   mends = dinner.turns.filter_map(turn => turn.correction())
   GuestLetter {
     turns: dinner.turns,
@@ -50,6 +59,13 @@ pub data Trace { plot: Plot, label: Text }
 
 // A trade has two, and any other mend has one.
 pub fn GuestLetter.traces_of(self, correction: Correction) -> List<Trace> {
+  spec plots = result.map(found => found.plot)
+  claim match (correction.stranded_at, correction.quarried_at) {
+    (some(landed), some(dug)) => plots == [landed, dug]
+    (some(plot), none) | (none, some(plot)) => plots == [plot]
+    (none, none) => plots == [grid.plot_at(@whirlpool)]
+  }
+
   var traces = List<Trace>()
   if correction.stranded_at is some(plot) and correction.fix.spare() is some(letter) {
     traces.push(Trace { plot, label: "Where its {capital(letter)} landed" })

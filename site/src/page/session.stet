@@ -35,7 +35,9 @@ pub var letter = GuestLetter {}
 pub var sight = Viewport {}
 pub var pinned: Plot? = none
 pub var visited: Place? = none  // This is none unless the gazetteer put the pin in.
-pub var traced: Size? = none  // If a word of the guest's put it in, this is its place in the letter.
+
+// If a word of the guest's put it in, this is its place in the letter.
+pub var traced: Size? = none
 pub var sounding: Provenance? = none
 pub var words_cut_short = 0  // These were waiting when the last meal ended, and couldn't be kept.
 pub var was_unreadable = false
@@ -69,7 +71,9 @@ pub fn move_pin(plot: Plot) {
   if @sight.lens.scale > 1 { @sight.center_on(grid.center(plot)) }
 }
 
-pub fn unpin() { (@pinned, @visited, @traced, @sounding) = (none, none, none, none) }
+pub fn unpin() {
+  (@pinned, @visited, @traced, @sounding) = (none, none, none, none)
+}
 
 pub fn visit(place: Place) {
   go_to(place.heart)
