@@ -135,11 +135,7 @@ pub fn Meal.advance_to(edit self, seconds: F64) {
   claim @letter() == old @letter()
 
   @seconds = seconds
-  while F64(@ticks + 1) / ticks_a_second <= @seconds {
-    invariant @letter() == old @letter()
-
-    @tick()
-  }
+  while F64(@ticks + 1) / ticks_a_second <= @seconds { @tick() }
 }
 
 fn Meal.tick_time(self) -> F64 { F64(@ticks) / ticks_a_second }
