@@ -24,7 +24,13 @@ main.light {
 h1, h2, p { margin: 0; }
 
 /* In a narrow window, the papers lie below the bowl, which leaves room for the top of the first. */
-.map { position: relative; order: -3; height: min(100vw, 76svh, 100svh - 120px); overflow: hidden; }
+.map {
+  position: relative;
+  order: -3;
+  height: min(100vw, 76svh, 100svh - 120px);
+  overflow: hidden;
+  background: var(--navy);
+}
 .map canvas {
   position: absolute;
   width: 100%;
@@ -123,6 +129,7 @@ mark { padding: 0 1px; border: 1px solid; border-radius: 50%; }
   position: relative;
   max-height: clamp(56px, round(down, 18svh, 28px), 280px);
   overflow-y: auto;
+  overflow-anchor: none;
   font-size: 18px;
   font-style: italic;
   line-height: 28px;

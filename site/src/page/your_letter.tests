@@ -270,3 +270,25 @@ test "a word of 1,000 letters spills nowhere, and leaves the pace buttons in the
   expect tab.bounding_box(css(".yours")).height < 300
   tab.click("Pause")
 }
+
+test "beside a letter and a notice, the other papers can be scrolled to their ends" {
+  set_time_limit(480s)
+  (width, height) = each((900, 560), (900, 500), (1280, 680))
+  tab = after_sending(to_mum.repeat(3))
+  tab.resize(width, height)
+  tab.set_storage_full(true)
+  tab.click("Boil")
+  wait(6s)
+  tab.click("Pause")
+  choose(tab, 0)
+  ends = [
+    (".letter", ".faults", ".faults li:last-child", ".guest"),
+    (".tally", ".gazetteer", ".hint", ".stove"),
+  ]
+
+  for (column, paper, end, below) in ends {
+    for target in [column, paper] { tab.scroll_by(css(target), 0, 2000) }
+    line = tab.bounding_box(css(end))
+    expect 0 <= line.y and line.y + line.height <= tab.bounding_box(css(below)).y
+  }
+}
