@@ -91,6 +91,19 @@ test "the guest's spare letters raise a blue island, which outlasts the loss of 
   expect shows_near(tab, guest_shoal, is_blue)
 }
 
+test "the guest's island is in the picture again after a reload" {
+  set_time_limit(1920s)
+  tab = open_page("/")
+  tab.set_gpu_drawing(false)
+  tab.paste("Add a line of your own", "verry ".repeat(20))
+  tab.click("Boil")
+  wait(1s)
+  tab.click("Pause")
+  tab.reload()
+  skip(tab, 1s)
+  expect tab.is_visible(css("canvas")) and shows_near(tab, guest_shoal, is_blue)
+}
+
 test "without a GPU, the page says what it needs" {
   set_time_limit(240s)
   expect open_tab("/").is_visible("This page needs WebGPU.")

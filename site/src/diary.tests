@@ -109,3 +109,15 @@ test "a diary that no meal could have left can't be read" {
   )
   expect json.try_decode<Diary>(text) is none
 }
+
+// Browsers hold diaries from earlier releases. If a change to the diner, the dictionary or the land
+// fails this, then it would also hand those guests a meal that they never had.
+test "a diary from the first release that kept one still gives the same record" {
+  set_time_limit(240s)
+  diary = json.decode<Diary>(
+    `{"words":[{"second":1.5,"text":"untill"},{"second":200.25,"text":"Definately"}],"seconds":400}`
+  )
+  record = restored(diary, 143, 8).country.bowl.corrections
+  expect record.size == 3818
+  expect record.sum(one => (one.stranded_at else 0) + (one.quarried_at else 0)) == 14_157_386
+}
