@@ -18,10 +18,10 @@ A diner is writing an endless letter home in his alphabet soup, and the soup can
 
 This browser keeps each table's meal. After a reload or Back, or on another day, you find the same clock, land, names, faults and letter, and waiting words still come up in order.
 
-- **No time passes while you're away.** The meal comes back paused if you left it so, and otherwise at Simmer. If it wasn't paused it may lose the last moments that you watched, never more than five seconds, but no word that you sent.
-- **A long meal takes a while to restore.** The page says so, and holds what you type until it's ready.
-- **With two tabs at one table,** the one that was opened or reloaded last is kept, and starts from the kept meal. The other plays on, and says that it's no longer being kept. Nothing done there changes what's kept, not even Fresh bowl.
-- **If the browser won't store the meal,** the card says so, and the soup goes on. If what's kept can't be read, the card says so, and the table starts from 0:00.
+- **No time passes while you're away.** The meal comes back paused if you left it so, and otherwise at Simmer. If it wasn't paused it may lose the last moments that you watched, up to about a second, but no word that you sent.
+- **An hour takes about 10 seconds to restore,** as measured in Chromium on a four-core server, and a longer meal takes longer. Only the clock and your words are stored, each with the time that you sent it, and the meal is run again from those. Meanwhile the page says so, and holds what you type until it's ready.
+- **With two tabs at one table,** the one that was opened or reloaded last is kept, and starts from the kept meal. The other plays on, and says that it's no longer being kept. Nothing done there changes what's kept, not even Fresh bowl. Leaving that table and going Back to it counts as opening it.
+- **If the browser won't store the meal,** the card says so, and the soup goes on. The whole meal is kept as soon as there's room. If what's kept can't be read, the card says so until you write, and the table starts from 0:00 and is kept in its place.
 
 Two rules must always hold:
 
@@ -30,6 +30,9 @@ Two rules must always hold:
 
 ## Its limits
 
+- **A meal is kept in the browser's local storage,** which holds about 100,000 words for all tables together. A browser that's killed may not have put its last minute on disk. The zoom, the pin and text that's still in the field aren't kept.
+- **A kept meal depends on this release's diner, dictionary and land.** If those change, an old meal comes back with the same words but another country. A test in diary.tests is there to notice that.
+- **A very long letter slows the page.** With 2,000 words that have had their turn, no frame was seen to take over 50 ms. With 7,000, each new one holds the page up for about an eighth of a second.
 - **The diner may quarry your island,** like any other shore, so he can dig a small one right away.
 - **The dictionary is small, and stays so.** The soup can be sure and wrong, as the end of the next section shows.
 - **Small places may repeat or change their names** after three hours or more. A place whose word is taken by an older one tries its next word, and by then the words run short.
@@ -43,7 +46,8 @@ These are proved:
 - **Letters are only ever moved.** There are always 20,000 of each, either in piles on the bottom or adrift in the soup (land/bowl.stet).
 - **Every hill and bay traces back to corrections.** Each pile holds just what it was served with, plus what the recorded corrections stranded there, less what they dug out, letter by letter (land/bowl.stet). During a meal, what was served never changes, and the record only grows (meal.stet).
 - **The corrections are real.** A word that floats up changes the bowl only by its own correction, any floating word's correction is on the record, and nothing else is (meal.stet). A mend makes one change to a word, which keeps the same letters but for the one that's stranded and the one that's dug (spelling/mend.stet).
-- **Each word that the meal is handed joins its queue,** whole and in order (meal.stet). Getting it there from the field, and giving it its turn, are only tested.
+- **Your letter has each word that you sent, once and in order.** Each word of a line goes into the diary whole. Once a meal has caught up with its diary, in however many slices, its letter has just the diary's words, and taking their turns doesn't change that (diary.stet, meal.stet). Getting a line from the field to the diary, storing the diary, and that each word does get its turn, are only tested.
+- **Your letter and the land agree.** Its mends are your corrections on the record, once each and in order, and each is a correction of that very word. A turn that has been had never changes (meal.stet). The tally's counts of mends, letters and pairs are the record's, and a mend leads to the spots that the record has for it, or to the whirlpool if it has none (page/guest_letter.stet).
 - **The soup fixes only words that it's sure of.** It never touches a word that it knows. It's sure of any other just when the likely slips point to one word in its main list, and to no second one (spelling/speller.stet). That holds of every correction on the record, so none makes a mere lookalike (land/country.stet).
 - **It does fix those.** Proofreading mends a word that it's sure of, unless no shore has the missing letter, or all 20,000 of the spare one are already in piles. It then gives the true reason (land/country.stet).
 - **A missing letter comes from the nearest shore that has it,** measured from the plot where its word floats. A shore is a plot on either side of the waterline (land/shore.stet, meal.stet).
@@ -56,7 +60,7 @@ These are proved:
 The proofs stop here:
 
 - They're about calls that return, and don't rule out a panic.
-- They end at the figures and lists that are handed to the page. What page/session.stet holds on to is only tested: that it asks about the place that you chose, and forgets it at the next diner. If it asks about a place that this meal has no words for, it's proved to get no list.
+- They end at the figures and lists that are handed to the page. What page/session.stet holds on to is only tested: that it asks about the place or the word that you chose, forgets it at the next diner, and keeps its copy of your letter up to date. If it asks about a place that this meal has no words for, it's proved to get no list.
 - They take some definitions as they're written, and those are only tested: which words are in the dictionary, what a likely slip is, which typed text is a plain word, which plot a point is in, the distance between plots, how far the whirlpool reaches, and "land on both sides".
 
 These are only tested:
@@ -67,10 +71,13 @@ These are only tested:
 - Where spare letters land, which nearby corrections make one place, the names of places, and when parsley does grow.
 - That a place whose ground bears it out does get on the map, and its title. A bay takes a humbler title if less than half of what a title needs is missing from its deeps. That a fjord's name is written by dark water, and never on open shallows, is tested at six tables, each minute for 75 minutes.
 - That the whirlpool reaches as far to a touch as it does in the picture.
+- That a meal that you come back to is the one that you'd have had by staying. Its piles, record, names, faults and letter are compared with those of one that stayed, for generated seeds, frames, lines and returns, and for an hour at table 143 and ten minutes more.
+- All that's done with the browser's storage: reloads, Back, Fresh bowl, two tabs, a storage that's full, and rubbish in it. Coming Back to a page in the browser's own cache was only tried by hand, in Chromium.
+- Where the marks fall in your words, the keys in your letter, and that it follows the word whose turn it is.
 - That a seed gives the same corrections at any frame rate, for generated seeds and frames.
 - That words don't come up under each other, and that all of yours come up in order, for generated lengths and pauses. That each gets its remark, for generated lines in six scripts.
 - That the field cuts nothing, for pastes of 3 to 5,000 characters.
-- That no paper covers any soup, in 110 sizes of window from 360 by 500 to 3840 by 2160.
+- That no paper covers any soup, in 110 sizes of window from 360 by 500 to 3840 by 2160, with a letter of yours and without.
 - That an hour moves over 20,000 letters, for three seeds, and that the letter is still going after six hours, for one.
 - All that the page shows. The tests look in the picture for the land, the sea, words, a traveling letter, hills, the fjord, the whirlpool, parsley and your island, read the page's text, and check that all of it has a paper or a ribbon behind it. They check that the keys find out what a touch does, that a chosen place comes into view in six sizes of window, and that the pointer passes between the papers, which it doesn't in a wide window under 560 pixels high. They compare the piles that the GPU is given with the record. They use a GPU in software, so the frame rate on a real one hasn't been measured.
 
@@ -78,7 +85,7 @@ These are only tested:
 
 ## The code
 
-It's in site/src, and slow/ has a check that takes too long for the gate. Start with meal.stet, which is the whole world without its picture.
+It's in site/src, and slow/ has a check that takes too long for the gate. Start with meal.stet, which is the whole world without its picture. diary.stet has what a meal is run from, and page/keeper.stet stores that. saved/ has the layout of what's stored.
 
 | | |
 |-|-|
@@ -88,4 +95,4 @@ It's in site/src, and slow/ has a check that takes too long for the gate. Start 
 | paint/ | The shaders, starting from painter.stet. The bowl uses no images or fonts |
 | page/ | The loop over frames, the controls and the papers on the table |
 
-The page uses Stet's look, extra/gestures, and the rules and buttons of extra/zoomable. It leaves out the `Zoomable` view, which enlarges a finished picture, because the bowl has to be drawn afresh at each scale. The gazetteer is a short row of buttons that reorders itself, with no columns to sort, so it doesn't use extra/data_table.
+The page uses Stet's look, its dialog and list keys, extra/gestures, and the rules and buttons of extra/zoomable. It leaves out the `Zoomable` view, which enlarges a finished picture, because the bowl has to be drawn afresh at each scale. The gazetteer is a short row of buttons that reorders itself, with no columns to sort, so it doesn't use extra/data_table. Meals are stored through `Storage` and not `storage.slot`, which keeps a value the same in every tab, where here the older tab must play on by itself.
