@@ -6,7 +6,8 @@ A diner is writing an endless letter home in his alphabet soup, and the soup can
 
 - **Write** a line of your own. He waits for you, and your spare letters raise a blue island in the south. A word goes in once there's a space after it, or on Enter, and gets a remark in its turn. One with no letter from A to Z, such as "42", doesn't float up, and has the card to itself for a second.
 - **Paste** if you like. The field never cuts text, and takes up to 1,000 characters (Unicode code points) at a time. If it holds more, none goes in, and the card says so. Once you've cut it down, it waits for a space or Enter, so that no word goes in half deleted.
-- **Your letter** has every word that you've sent at this table, as you typed it, and a tally. Mended words have red marks, those that were let by or had no pasta are underlined, and waiting ones are gray. A long one scrolls to follow the word whose turn it is, unless you've scrolled that out of sight.
+- **Your letter** has every word that you've sent at this table and not taken back, as you typed it, and a tally. Mended words have red marks, those that were let by or had no pasta are underlined, and waiting ones are gray. A long one scrolls to follow the word whose turn it is, unless you've scrolled that out of sight. A sign shows when there's more of it above or below.
+- **Take back** the words that are still waiting, with the button in your letter that says how many there are. It doesn't ask first, and leaves the pace and the field's text as they are. The focus goes to the field. Words that have had their turn stay, and the diner carries on once they've sunk. What you send next follows them, in the letter and in the soup.
 - **Choose a word** that has had its turn, to see the time of that turn and its remark. A mended one takes you to its spot and pins it, and is shown there beside the spot's history. A trade has a button for each of its two spots. The letter is one stop for Tab, and Left, Right, Home and End move within it.
 - **Touch** any spot to see the last words that shaped it. Choose a place in the gazetteer, and you're taken to one of its spots, and shown only that place's own words. With the keyboard on the map, Enter puts in a pin, and Shift with an arrow moves it.
 - **Zoom** and drag, until you can read the letters that the land is made of. With no zoom, no paper covers any soup, in any window from 360 by 500 up.
@@ -20,13 +21,16 @@ This browser keeps each table's meal. After a reload or Back, or on another day,
 
 - **No time passes while you're away.** The meal comes back paused if you left it so, and otherwise at Simmer. If it wasn't paused it may lose the last moments that you watched, up to about a second, but no word that you sent.
 - **An hour takes about 10 seconds to restore,** as measured in Chromium on a four-core server, and a longer meal takes longer. Only the clock and your words are stored, each with the time that you sent it, and the meal is run again from those. Meanwhile the page says so, and holds what you type until it's ready.
-- **With two tabs at one table,** the one that was opened or reloaded last is kept, and starts from the kept meal. The other plays on, and says that it's no longer being kept. Nothing done there changes what's kept, not even Fresh bowl. Leaving that table and going Back to it counts as opening it.
-- **If the browser won't store the meal,** the card says so, and the soup goes on. The whole meal is kept as soon as there's room. If what's kept can't be read, the card says so until you write, and the table starts from 0:00 and is kept in its place.
+- **Words that you take back are erased** from what's kept, at once. All that's left is from when until when the diner waited for them, since his land depends on that.
+- **With two tabs at one table,** the one that was opened or reloaded last is kept, and starts from the kept meal. The other plays on, and says that it's no longer being kept. Nothing done there changes what's kept, not even Fresh bowl or taking words back. Leaving that table and going Back to it counts as opening it.
+- **If the browser won't store the meal,** the card says so, and the soup goes on. The whole meal is kept as soon as there's room. Until then the browser has the meal as it was last stored, so a reload would bring back words that you've taken back since. If what's kept can't be read, the card says so until you write, and the table starts from 0:00 and is kept in its place.
 
-Two rules must always hold:
+Four rules must always hold:
 
 - Your letter and the land agree. Each mended word in it is one recorded correction of yours, and each of those is in it once.
 - A meal that you come back to is, letter for letter, the one that you'd have had by staying.
+- A word that you take back never floats up, gets a remark or moves a letter.
+- A word that has had its turn is never taken back.
 
 ## Its limits
 
