@@ -1,17 +1,18 @@
-// All that a meal depends on, apart from its seed: what the guest sent and when, and the clock. The
-// page only writes in the diary, and the meal catches up with it. So coming back to a table runs
-// the same code as staying there.
+// All that a meal depends on, apart from its seed: what the guest sent and when, how long the diner
+// waited for words that were taken back, and the clock. The page only writes in the diary, and the
+// meal catches up with it. So coming back to a table runs the same code as staying there.
 import json { Json }
-import ./meal { Meal }
+import ./meal { Meal, Wait }
 
 pub data Sent { second: F64, text: Text } where is_one_word(text)
 
 fn is_one_word(text: Str) -> Bool { text.words().list() == [text] }
 
-pub type Diary { pub readonly words: List<Sent>, pub readonly seconds: F64 }
+pub type Diary { pub readonly words: List<Sent>, pub readonly seconds: F64, waits: List<Wait> = [] }
   claim @seconds >= 0
   claim every word in @words { 0 <= word.second <= @seconds }
   claim every later in 1..@words.size { @words[later - 1].second <= @words[later].second }
+  claim every wait in @waits { 0 <= wait.from <= wait.until <= @seconds }
 
 pub Diary is Json
 
@@ -31,6 +32,13 @@ pub fn Diary.write(edit self, line: Str) {
   for text in line.words().list() { @words.push(Sent { second: @seconds, text }) }
 }
 
+// Erases the words that haven't had their turn, in a meal that has reached the diary's clock.
+pub fn Diary.take_back(edit self, turns_had: Size) {
+  first = @words.get(turns_had) else return
+  @waits.push(Wait { from: first.second, until: @seconds })
+  @words.truncate(turns_had)
+}
+
 // Runs the meal on by at most `most_seconds`, and returns true once it has caught up.
 pub fn Diary.replay(self, edit dinner: Meal, most_seconds: F64) -> Bool {
   // However it's sliced, the meal is handed each word once and in order, and in the end has them
@@ -38,6 +46,9 @@ pub fn Diary.replay(self, edit dinner: Meal, most_seconds: F64) -> Bool {
   claim if (old dinner.letter()).is_prefix_of(@letter()) {
     dinner.letter().is_prefix_of(@letter()) and (if result { dinner.letter() == @letter() })
   }
+
+  // Any words that have been sent since the last were taken back are handed over again below.
+  if dinner.waits.size < @waits.size { dinner.take_back(@waits) }
 
   until = min(@seconds, dinner.seconds + most_seconds)
   while @words.get(dinner.words_sent()) is some(word) and word.second <= until {

@@ -8,10 +8,11 @@ table Phrase | text: Str {
   trade      | "Definately"
   no_pasta   | "42 🍅"
   several    | " freind  verry\txyzzy\n"
+  long       | "an unquestionably incomprehensible misunderstanding"
   blank      | " "
 }
 
-type Step = frame(Milliseconds) | send(Phrase) | come_back(Slice)
+type Step = frame(Milliseconds) | send(Phrase) | take_back | come_back(Slice)
 type Steps = List<Step> where it.size <= 12
 
 fn restored(diary: Diary, seed: Int, slice: F64) -> Meal {
@@ -30,7 +31,8 @@ fn expect_alike(one: Meal, other: Meal) {
   expect one.country.chronicle.places(soup) == other.country.chronicle.places(other_soup)
 }
 
-// The meal that stays has no diary, and is handed each frame and each line as it comes.
+// The meal that stays has no diary, and is handed each frame and each line as it comes. It's told
+// of no waits, since its diner really did wait.
 test "a meal that's left and come back to is the one that stayed" (seed: Int, steps: Steps) {
   set_time_limit(960s)
   var stayed = Meal.new(seed), dinner = Meal.new(seed), diary = Diary.new()
@@ -44,6 +46,11 @@ test "a meal that's left and come back to is the one that stayed" (seed: Int, st
       :send(phrase) => {
         stayed.take_dictation(phrase.text)
         diary.write(phrase.text)
+        expect diary.replay(edit dinner, 8)
+      }
+      :take_back => {
+        stayed.take_back([])
+        diary.take_back(dinner.turns.size)
         expect diary.replay(edit dinner, 8)
       }
       :come_back(slice) => {
@@ -78,6 +85,54 @@ test "an hour comes back pile for pile, and ten minutes on it has the record of 
   expect_alike(dinner, stayed)
 }
 
+// One of these waits on a fresh line, one for a word to sink, and one with nothing afloat.
+test "whenever words are taken back, what's sent next comes up alike in a meal that's restored" {
+  set_time_limit(480s)
+  line = each("untill the the the unquestionably lovly", "{"ab".repeat(20)} ".repeat(4), "1 2 3 4")
+  for tenths in 0..60 by 5 {
+    var diary = Diary.new(), stayed = Meal.new(143)
+    diary.pass(2)
+    diary.write(line)
+    diary.pass(F64(tenths) / 10)
+    expect diary.replay(edit stayed, 8)
+    diary.take_back(stayed.turns.size)
+    diary.pass(F64(tenths % 2))
+    diary.write("a verry")
+    diary.pass(20)
+    expect diary.replay(edit stayed, 30)
+    expect_alike(restored(json.decode<Diary>(json.encode(diary)), 143, 8), stayed)
+  }
+}
+
+test "words that were taken back leave the same diary, whatever they were" {
+  var diary = Diary.new(), dinner = Meal.new(143)
+  diary.pass(1)
+  diary.write("42")
+  diary.pass(0.25)
+  diary.write(each("7", "my secret is 1234", "x".repeat(1000)))
+  diary.pass(0.5)
+  expect diary.replay(edit dinner, 8)
+  for _ in 0..2 { diary.take_back(dinner.turns.size) }
+  expect json.encode(diary)
+    == `{"words":[{"second":1,"text":"42"}],"seconds":1.75,"waits":[{"from":1.25,"until":1.75}]}`
+}
+
+test "words that are taken back and replaced within one frame never come up" {
+  var diary = Diary.new(), dinner = Meal.new(143)
+  diary.write("soup untill lovly")
+  diary.pass(0.25)
+  expect diary.replay(edit dinner, 8)
+  for line in ["parcell verry", "and bread"] {
+    diary.take_back(dinner.turns.size)
+    diary.write(line)
+  }
+
+  diary.pass(8)
+  expect diary.replay(edit dinner, 8)
+  expect dinner.turns.map(turn => turn.text()) == ["soup", "and", "bread"]
+  expect dinner.country.bowl.corrections.all(one => one.writer == :diner)
+}
+
 test "a word that's sent while the meal is catching up goes in at the end" {
   var diary = Diary.new(), dinner = Meal.new(143)
   diary.write("untill")
@@ -105,6 +160,8 @@ test "a diary that no meal could have left can't be read" {
     `{"words":[{"second":-1,"text":"a"}],"seconds":2}`,
     `{"words":[{"second":1,"text":""}],"seconds":2}`,
     `{"words":[{"second":1,"text":"a b"}],"seconds":2}`,
+    `{"words":[],"seconds":2,"waits":[{"from":1,"until":3}]}`,
+    `{"words":[],"seconds":2,"waits":[{"from":2,"until":1}]}`,
     `{"words":[{"second":1,"text":"a"},{"second":0,"text":"b"}],"seconds":2}`,
   )
   expect json.try_decode<Diary>(text) is none

@@ -1,5 +1,6 @@
 // The whole meal, with nothing about how it's drawn. Time passes, the diner and the guest write,
 // and the soup corrects them.
+import json { Json }
 import random
 import ./diner/diner { Diner }
 import ./diner/pen { Pen, Spot }
@@ -51,9 +52,14 @@ pub fn Turn.correction(self) -> Correction? {
   correction
 }
 
+// A time that the diner spent waiting for words that the guest then took back.
+pub data Wait { from: F64, until: F64 }
+pub Wait is Json
+
 // `next_word` is the diner's, and is waiting for room, as the guest's are in `guest_words`. Those
 // go on to `turns`, so the two lists make up the guest's letter.
-// `risen` has every word that has come up, which only proofs need.
+// The guest's pen may move on for a word that's still waiting, so `idle_pen` is that pen as it
+// would be if none were. `risen` has every word that has come up, which only proofs need.
 pub type Meal {
   pub readonly country: Country,
   pub readonly diner: Diner,
@@ -62,11 +68,13 @@ pub type Meal {
   pub readonly excerpt: Excerpt = Excerpt.new(),
   pub readonly turns: List<Turn> = [],
   pub readonly guest_words: Deque<Text> = Deque(),
+  pub readonly waits: List<Wait> = [],
   risen: ProofOnly<List<Floater>> = proof_only([]),
   ticks: Int = 0,
   next_word: Text,
   diner_pen: Pen = Pen.for_diner(),
   guest_pen: Pen = Pen.for_guest(),
+  idle_pen: Pen = Pen.for_guest(),
 }
   // A word is only seen to be mended by a correction of that very word, which is on the record.
   claim every floater in @afloat {
@@ -125,6 +133,17 @@ pub fn Meal.take_dictation(edit self, text: Str) {
   for word in text.words().list() { @guest_words.push_back(word) }
 }
 
+// Drops the words that are waiting. `waits` is all that they and any earlier ones leave behind, so
+// a new meal that's handed the same, and never the words, turns out just like this one.
+pub fn Meal.take_back(edit self, waits: [Wait]) {
+  claim @guest_words.is_empty() and @waits == waits
+  claim identical(@turns, old @turns) and identical(@afloat, old @afloat)
+  claim identical(@country, old @country)
+
+  @guest_words.clear()
+  (@guest_pen, @waits) = (@idle_pen, waits)
+}
+
 pub fn Meal.words_sent(self) -> Int { @turns.size + @guest_words.size }
 
 pub fn Meal.advance(edit self, seconds: F64) { @advance_to(@seconds + seconds) }
@@ -152,7 +171,10 @@ fn Meal.tick(edit self) {
   @let_guest_write()
 
   // He's polite enough to wait while the guest has words in the bowl, or still to come.
-  is_guests_turn = not @guest_words.is_empty() or @afloat.any(floater => floater.writer == :guest)
+  is_guests_turn = not @guest_words.is_empty()
+    or @afloat.any(floater => floater.writer == :guest)
+    or @waits.any(wait => wait.from < now <= wait.until)
+
   if not is_guests_turn { @let_diner_write() }
 }
 
@@ -160,6 +182,7 @@ fn Meal.let_guest_write(edit self) {
   claim @letter() == old @letter()
 
   @guest_pen.wait(1 / ticks_a_second)
+  @idle_pen.wait(1 / ticks_a_second)
   while @guest_words.first() is some(word) {
     invariant @letter() == old @letter()
 
@@ -168,12 +191,13 @@ fn Meal.let_guest_write(edit self) {
       if not @guest_pen.rest(seconds_without_pasta) { return }
       text = @guest_words.pop_front() else return
       @turns.push(:no_pasta(text, @tick_time().to_int_clamped()))
-      continue
+    } else {
+      taken = @afloat.map(floater => floater.spot)
+      spot = @guest_pen.find_room(word_of(word).size, @country, taken: taken) else return
+      @float_up(@guest_words.pop_front() else return, spot, :guest)
     }
 
-    taken = @afloat.map(floater => floater.spot)
-    spot = @guest_pen.find_room(word_of(word).size, @country, taken: taken) else return
-    @float_up(@guest_words.pop_front() else return, spot, :guest)
+    @idle_pen = @guest_pen
   }
 }
 

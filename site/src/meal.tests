@@ -191,3 +191,31 @@ test "the guest's letter has each word in order, and its mends are the guest's o
   expect meal.turns.size == 6 and mends.size == 3 and record.size > 20
   expect mends == record.filter(one => one.writer == :guest)
 }
+
+test "once the rest are taken back, the words that are afloat finish, and the diner carries on" {
+  var meal = Meal.new(143)
+  meal.take_dictation("Dear Mum, I recieved your lovly parcell.")
+  meal.advance(3)
+  meal.take_back([])
+  meal.advance(3)
+  expect meal.afloat.map(floater => floater.text) == ["Dear", "Mum,", "I", "recieved"]
+
+  meal.advance(4)
+  expect meal.afloat.size > 0 and meal.afloat.all(floater => floater.writer == :diner)
+  expect meal.turns.size == 4
+  expect meal.country.bowl.corrections.count(one => one.writer == :guest) == 1
+}
+
+test "a word comes up beside the last that stayed, even if one that was taken back didn't fit there" {
+  var meal = Meal.new(143), plain = Meal.new(143)
+  meal.take_dictation("Dear Mum, I incomprehensibilities")
+  plain.take_dictation("Dear Mum, I")
+  meal.advance(3)
+  plain.advance(3)
+  meal.take_back([])
+  meal.take_dictation("hello")
+  plain.take_dictation("hello")
+  meal.advance(1)
+  plain.advance(1)
+  expect meal.afloat.size == 4 and meal.afloat == plain.afloat
+}
