@@ -140,6 +140,7 @@ mark { padding: 0 1px; border: 1px solid; border-radius: 50%; }
 .word:hover, .word[aria-current="true"] { background: #27468c22; }
 .word:focus-visible { outline-offset: -2px; }
 .words .waiting { color: #6e6e6e; }
+.take-back { width: 100%; margin-top: 6px; font-variant-numeric: tabular-nums; }
 .tally { margin-top: 6px; font-size: 13px; color: var(--faded-ink); }
 .yours .note:not(.sr-only) { max-height: 5.4em; margin-top: 6px; overflow-y: auto; }
 .note, .traced q { font-style: italic; overflow-wrap: anywhere; }

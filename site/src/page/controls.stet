@@ -25,6 +25,7 @@ pub view GuestCard() {
     <label>
       "Add a line of your own"
       <input
+        id="line"
         value={edit @draft}
         on.input={send_finished_words(event)}
         placeholder="Spell badly…"

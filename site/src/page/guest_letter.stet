@@ -40,7 +40,8 @@ pub fn GuestLetter.of(dinner: Meal) -> GuestLetter {
 
 pub fn GuestLetter.word_count(self) -> Int { @turns.size + @waiting.size }
 
-// Both lists only change by a word that's sent or has its turn, so their sizes tell.
+// Words that are taken back leave this copy at once. Otherwise both lists only change by a word
+// that's sent or has its turn, so their sizes tell.
 pub fn GuestLetter.is_behind(self, dinner: Meal) -> Bool {
   @turns.size != dinner.turns.size or @waiting.size != dinner.guest_words.size
 }

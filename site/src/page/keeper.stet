@@ -65,6 +65,9 @@ pub fn Keeper.save(edit self, diary: Diary, is_paused: Bool) {
   }
 }
 
+// Words that are sent in place of those taken back aren't kept until a save succeeds.
+pub fn Keeper.forget_words_after(edit self, count: Size) { @words_kept = min(@words_kept, count) }
+
 // A full storage would refuse a new diary, so the old one is removed first.
 pub fn Keeper.forget(edit self) {
   @hold_the_table()

@@ -3,23 +3,23 @@ import ./your_letter { field, send, to_mum }
 
 with test_tabs
 
-const not_kept = "This meal isn’t being kept. The browser won’t store it."
-const displaced = "This meal is no longer being kept. Its table was opened in another tab."
+pub const not_kept = "This meal isn’t being kept. The browser won’t store it."
+pub const displaced = "This meal is no longer being kept. Its table was opened in another tab."
 
-fn sit_down() -> BrowserTab {
+pub fn sit_down() -> BrowserTab {
   tab = open_blank_tab()
   tab.set_frame_rate(4)
   tab.visit("/")
   tab
 }
 
-fn reload(tab: BrowserTab) {
+pub fn reload(tab: BrowserTab) {
   tab.reload()
   expect becomes_true(1m, () => not tab.is_visible(css(".restoring")))
   wait(500ms)
 }
 
-fn letter_in(tab: BrowserTab) -> Text { tab.texts(css(".words")).join("") }
+pub fn letter_in(tab: BrowserTab) -> Text { tab.texts(css(".words")).join("") }
 
 fn seconds_in(tab: BrowserTab) -> Int {
   clock = tab.texts(role(:timer))[0]

@@ -49,6 +49,10 @@ var screen: HTMLCanvasElement? = none
 var column: HTMLElement? = none
 var diary = Diary.new()
 
+// `letter` may be a few frames behind the meal, but this count of its turns never is.
+var turns_had: Size = 0
+var is_report_due = false
+
 // This counts up whenever the meal has to be made again from its diary, at the same table.
 var bowl_number = 0
 
@@ -111,6 +115,15 @@ pub fn dictate(text: Str) {
   @diary.write(text)
   (@words_cut_short, @was_unreadable) = (0, false)
   set_pace(:normal)
+}
+
+// The words leave the letter and the storage now, and the meal before its next tick.
+pub fn take_back() {
+  @diary.take_back(@turns_had)
+  @letter.waiting.truncate(@turns_had - @letter.turns.size)
+  @is_report_due = true
+  if edit @keeping is some(ready) { ready.forget_words_after(@turns_had) }
+  save()
 }
 
 fn save() {
@@ -188,7 +201,7 @@ task play {
     last_frame = now
     move_on(edit dinner, seconds)
     ripple_time += seconds * min(@pace.speed, 3)
-    if now - reported_at >= 200 {
+    if now - reported_at >= 200 or @is_report_due {
       report_on(dinner)
       reported_at = now
     }
@@ -203,7 +216,7 @@ task play {
 // It rests between slices, so that the page can answer. The diary's clock stands still meanwhile.
 fn restore() -> Meal {
   var dinner = Meal.new(@seed)
-  while not @diary.replay(edit dinner, seconds_a_slice) {
+  while not catch_up(edit dinner) {
     @percent_restored = (100 * dinner.seconds / @diary.seconds).to_int_clamped()
     await sleep(4ms)
   }
@@ -212,8 +225,14 @@ fn restore() -> Meal {
   dinner
 }
 
+fn catch_up(edit dinner: Meal) -> Bool {
+  is_caught_up = @diary.replay(edit dinner, seconds_a_slice)
+  @turns_had = dinner.turns.size
+  is_caught_up
+}
+
 fn report_on(dinner: Meal) {
-  @news = Report.of(dinner)
+  (@news, @is_report_due) = (Report.of(dinner), false)
   if @letter.is_behind(dinner) { @letter = GuestLetter.of(dinner) }
   @sounding = sound(dinner)
   if @sounding is none { unpin() }
@@ -222,7 +241,7 @@ fn report_on(dinner: Meal) {
 fn move_on(edit dinner: Meal, seconds: F64) {
   hour = (dinner.seconds / 3600).floor()
   @diary.pass(seconds * @pace.speed)
-  _ = @diary.replay(edit dinner, seconds_a_slice)
+  _ = catch_up(edit dinner)
 
   // The soup comes off the boil on the hour, so that it doesn't race on with nobody watching.
   if (dinner.seconds / 3600).floor() > hour { @pace = :normal }

@@ -29,6 +29,11 @@ pub view YourLetter() {
     event.prevent_default()
   }
 
+  fn take_back() {
+    session.take_back()
+    Window.focus("line")
+  }
+
   <section class="paper yours">
     <h2 id="yours">"Your letter"</h2>
     <Scroller>
@@ -49,6 +54,10 @@ pub view YourLetter() {
       }
       <span class="waiting">{session.letter.waiting.join(" ")}</span>
     </Scroller>
+    if not session.letter.waiting.is_empty() {
+      words = session.letter.waiting.size.with_noun("word", "words")
+      <button class="take-back" on.click={take_back()}>"Take back {words}"</button>
+    }
     <p class="tally">{session.letter.tally()}</p>
     // While the note is shown at the word's spot, this copy is only for a screen reader.
     <p class="note" class.sr-only={@chosen is none or @chosen == session.traced} aria-live="polite">

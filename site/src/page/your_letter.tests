@@ -87,13 +87,13 @@ fn twin_after(line: Str) -> Meal {
   twin
 }
 
-fn choose(tab: BrowserTab, position: Int) {
+pub fn choose(tab: BrowserTab, position: Int) {
   tab.click(css("#word-{position}"))
   wait(500ms)
 }
 
 // The map should have moved to the pin. With no zoom, a plot is five pixels wide.
-fn expect_pin_at(tab: BrowserTab, plot: Plot?) {
+pub fn expect_pin_at(tab: BrowserTab, plot: Plot?) {
   spot = grid.center(plot else panic("that mend has such a spot")).to_f64()
   near = tab.bounding_box(css(".pin"))
   expect (near.x + near.width / 2).is_near(550, 260)
