@@ -140,8 +140,26 @@ mark { padding: 0 1px; border: 1px solid; border-radius: 50%; }
 .word:hover, .word[aria-current="true"] { background: #27468c22; }
 .word:focus-visible { outline-offset: -2px; }
 .words .waiting { color: #6e6e6e; }
-.take-back { width: 100%; margin-top: 6px; font-variant-numeric: tabular-nums; }
-.tally { margin-top: 6px; font-size: 13px; color: var(--faded-ink); }
+
+/* The signs lie in the margins, so they cover no word, and move nothing as they come and go. */
+.scroller { position: relative; margin-bottom: 16px; }
+.paper .more { position: absolute; right: 0; line-height: 14px; color: var(--red-ink); }
+.more.above { bottom: calc(100% + 6px); }
+.more.below { top: 100%; }
+.more::after {
+  content: "";
+  display: inline-block;
+  width: 10px;
+  height: 7px;
+  margin-left: 4px;
+  background: currentcolor;
+  clip-path: polygon(0 0, 100% 0, 50% 100%);
+}
+.more.above::after { rotate: 180deg; }
+
+.tally { font-size: 13px; color: var(--faded-ink); }
+.take-back { width: 100%; margin-top: 6px; color: var(--ink); background: #e7dabb; }
+.take-back:hover { color: var(--red-ink); }
 .yours .note:not(.sr-only) { max-height: 5.4em; margin-top: 6px; overflow-y: auto; }
 .note, .traced q { font-style: italic; overflow-wrap: anywhere; }
 .traced { margin-bottom: 8px; padding-bottom: 8px; border-bottom: 1px solid #74593c55; }

@@ -228,3 +228,16 @@ test "there's no button until a meal is back, and a letter goes with the last of
   wait(1s)
   expect letter_in(tab) == "lovely"
 }
+
+test "in any window, the button can be touched beside a chosen word, and leads to the field" {
+  set_time_limit(960s)
+  (width, height) = each((320, 568), (800, 360), (900, 560), (1280, 400))
+  tab = three_seconds_after(to_mum)
+  tab.click("Pause")
+  tab.resize(width, height)
+  choose(tab, 0)
+  tab.tap("Take back 8 words")
+  expect letter_in(tab) == what_stayed and tab.is_focused(field)
+  box = tab.bounding_box(field)
+  expect 0 <= box.y <= F64(height) - box.height
+}

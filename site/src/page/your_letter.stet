@@ -54,11 +54,11 @@ pub view YourLetter() {
       }
       <span class="waiting">{session.letter.waiting.join(" ")}</span>
     </Scroller>
+    <p class="tally">{session.letter.tally()}</p>
     if not session.letter.waiting.is_empty() {
       words = session.letter.waiting.size.with_noun("word", "words")
       <button class="take-back" on.click={take_back()}>"Take back {words}"</button>
     }
-    <p class="tally">{session.letter.tally()}</p>
     // While the note is shown at the word's spot, this copy is only for a screen reader.
     <p class="note" class.sr-only={@chosen is none or @chosen == session.traced} aria-live="polite">
       if @chosen is some(position) and session.letter.turns.get(position) is some(turn) {
@@ -68,10 +68,24 @@ pub view YourLetter() {
   </section>
 }
 
-// Follows the word whose turn it is, unless the guest has scrolled it out of sight.
+// A line has this many blank pixels above and below its writing.
+const line_margin = 3.0
+
+// Follows the word whose turn it is, unless the guest has scrolled it out of sight. A browser may
+// hide its scroll bars, so there's a sign on each side that has more.
 view Scroller(children: view()) {
   var last_word = 0
   var last_top = 0.0
+  var has_more_above = false
+  var has_more_below = false
+
+  fn set_signs() {
+    box = document.element("div#words")
+    @has_more_above = box.scroll_top > line_margin
+    @has_more_below = F64(box.scroll_height - box.client_height) - box.scroll_top > line_margin
+  }
+
+  fn watch_size(part: HTMLElement) { ResizeObserver(_ => set_signs()).observe(part) }
 
   task follow_turns {
     restart on session.letter.turns.size
@@ -92,7 +106,20 @@ view Scroller(children: view()) {
     @last_top = box.scroll_top
   }
 
-  <div id="words" class="words" role="toolbar" aria-labelledby="yours">children()</div>
+  <div class="scroller">
+    if @has_more_above { <small class="more above" aria-hidden="true">"more"</small> }
+    <div
+      id="words"
+      class="words"
+      role="toolbar"
+      aria-labelledby="yours"
+      on.mount={watch_size(element)}
+      on.scroll={set_signs()}
+    >
+      <div on.mount={watch_size(element)}>children()</div>
+    </div>
+    if @has_more_below { <small class="more below" aria-hidden="true">"more"</small> }
+  </div>
 }
 
 fn word_at(position: Int) -> HTMLElement {

@@ -292,3 +292,54 @@ test "beside a letter and a notice, the other papers can be scrolled to their en
     expect 0 <= line.y and line.y + line.height <= tab.bounding_box(css(below)).y
   }
 }
+
+// Whether there's a sign above the letter, and whether there's one below.
+fn signs(tab: BrowserTab) -> (Bool, Bool) {
+  wait(500ms)
+  if not tab.is_visible(css(".more")) { return (false, false) }
+  box = tab.bounding_box(css(".words"))
+  found = tab.bounding_boxes(css(".more"))
+  expect not found.any(sign => sign.overlaps(box))
+  (found.any(sign => sign.y < box.y), found.any(sign => sign.y > box.y))
+}
+
+test "at 900 by 600, a sign shows on each side that has more of the letter" {
+  set_time_limit(240s)
+  tab = open_tab("/")
+  tab.resize(900, 600)
+  tab.set_frame_rate(4)
+  send(tab, to_mum)
+  wait(20s)
+  for (distance, expected) in [(-500, (false, true)), (14, (true, true)), (500, (true, false))] {
+    tab.scroll_by(css(".words"), 0, F64(distance))
+    expect signs(tab) == expected
+  }
+
+  // It all fits in a larger window.
+  tab.resize(1600, 1000)
+  expect signs(tab) == (false, false)
+  tab.resize(900, 600)
+  expect signs(tab) == (false, true)
+}
+
+test "one word has no sign, and they come and go as the letter grows, follows and is taken back" {
+  set_time_limit(240s)
+  tab = after_sending(each("soup", "Definately"))
+  tab.resize(900, 600)
+  expect signs(tab) == (false, false)
+  send(tab, "the ".repeat(200))
+  expect signs(tab) == (false, true)
+  tab.click(css(".take-back"))
+  expect signs(tab) == (false, false)
+
+  // The box is full by the second of these, so the third changes only what's in it.
+  for _ in 0..2 {
+    send(tab, "incomprehensibility")
+    expect signs(tab) == (false, false)
+  }
+
+  send(tab, "the ".repeat(200))
+  expect signs(tab) == (false, true)
+  wait(20s)
+  expect signs(tab) == (true, true)
+}
