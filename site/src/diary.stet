@@ -18,22 +18,43 @@ pub Diary is Json
 
 spec fn Diary.letter(self) -> [Text] { @words.map(word => word.text) }
 
+// Whether the meal can catch up with this diary, as a new one can with any. Its waiting words don't
+// count if it has yet to hear that they were taken back.
+spec fn Diary.leads(self, dinner: Meal) -> Bool {
+  dinner.words_with_turns().is_prefix_of(@letter())
+    and (dinner.waits.size < @waits.size
+      or (dinner.waits.size == @waits.size and dinner.letter().is_prefix_of(@letter())))
+}
+
 pub fn Diary.new() -> Diary { Diary { words: [], seconds: 0 } }
 
 pub fn Diary.pass(edit self, seconds: F64) {
   require seconds >= 0
+  claim every dinner: Meal {
+    if (old self).leads(dinner) { @leads(dinner) }
+  }
 
   @seconds += seconds
 }
 
 pub fn Diary.write(edit self, line: Str) {
   claim @letter() == old @letter() + line.words().list().map(word => "{word}")
+  claim every dinner: Meal {
+    if (old self).leads(dinner) { @leads(dinner) }
+  }
 
   for text in line.words().list() { @words.push(Sent { second: @seconds, text }) }
 }
 
 // Erases the words that haven't had their turn, in a meal that has reached the diary's clock.
 pub fn Diary.take_back(edit self, turns_had: Size) {
+  // Each word that has had its turn stays, and no other does.
+  claim every dinner: Meal {
+    if (old self).leads(dinner) and turns_had == dinner.turns.size {
+      @letter() == dinner.words_with_turns() and @leads(dinner)
+    }
+  }
+
   first = @words.get(turns_had) else return
   @waits.push(Wait { from: first.second, until: @seconds })
   @words.truncate(turns_had)
@@ -45,6 +66,13 @@ pub fn Diary.replay(self, edit dinner: Meal, most_seconds: F64) -> Bool {
   // all.
   claim if (old dinner.letter()).is_prefix_of(@letter()) {
     dinner.letter().is_prefix_of(@letter()) and (if result { dinner.letter() == @letter() })
+  }
+
+  // That's still so after words were taken back, so only those in the diary ever have a turn.
+  claim if @leads(old dinner) {
+    @leads(dinner)
+      and dinner.letter().is_prefix_of(@letter())
+      and (if result { dinner.letter() == @letter() })
   }
 
   // Any words that have been sent since the last were taken back are handed over again below.

@@ -94,6 +94,13 @@ pub type Meal {
     if turn.correction() is some(correction) { correction.fix.written == word_of(turn.text()) }
   }
   claim every method { (old @turns).is_prefix_of(@turns) }
+  // A word of the guest's is only afloat if it has had its turn.
+  claim every floater in @afloat {
+    if floater.writer == :guest {
+      any turn in @turns { turn is :floated(word) and identical(word, floater) }
+    }
+  }
+  claim every method except [take_back] { @waits.size == old @waits.size }
   // The page may hold on to a place for as long as the meal lasts, and it will have words to list.
   claim every method {
     every place: Place {
@@ -111,12 +118,12 @@ spec fn corrections_of(floater: Floater) -> [Correction] {
 }
 
 // Each word of the guest's as it was typed, whether or not it has had its turn.
-pub spec fn Meal.letter(self) -> [Text] {
-  @turns.map(turn => turn.text()) + @guest_words.stand_in()
-}
+pub spec fn Meal.letter(self) -> [Text] { @words_with_turns() + @guest_words.stand_in() }
+
+pub spec fn Meal.words_with_turns(self) -> [Text] { @turns.map(turn => turn.text()) }
 
 pub fn Meal.new(seed: Int) -> Meal {
-  claim result.letter() == []
+  claim result.letter() == [] and result.waits.is_empty()
 
   served = Country.new(random.stream(seed, 0))
   var seated = Diner.new(random.stream(seed, 1), served.bowl)
@@ -136,7 +143,7 @@ pub fn Meal.take_dictation(edit self, text: Str) {
 // Drops the words that are waiting. `waits` is all that they and any earlier ones leave behind, so
 // a new meal that's handed the same, and never the words, turns out just like this one.
 pub fn Meal.take_back(edit self, waits: [Wait]) {
-  claim @guest_words.is_empty() and @waits == waits
+  claim @guest_words.is_empty() and identical(@waits, waits)
   claim identical(@turns, old @turns) and identical(@afloat, old @afloat)
   claim identical(@country, old @country)
 
@@ -230,6 +237,7 @@ fn Meal.float_up(edit self, take text: Text, spot: Spot, writer: Writer) {
   }
 
   floater = Floater { letters: word_of(text), text, spot, writer, outcome, risen_at: now }
+  prove if floater.outcome is :corrected(correction) { correction.fix.written == floater.letters }
 
   match writer {
     :diner => @excerpt.overhear(floater)
