@@ -20,8 +20,8 @@ A diner is writing an endless letter home in his alphabet soup, and the soup can
 This browser keeps each table's meal. After a reload or Back, or on another day, you find the same clock, land, names, faults and letter, and waiting words still come up in order.
 
 - **No time passes while you're away.** The meal comes back paused if you left it so, and otherwise at Simmer. If it wasn't paused it may lose the last moments that you watched, up to about a second, but no word that you sent.
-- **An hour takes about 10 seconds to restore,** as measured in Chromium on a four-core server, and a longer meal takes longer. Only the clock and your words are stored, each with the time that you sent it, and the meal is run again from those. Meanwhile the page says so, and holds what you type until it's ready.
-- **Words that you take back are erased** from what's kept, at once. All that's left is from when until when the diner waited for them, since his land depends on that.
+- **An hour takes about 10 seconds to restore,** as measured in Chromium on a four-core server, and a longer meal takes longer. Only the clock, your words with the times that you sent them, and his waits for any that you took back are stored, and the meal is run again from those. Meanwhile the page says so, and holds what you type until it's ready.
+- **Words that you take back are erased** from what's kept, at once. All that's left is when the diner began and stopped waiting for them, since his land depends on that.
 - **With two tabs at one table,** the one that was opened or reloaded last is kept, and starts from the kept meal. The other plays on, and says that it's no longer being kept. Nothing done there changes what's kept, not even Fresh bowl or taking words back. Leaving that table and going Back to it counts as opening it.
 - **If the browser won't store the meal,** the card says so, and the soup goes on. The whole meal is kept as soon as there's room. Until then the browser has the meal as it was last stored, so a reload would bring back words that you've taken back since. If what's kept can't be read, the card says so until you write, and the table starts from 0:00 and is kept in its place.
 
@@ -50,7 +50,8 @@ These are proved:
 - **Letters are only ever moved.** There are always 20,000 of each, either in piles on the bottom or adrift in the soup (land/bowl.stet).
 - **Every hill and bay traces back to corrections.** Each pile holds just what it was served with, plus what the recorded corrections stranded there, less what they dug out, letter by letter (land/bowl.stet). During a meal, what was served never changes, and the record only grows (meal.stet).
 - **The corrections are real.** A word that floats up changes the bowl only by its own correction, any floating word's correction is on the record, and nothing else is (meal.stet). A mend makes one change to a word, which keeps the same letters but for the one that's stranded and the one that's dug (spelling/mend.stet).
-- **Your letter has each word that you sent, once and in order.** Each word of a line goes into the diary whole. Once a meal has caught up with its diary, in however many slices, its letter has just the diary's words, and taking their turns doesn't change that (diary.stet, meal.stet). Getting a line from the field to the diary, storing the diary, and that each word does get its turn, are only tested.
+- **Your letter has each word that you sent and didn't take back, once and in order.** Each word of a line goes into the diary whole. Once a meal has caught up with its diary, in however many slices, its letter has just the diary's words, and taking their turns doesn't change that (diary.stet, meal.stet). Getting a line from the field to the diary, storing the diary, and that each word does get its turn, are only tested.
+- **Taking back removes just the words that haven't had their turn, for good.** Given the meal's count of turns, it leaves exactly those words in the diary. From then on only the diary's words get a turn, whether the meal plays on or is restored (diary.stet). No word of yours floats or moves a letter without one, and the turns, the words afloat and the land are left as they were (meal.stet). That the button passes the true count, and that remarks are only on words that had a turn, are only tested.
 - **Your letter and the land agree.** Its mends are your corrections on the record, once each and in order, and each is a correction of that very word. A turn that has been had never changes (meal.stet). The tally's counts of mends, letters and pairs are the record's, and a mend leads to the spots that the record has for it, or to the whirlpool if it has none (page/guest_letter.stet).
 - **The soup fixes only words that it's sure of.** It never touches a word that it knows. It's sure of any other just when the likely slips point to one word in its main list, and to no second one (spelling/speller.stet). That holds of every correction on the record, so none makes a mere lookalike (land/country.stet).
 - **It does fix those.** Proofreading mends a word that it's sure of, unless no shore has the missing letter, or all 20,000 of the spare one are already in piles. It then gives the true reason (land/country.stet).
@@ -75,9 +76,9 @@ These are only tested:
 - Where spare letters land, which nearby corrections make one place, the names of places, and when parsley does grow.
 - That a place whose ground bears it out does get on the map, and its title. A bay takes a humbler title if less than half of what a title needs is missing from its deeps. That a fjord's name is written by dark water, and never on open shallows, is tested at six tables, each minute for 75 minutes.
 - That the whirlpool reaches as far to a touch as it does in the picture.
-- That a meal that you come back to is the one that you'd have had by staying. Its piles, record, names, faults and letter are compared with those of one that stayed, for generated seeds, frames, lines and returns, and for an hour at table 143 and ten minutes more.
-- All that's done with the browser's storage: reloads, Back, Fresh bowl, two tabs, a storage that's full, and rubbish in it. Coming Back to a page in the browser's own cache was only tried by hand, in Chromium.
-- Where the marks fall in your words, the keys in your letter, and that it follows the word whose turn it is.
+- That a meal that you come back to is the one that you'd have had by staying. Its piles, record, names, faults and letter are compared with those of one that stayed, for generated seeds, frames, lines, words taken back and returns, and for an hour at table 143 and ten minutes more.
+- All that's done with the browser's storage: reloads, Back, Fresh bowl, erasing the words that you take back, two tabs, a storage that's full, and rubbish in it. Coming Back to a page in the browser's own cache was only tried by hand, in Chromium.
+- Where the marks fall in your words, the keys in your letter, its signs of more, and that it follows the word whose turn it is. That the diner carries on after words are taken back, and where your next one comes up.
 - That a seed gives the same corrections at any frame rate, for generated seeds and frames.
 - That words don't come up under each other, and that all of yours come up in order, for generated lengths and pauses. That each gets its remark, for generated lines in six scripts.
 - That the field cuts nothing, for pastes of 3 to 5,000 characters.
