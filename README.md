@@ -45,33 +45,37 @@ Four rules must always hold:
 
 ## Its rules
 
+The *record* is the list of every correction in a meal. The *diary* is what a meal is run from: the clock, and your words with their times. A word has its *turn* when it stops waiting and gets its remark.
+
 These are proved:
 
 - **Letters are only ever moved.** There are always 20,000 of each, either in piles on the bottom or adrift in the soup (land/bowl.stet).
 - **Every hill and bay traces back to corrections.** Each pile holds just what it was served with, plus what the recorded corrections stranded there, less what they dug out, letter by letter (land/bowl.stet). During a meal, what was served never changes, and the record only grows (meal.stet).
-- **The corrections are real.** A word that floats up changes the bowl only by its own correction, any floating word's correction is on the record, and nothing else is (meal.stet). A mend makes one change to a word, which keeps the same letters but for the one that's stranded and the one that's dug (spelling/mend.stet).
-- **Your letter has each word that you sent and didn't take back, once and in order.** Each word of a line goes into the diary whole. Once a meal has caught up with its diary, in however many slices, its letter has just the diary's words, and taking their turns doesn't change that (diary.stet, meal.stet). Getting a line from the field to the diary, storing the diary, and that each word does get its turn, are only tested.
-- **Taking back removes just the words that haven't had their turn, for good.** Given the meal's count of turns, it leaves exactly those words in the diary. From then on only the diary's words get a turn, whether the meal plays on or is restored (diary.stet). No word of yours floats or moves a letter without one, and the turns, the words afloat and the land are left as they were (meal.stet). That the button passes the true count, and that remarks are only on words that had a turn, are only tested.
-- **Your letter and the land agree.** Its mends are your corrections on the record, once each and in order, and each is a correction of that very word. A turn that has been had never changes (meal.stet). The tally's counts of mends, letters and pairs are the record's, and a mend leads to the spots that the record has for it, or to the whirlpool if it has none (page/guest_letter.stet).
-- **The soup fixes only words that it's sure of.** It never touches a word that it knows. It's sure of any other just when the likely slips point to one word in its main list, and to no second one (spelling/speller.stet). That holds of every correction on the record, so none makes a mere lookalike (land/country.stet).
-- **It does fix those.** Proofreading mends a word that it's sure of, unless no shore has the missing letter, or all 20,000 of the spare one are already in piles. It then gives the true reason (land/country.stet).
+- **The corrections are real.** The record has just the corrections of words that floated up, and a word changes the bowl only by its own (meal.stet). Each makes one change to its word, which keeps all its letters but for any that's stranded or dug (spelling/mend.stet).
+- **Your letter has each word in the diary, once and in order,** when the meal has caught up with the diary. Each word of a line that's handed to the diary goes in whole (diary.stet, meal.stet). That each word does get its turn is only tested.
+- **Taking back removes just the words that haven't had their turn,** if it's told how many have. Only the words that are left in the diary get a turn afterward (diary.stet), and no word of yours floats or moves a letter without one. The land, the words afloat and the past turns stay as they were (meal.stet). That the button tells it the true number is only tested.
+- **Your letter and the land agree.** The mends in your letter are your corrections on the record, once each and in order, and each belongs to the word that it marks. As a meal plays on, a past turn never changes (meal.stet). The tally's counts of mends, letters and pairs are the record's. A mend leads to the spots where its letters moved, or to the whirlpool for a swap (page/guest_letter.stet).
+- **The soup fixes only words that it's sure of.** It never changes a word that it knows. It's sure of any other just when the likely slips point to exactly one word in its main list, and that's the word that it makes (spelling/speller.stet, land/country.stet).
+- **It does fix those, when it proofreads them,** unless no shore has the missing letter, or all 20,000 of the spare one are already in piles (land/country.stet). That each plain word is proofread is only tested.
 - **A missing letter comes from the nearest shore that has it,** measured from the plot where its word floats. A shore is a plot on either side of the waterline (land/shore.stet, meal.stet).
-- **The gazetteer's figures are the record's.** Its totals count every letter that was stranded or dug. Each such letter, and each swap, counts toward just one place of its kind, whether or not that's on the map (land/chronicle.stet, page/report.stet).
+- **The gazetteer's totals are the record's.** They count every letter that was stranded or dug. Each such letter, and each swap, counts toward just one place of its kind, whether or not that's on the map (land/chronicle.stet, page/report.stet). The figure under a place's name, such as "60 Es dug out", is only tested.
 - **A touched spot adds up.** Its counts are the record's, and give its height. It lists the last six words that moved a letter to or from it, newest first. If none did, it lists the last six swaps if it's in the whirlpool, and otherwise nothing (land/provenance.stet).
-- **A named place lists words that made it.** From the time that it's on the map until the meal ends, its list is never empty. That has the last six of its own words at one of its spots. Each is on the record, and dug or stranded the place's letter there. For your island it's a spare letter of yours, and for the whirlpool a swap. While the place is on the map, the list comes with the name that it has there (land/provenance.stet, meal.stet).
-- **The ground bears out each name on the map.** A cove, bay or fjord leads to a spot that it dug, which is a deep (12 letters lower than it was served) or an inlet (6 lower, wet, and with land on both sides). A shoal, hill or mountain leads to a spot that's higher than it was served, with its own letter on top. Your island leads to a raised spot too (land/landmark.stet, page/report.stet).
+- **A named place lists words that made it.** They're the last six of its own words at one of its spots. Each is on the record, and dug or stranded the place's letter there. For your island that's any spare letter of yours, and for the whirlpool it's a swap. Once a place has been on the map, its list is never empty in that meal. While it's on the map, the list has the same name as the map does (land/provenance.stet, meal.stet).
+- **A named hill has been raised, and a named bay has been dug.** A hill of any size leads to a spot that's higher than it was served, with the hill's own letter on top. Your island leads to a raised spot too. A bay of any size leads to a spot that it dug, which is a deep (at least 12 letters lower than it was served) or an inlet (at least 6 lower, wet, and with land on both sides) (land/landmark.stet, page/report.stet). That a title such as "Mountains" or "Fjord" suits its place, and where the name is written, are only tested.
 - **Parsley grows only on dry land that has been raised** (land/chronicle.stet).
 
 The proofs stop here:
 
-- They're about calls that return, and don't rule out a panic.
-- They end at the figures and lists that are handed to the page. What page/session.stet holds on to is only tested: that it asks about the place or the word that you chose, forgets it at the next diner, and keeps its copy of your letter up to date. If it asks about a place that this meal has no words for, it's proved to get no list.
-- They take some definitions as they're written, and those are only tested: which words are in the dictionary, what a likely slip is, which typed text is a plain word, which plot a point is in, the distance between plots, how far the whirlpool reaches, and "land on both sides".
+- **They start at the diary.** That the field sends just what you wrote, and sends it once, is only tested, for plain typing and pasting. Undo, Redo and input methods aren't covered.
+- **They don't cover what the browser keeps.** Storing the diary, and erasing the words that you take back, are only tested. A reload goes back to the last save, so a word whose turn came after that is waiting again, and can be taken back. On the boil, that can be 30 seconds' worth of words.
+- **They end at the figures and lists that are handed to the page.** The picture and all the text, including the remarks, are only tested. So is that the page shows the place or the word that you chose, forgets it at the next diner, and keeps your letter up to date.
+- **They take some definitions on trust,** and those are only tested: which words are in the dictionary, what a likely slip is, which typed text is a plain word, which plot a point is in, the distance between plots, how far the whirlpool reaches, and "land on both sides".
+- **They don't rule out a panic.**
 
 These are only tested:
 
 - That in the first hour some shore always has an E, that no word goes without one, and that the hour leaves mountains and a fjord of dug Es. The gate looks after every tick at tables 143, 26, 77, 83, 50007 and 50009 with nobody typing. At 143 and 26, it checks that a guest gets an E a minute, each from the nearest shore. `slow/tables.sh FIRST COUNT` watches any range of tables, both with that guest and without, and has passed at tables 0 to 499 and 50,000 to 50,299. Other tables have the same rule, but haven't been tried.
-- That the soup is sure of the usual slips, that each plain word is proofread, and that it never turns a word of the diner's into one that he didn't mean.
+- That the soup is sure of the usual slips, and that it never turns a word of the diner's into one that he didn't mean.
 - That it leaves alone some 6,000 more everyday words, abbreviations and first names, and the real words that its main list's nouns, verbs and adjectives make with -s, -ed, -ing, -er, -est, -less, -ful and -ness. Its other words and lookalikes, but for their list of names, are tried with the first five. No word that it knows has a letter three times running.
 - Where spare letters land, which nearby corrections make one place, the names of places, and when parsley does grow.
 - That a place whose ground bears it out does get on the map, and its title. A bay takes a humbler title if less than half of what a title needs is missing from its deeps. That a fjord's name is written by dark water, and never on open shallows, is tested at six tables, each minute for 75 minutes.
