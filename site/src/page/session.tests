@@ -20,9 +20,9 @@ fn three_seconds_after(line: Str) -> BrowserTab {
   tab
 }
 
-fn tally_in(tab: BrowserTab) -> Text { tab.texts(css(".tally")).join("") }
+pub fn tally_in(tab: BrowserTab) -> Text { tab.texts(css(".tally")).join("") }
 
-fn all_that_is_kept(tab: BrowserTab) -> Text {
+pub fn all_that_is_kept(tab: BrowserTab) -> Text {
   TabStorageArea.all
     .flat_map(area => tab.stored_keys(area).map(key => "{key} {tab.stored(area, key) else ""}"))
     .join("\n")
