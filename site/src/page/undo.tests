@@ -1,5 +1,6 @@
 // What Undo and Redo may do in the guest's field.
-import test_tabs { wait }
+import random
+import test_tabs { css, wait }
 import ./keeper { letter_in, sit_down }
 import ./session { all_that_is_kept, tally_in }
 import ./your_letter { field }
@@ -45,3 +46,54 @@ test "undoing a cut in a paste that was too long sends nothing" {
   wait(1s)
   expect not tab.is_visible("Your letter") and not all_that_is_kept(tab).contains("untill")
 }
+
+type Move = type_key | type_space | paste | backspace | enter | take_back | undo | redo | look_away
+
+// The words are numbers, which the soup leaves as they are, and which wait a second each.
+test "through any run of edits, the letter has just what was sent and not taken back" {
+  set_time_limit(480s)
+  var rng = random.new(each(1, 2, 3))
+  var letter = List<Text>(), draft = ""
+  tab = sit_down()
+  for number in 0..80 {
+    move = Move.all[rng.below(Move.all.size)]
+    match move {
+      :type_key => {
+        tab.press_in(field, "{number % 10}")
+        draft.add("{number % 10}")
+      }
+      :type_space => {
+        tab.press_in(field, "space")
+        letter.append(words_of(replace(edit draft, "")))
+      }
+      :paste => {
+        tab.paste(field, "{number}1 {number}2 {number}3")
+        letter.append(words_of("{draft}{number}1 {number}2"))
+        draft = "{number}3"
+      }
+      :backspace => {
+        tab.press_in(field, "backspace")
+        draft.truncate(max(draft.size - 1, 0))
+      }
+      :enter => {
+        tab.press_in(field, "enter")
+        letter.append(words_of(replace(edit draft, "")))
+      }
+      :take_back => if tab.is_visible(css(".take-back")) {
+        tab.click(css(".take-back"))
+        wait(250ms)
+        letter.truncate(tab.count(css(".word")))
+      }
+      :undo => tab.press("ctrl+z")
+      :redo => tab.press("ctrl+shift+z")
+
+      // A browser undoes a field's last edit even when the focus has left it.
+      :look_away => tab.focus("Simmer")
+    }
+
+    wait(250ms)
+    expect (move, letter_in(tab), tab.value(field)) == (move, letter.join(" "), draft)
+  }
+}
+
+fn words_of(line: Str) -> List<Text> { line.words().list().map(word => "{word}") }
