@@ -9,9 +9,16 @@ pub view GuestCard() {
   var draft = ""
   live is_too_long = @draft.char_count() > most_characters
 
+  fn take_edit(text: Str, change: TextEvent) {
+    // An Undo that an extension asks for can't be prevented, so the draft is put back over it.
+    if is_undo_or_redo(change) { return }
+    @draft = text
+    if not is_mid_word(change) { send_finished_words() }
+  }
+
   // Each word goes into the soup as soon as there's a space after it.
-  fn send_finished_words(change: TextEvent) {
-    if @is_too_long or is_mid_word(change) { return }
+  fn send_finished_words() {
+    if @is_too_long { return }
     (finished, some(rest)) = @draft.cut_last(' ') else return
     session.dictate(finished)
     @draft = rest
@@ -26,8 +33,9 @@ pub view GuestCard() {
       "Add a line of your own"
       <input
         id="line"
-        value={edit @draft}
-        on.input={send_finished_words(event)}
+        value={@draft}
+        on.beforeinput={if is_undo_or_redo(event) { event.prevent_default() }}
+        on.input={take_edit(value, event)}
         placeholder="Spell badly…"
         autocomplete="off"
         autocapitalize="off"
@@ -64,6 +72,9 @@ pub view GuestCard() {
     </p>
   </form>
 }
+
+// These are refused, since the browser's history still has the words that were sent or taken back.
+fn is_undo_or_redo(change: TextEvent) -> Bool { change.input_type.starts_with("history") }
 
 // A text that's being cut down may reach the limit halfway through a word, which the soup would
 // take for a slip. So nothing is sent by a deletion, or by a key that isn't a space.
