@@ -1,5 +1,7 @@
 #!/usr/bin/env python3
 """Writes in the guest's field with an input method."""
+import random
+
 from chromium import expect, sit_down
 
 
@@ -32,9 +34,66 @@ def only_what_is_committed_goes_in_and_not_its_spelling(tab):
     expect((tab.letter(), tab.field()), (["你好", "lovly"], ""))
 
 
+class Model:
+    """The field as README.md has it. What's being `composed` follows the `draft`."""
+
+    def __init__(self):
+        self.letter, self.draft, self.composed = [], "", ""
+
+    def paste(self, text):
+        self.draft, self.composed = self.draft + text, ""
+        if " " in text and len(self.draft) <= 1000:
+            finished, _, self.draft = self.draft.rpartition(" ")
+            self.letter += finished.split()
+
+    def enter(self):
+        line = self.draft + self.composed
+        if len(self.composed.split()) <= 1 and len(line) <= 1000:
+            self.letter, self.draft, self.composed = self.letter + line.split(), "", ""
+
+
+def through_any_run_of_edits_a_commit_counts_as_a_paste(tab):
+    draw, model, moves = random.Random(1), Model(), []
+    for number in range(600):
+        text = draw.choice([f"{number}", f"{number} ", f"{number} 好", " ", f"{'x' * 990} {number}"])
+        move = draw.choice(
+            ["compose", "compose", "commit", "convert", "cancel", "look away", "enter", "undo"]
+            if model.composed
+            else ["compose", "compose", "paste", "cut down", "enter", "undo", "redo"])
+        moves.append(move)
+        match move:
+            case "compose":
+                model.composed += text
+                tab.compose(model.composed)
+            case "commit":
+                tab.insert(model.composed)
+                model.paste(model.composed)
+            case "convert" | "paste":
+                tab.insert(text)
+                model.paste(text)
+            case "cancel":
+                tab.compose("")
+                model.composed = ""
+            case "look away":
+                tab.run("line.blur(); line.focus()")
+                model.paste(model.composed)
+            case "cut down":
+                model.draft = model.draft[:min(len(model.draft) // 2, 500)]
+                tab.run(f"line.setSelectionRange({len(model.draft)}, line.value.length)")
+                tab.press("backspace")
+            case "enter":
+                tab.press("enter")
+                model.enter()
+            case "undo" | "redo":
+                tab.press(move)
+
+        expect((tab.letter(), tab.field()), (model.letter, model.draft + model.composed), moves[-8:])
+
+
 for test in [
     a_phrase_goes_in_once_when_it_is_committed,
     only_what_is_committed_goes_in_and_not_its_spelling,
+    through_any_run_of_edits_a_commit_counts_as_a_paste,
 ]:
     with sit_down() as tab:
         test(tab)
