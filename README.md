@@ -6,6 +6,7 @@ A diner is writing an endless letter home in his alphabet soup, and the soup can
 
 - **Write** a line of your own. He waits for you, and your spare letters raise a blue island in the south. A word goes in once there's a space after it, or on Enter, and gets a remark in its turn. One with no letter from A to Z, such as "42", doesn't float up, and has the card to itself for a second.
 - **Paste** if you like. The field never cuts text, and takes up to 1,000 characters (Unicode code points) at a time. If it holds more, none goes in, and the card says so. Once you've cut it down, it waits for a space or Enter, so that no word goes in half deleted.
+- **Dictate, or use an input method.** Nothing goes in while it's being composed. Once it's committed, it counts as pasted. If a keyboard passes Enter on while it's composing just one word, that commits the word and sends the line.
 - **Undo and Redo** do nothing in the field, even to text that you haven't sent. So they never send a word, or bring back one that you've sent or taken back.
 - **Your letter** has every word that you've sent at this table and not taken back, as you typed it, and a tally. Mended words have red marks, those that were let by or had no pasta are underlined, and waiting ones are gray. A long one scrolls to follow the word whose turn it is, unless you've scrolled that out of sight. A sign shows when there's more of it above or below.
 - **Take back** the words that are still waiting, with the button in your letter that says how many there are. It doesn't ask first, and leaves the pace and the field's text as they are. The focus goes to the field. Words that have had their turn stay, and the diner carries on once they've sunk. What you send next follows them, in the letter and in the soup.
@@ -67,7 +68,7 @@ These are proved:
 
 The proofs stop here:
 
-- **They start at the diary.** That the field sends just what you wrote, and sends it once, is only tested, for random runs of typing, pasting, deleting, taking back, Undo and Redo. Input methods aren't covered.
+- **They start at the diary.** That the field sends just what you wrote, and sends it once, is only tested, for random runs of typing, pasting, composing, deleting, taking back, Undo and Redo. The composing is done through Chromium's DevTools, and not by a real input method.
 - **They don't cover what the browser keeps.** Storing the diary, and erasing the words that you take back, are only tested. A reload goes back to the last save, so a word whose turn came after that is waiting again, and can be taken back. On the boil, that can be 30 seconds' worth of words.
 - **They end at the figures and lists that are handed to the page.** The picture and all the text, including the remarks, are only tested. So is that the page shows the place or the word that you chose, forgets it at the next diner, and keeps your letter up to date.
 - **They take some definitions on trust,** and those are only tested: which words are in the dictionary, what a likely slip is, which typed text is a plain word, which plot a point is in, the distance between plots, how far the whirlpool reaches, and "land on both sides".
@@ -95,7 +96,7 @@ These are only tested:
 
 ## The code
 
-It's in site/src, and slow/ has a check that takes too long for the gate. Start with meal.stet, which is the whole world without its picture. diary.stet has what a meal is run from, and page/keeper.stet stores that. saved/ has the layout of what's stored.
+It's in site/src. test/ drives the built site in Chromium, for what a page test can't do, and slow/ has a check that takes too long for the gate. Start with meal.stet, which is the whole world without its picture. diary.stet has what a meal is run from, and page/keeper.stet stores that. saved/ has the layout of what's stored.
 
 | | |
 |-|-|

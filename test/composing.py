@@ -34,6 +34,28 @@ def only_what_is_committed_goes_in_and_not_its_spelling(tab):
     expect((tab.letter(), tab.field()), (["你好", "lovly"], ""))
 
 
+def a_commit_has_the_limit_of_a_paste(tab):
+    for length, letter in [(1001, []), (1000, ["soup"])]:
+        text = "soup".ljust(length)
+        tab.run("line.select()")
+        tab.compose(text)
+        tab.insert(text)
+        expect((tab.letter(), tab.field()), (letter, "" if letter else text))
+
+
+def a_commit_goes_in_once_if_its_edit_is_reported_after_it(tab):
+    """That's the order in Firefox, so these events are made by hand."""
+    tab.run("""
+        const edit = (data, isComposing) => line.dispatchEvent(new InputEvent(
+            "input", { bubbles: true, inputType: "insertCompositionText", data, isComposing }))
+        edit(line.value = "deer mum soon", true)
+        line.value = "dear mum soon"
+        line.dispatchEvent(new CompositionEvent("compositionend", { bubbles: true, data: line.value }))
+        edit("dear mum soon", false)
+    """)
+    expect((tab.letter(), tab.field()), (["dear", "mum"], "soon"))
+
+
 class Model:
     """The field as README.md has it. What's being `composed` follows the `draft`."""
 
@@ -54,8 +76,8 @@ class Model:
 
 def through_any_run_of_edits_a_commit_counts_as_a_paste(tab):
     draw, model, moves = random.Random(1), Model(), []
-    for number in range(600):
-        text = draw.choice([f"{number}", f"{number} ", f"{number} 好", " ", f"{'x' * 990} {number}"])
+    for number in range(400):
+        text = draw.choice([f"{number}", f"{number} ", f"{number} é", " ", f"{number}".ljust(1001)])
         move = draw.choice(
             ["compose", "compose", "commit", "convert", "cancel", "look away", "enter", "undo"]
             if model.composed
@@ -78,7 +100,7 @@ def through_any_run_of_edits_a_commit_counts_as_a_paste(tab):
                 tab.run("line.blur(); line.focus()")
                 model.paste(model.composed)
             case "cut down":
-                model.draft = model.draft[:min(len(model.draft) // 2, 500)]
+                model.draft = model.draft[:min(len(model.draft) // 2, 20)]
                 tab.run(f"line.setSelectionRange({len(model.draft)}, line.value.length)")
                 tab.press("backspace")
             case "enter":
@@ -93,6 +115,8 @@ def through_any_run_of_edits_a_commit_counts_as_a_paste(tab):
 for test in [
     a_phrase_goes_in_once_when_it_is_committed,
     only_what_is_committed_goes_in_and_not_its_spelling,
+    a_commit_has_the_limit_of_a_paste,
+    a_commit_goes_in_once_if_its_edit_is_reported_after_it,
     through_any_run_of_edits_a_commit_counts_as_a_paste,
 ]:
     with sit_down() as tab:

@@ -7,13 +7,23 @@ const most_characters = 1000
 
 pub view GuestCard() {
   var draft = ""
+  var composed = ""  // This is the part of the draft that an input method has yet to commit.
   live is_too_long = @draft.char_count() > most_characters
 
   fn take_edit(text: Str, change: TextEvent) {
     // An Undo that an extension asks for can't be prevented, so the draft is put back over it.
     if is_undo_or_redo(change) { return }
-    @draft = text
-    if not is_mid_word(change) { send_finished_words() }
+
+    // A browser may report a commit again as an edit, whose text still has the words that went in.
+    if change.input_type == "insertCompositionText" and not change.is_composing { return }
+    (@draft, @composed) = (text, if change.is_composing { change.text } else { "" })
+    if not change.is_composing and not is_mid_word(change) { send_finished_words() }
+  }
+
+  // What's committed counts as pasted. A composition that's canceled commits no text.
+  fn commit(text: Str, ending: TextEvent) {
+    (@draft, @composed) = (text, "")
+    if has_space(ending.text) { send_finished_words() }
   }
 
   // Each word goes into the soup as soon as there's a space after it.
@@ -24,8 +34,11 @@ pub view GuestCard() {
     @draft = rest
   }
 
+  // A keyboard that composes one word at a time may leave the last to be committed by Enter.
   fn send_all() {
-    if not @is_too_long { session.dictate(replace(edit @draft, "")) }
+    if @is_too_long or @composed.words().list().size > 1 { return }
+    session.dictate(@draft)
+    (@draft, @composed) = ("", "")
   }
 
   <form class="paper guest" on.submit={send_all()}>
@@ -36,6 +49,7 @@ pub view GuestCard() {
         value={@draft}
         on.beforeinput={if is_undo_or_redo(event) { event.prevent_default() }}
         on.input={take_edit(value, event)}
+        on.compositionend={commit(value, event)}
         placeholder="Spell badly…"
         autocomplete="off"
         autocapitalize="off"
@@ -80,8 +94,10 @@ fn is_undo_or_redo(change: TextEvent) -> Bool { change.input_type.starts_with("h
 // take for a slip. So nothing is sent by a deletion, or by a key that isn't a space.
 fn is_mid_word(change: TextEvent) -> Bool {
   change.input_type.starts_with("delete")
-    or (not change.text.is_empty() and not change.text.bytes.any(byte => byte.is_space()))
+    or (not change.text.is_empty() and not has_space(change.text))
 }
+
+fn has_space(text: Str) -> Bool { text.bytes.any(byte => byte.is_space()) }
 
 action ask_for_fresh_bowl() {
   skip if running
