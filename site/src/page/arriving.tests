@@ -1,7 +1,7 @@
 // The guest's letter, as it is on coming to a table.
 import test_tabs { BrowserTab, css, role, wait }
-import ./keeper { letter_in, sit_down }
-import ./your_letter { choose, field, send, to_mum }
+import ./keeper { letter_in, reload, sit_down }
+import ./your_letter { choose, field, send, shows_latest, to_mum }
 
 with test_tabs
 
@@ -38,4 +38,46 @@ test "a word that was chosen before going Back isn't chosen afterward, and Tab r
   expect tab.count(css(".word[aria-current=true]")) == 0
   tab.press_in(field, "tab")
   expect tab.is_focused(css(".word", text: "untill"))
+}
+
+type Way = back | forward | next_diner | fresh_bowl | reload
+
+// It's left scrolled away from its latest word, with another chosen and focused.
+fn handle_a_long_letter(tab: BrowserTab) {
+  send(tab, "untill ".repeat(40))
+  wait(20s)
+  choose(tab, 1)
+  expect tab.count(css(".word[aria-current=true]")) == 1 and not shows_latest(tab)
+}
+
+// test/returning.py has the way that's left, which is from the browser's cache.
+test "however a table is come to, its letter has no word chosen, one stop, and follows its words" {
+  set_time_limit(960s)
+  (way, own) = (each(Way.all), each("soup", "the ".repeat(30)))
+  tab = sit_down()
+  tab.resize(900, 600)
+  if way is :back | :forward {
+    if way == :forward { tab.click("Next diner") }
+    send(tab, own)
+    wait(5s)
+    if way == :forward { tab.back() } else { tab.click("Next diner") }
+  }
+
+  handle_a_long_letter(tab)
+  match way {
+    :back => tab.back()
+    :forward => tab.forward()
+    :next_diner => tab.click("Next diner")
+    :fresh_bowl => for button in ["Fresh bowl", "Start again"] { tab.click(button) }
+    :reload => reload(tab)
+  }
+
+  if way is :next_diner | :fresh_bowl { send(tab, own) }
+  for time in [500ms, 15s] {
+    wait(time)
+    latest = "word-{tab.count(css(".word")) - 1}"
+    expect tab.count(css(".word[aria-current=true], .traced")) == 0
+    expect tab.attribute(css(".word[tabindex='0']"), "id") == latest and shows_latest(tab)
+    send(tab, "the ".repeat(30))
+  }
 }

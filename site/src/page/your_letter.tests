@@ -227,7 +227,7 @@ fn shows(tab: BrowserTab, target: Str) -> Bool {
   box.y - 1 <= word.y and word.y + word.height <= box.y + box.height + 1
 }
 
-fn shows_latest(tab: BrowserTab) -> Bool { shows(tab, "#word-{tab.count(css(".word")) - 1}") }
+pub fn shows_latest(tab: BrowserTab) -> Bool { shows(tab, "#word-{tab.count(css(".word")) - 1}") }
 
 test "a long letter follows the word whose turn it is, except while it's scrolled away" {
   set_time_limit(480s)
