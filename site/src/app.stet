@@ -25,7 +25,7 @@ view Page() {
       <GuestCard/>
     </div>
     <div class="papers right">
-      if session.letter.word_count() > 0 { <YourLetter/> }
+      if session.letter.word_count() > 0 { <YourLetter key={session.sitting}/> }
       if session.sounding is some(found) {
         <Sounding found={found}/>
       } else if @is_ready {

@@ -45,6 +45,9 @@ pub var percent_restored: Int? = none  // This is none once the meal is ready.
 pub var keeping: Keeper? = none
 pub var has_gpu: Bool? = none
 
+// This counts up whenever the guest comes to a table, or is given a fresh bowl.
+pub var sitting = 0
+
 var screen: HTMLCanvasElement? = none
 var column: HTMLElement? = none
 var diary = Diary.new()
@@ -148,6 +151,7 @@ task welcome_back {
 }
 
 fn come_back() {
+  (@sitting, @traced) = (@sitting + 1, none)
   set_pace(if @pace == :paused { :paused } else { :normal })
   if @keeping?.standing is some(:displaced) {
     open_table()
@@ -185,6 +189,7 @@ task play {
   restart on @seed, @bowl_number
 
   if @keeping?.seed != @seed { open_table() }
+  @sitting += 1
   (@news, @letter) = (Report { seconds: @diary.seconds.to_int_clamped() }, GuestLetter {})
   @sight = Viewport { width: @sight.width, height: @sight.height, margin: @sight.margin }
   unpin()

@@ -7,6 +7,7 @@ import ./letter { MarkedWord }
 import ./report { clock, remark_for }
 import ./session
 
+// Its vars and its Scroller's are positions in one letter, so it needs a new key for each sitting.
 pub view YourLetter() {
   var chosen: Size? = none
   var focused: Size? = none
