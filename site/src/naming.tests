@@ -1,0 +1,43 @@
+// A place keeps its word for the whole meal.
+import test_tabs { becomes_true, css, open_blank_tab, wait }
+import ./land/landmark { Place }
+import ./meal { Meal }
+import ./page/keeper { reload }
+import ./page/your_letter { send }
+
+fn charted(dinner: Meal) -> List<Place> { dinner.country.chronicle.places(dinner.country.bowl) }
+
+test "Otterr Mountains keep their name when the guest sends “otterr”" with test_tabs {
+  set_time_limit(480s)
+  tab = open_blank_tab()
+  tab.set_frame_rate(4)
+  kept = `{"diary":{"words":[{"second":60,"text":"untill"}],"seconds":480},"is_paused":true}`
+  tab.store(:local, "meal/143", kept)
+  tab.visit("/")
+  expect becomes_true(1m, () => tab.is_visible("Gazetteer"))
+  expect tab.texts(css(".gazetteer button")).has("Otterr Mountains 692 Rs stranded")
+
+  send(tab, "otterr")
+  wait(30s)
+  for is_reloaded in [false, true] {
+    if is_reloaded { reload(tab) }
+    expect tab.texts(css(".gazetteer button span")).has("Otterr Mountains")
+    expect tab.texts(css(".gazetteer button"))[0] == "Your Rock 2 letters of yours"
+  }
+}
+
+test "at table 143, Aparently Cove keeps its word, and the hour has the great places that it had" {
+  set_time_limit(240s)
+  var dinner = Meal.new(143)
+  dinner.advance_to(31 * 60 + 30)
+  cove =
+    charted(dinner).first_where(place => place.name == "Aparently Cove") else panic("it's there")
+  dinner.advance_to(32 * 60)
+  expect dinner.country.chronicle.landmarks[cove.id].name(dinner.country.bowl) == "Aparently Cove"
+
+  dinner.advance_to(3600)
+  expect charted(dinner)[..7].map(place => place.name) == [
+    "Dearst Fjord", "Dreis Maelstrom", "Statione Mountains", "Finnally Mountains",
+    "Postponned Mountains", "Rehearsall Mountains", "Weatherr Mountains",
+  ]
+}
