@@ -6,6 +6,7 @@ import ./diner/diner { Diner }
 import ./diner/pen { Pen, Spot }
 import ./excerpt { Excerpt }
 import ./land/bowl { Correction, Writer }
+import ./land/chronicle { keeps_words }
 import ./land/country { Country, Outcome }
 import ./land/landmark { Place }
 import ./land/shore
@@ -107,6 +108,8 @@ pub type Meal {
       if (old @country.chronicle).accounts_for(place) { @country.chronicle.accounts_for(place) }
     }
   }
+  // A place that has been on the map never changes its word, whatever anyone writes.
+  claim every method { keeps_words(old @country.chronicle.landmarks, @country.chronicle.landmarks) }
   // The soup is served just once, and its record only grows.
   claim every method {
     @country.bowl.served == old @country.bowl.served

@@ -41,3 +41,22 @@ test "at table 143, Aparently Cove keeps its word, and the hour has the great pl
     "Postponned Mountains", "Rehearsall Mountains", "Weatherr Mountains",
   ]
 }
+
+// Each minute, the guest sends the words of some of the places that are on the map.
+test "no place changes its word in four hours with nobody typing, or in one with a guest" {
+  set_time_limit(960s)
+  (seed, hours, has_guest) = each((143, 4, false), (70048, 1, false), (143, 1, true), (2, 1, true))
+  var dinner = Meal.new(seed), words = Map<Size, Text>()
+  for step in 0..hours * 360 {
+    dinner.advance(10)
+    for place in charted(dinner) {
+      (word, _) = place.name.cut(' ')
+      expect words.get_or_insert(place.id, word) == word
+      if has_guest and step % 6 == 0 and place.id % 7 == step / 6 % 7 {
+        dinner.take_dictation(word)
+      }
+    }
+  }
+
+  expect words.size > 10
+}

@@ -44,6 +44,13 @@ pub type Chronicle {
     every mark in known.marks { @noted.has(mark.correction) }
   }
 
+// Each landmark that could be on the map still could be, under the same word.
+pub spec fn keeps_words(before: [Landmark], after: [Landmark]) -> Bool {
+  before.size <= after.size and every id, known in before {
+    if known.has_earned_a_name() { after[id].has_earned_a_name() and after[id].word() == known.word() }
+  }
+}
+
 spec fn times_credited(correction: Correction, kind: Kind, landmarks: [Landmark]) -> Int {
   landmarks.sum(known => if known.kind == kind {
     known.marks.count(mark => mark.correction == correction)
@@ -60,6 +67,7 @@ pub fn Chronicle.new() -> Chronicle { Chronicle { disturbed_at: List.filled(grid
 
 pub fn Chronicle.note(edit self, correction: Correction, whirlpool: Vec2) {
   claim @noted == old @noted + [correction]
+  claim keeps_words(old @landmarks, @landmarks)
 
   // A place that has been chosen still has words to show, whatever happens to it afterward.
   claim every place: Place {
@@ -95,6 +103,7 @@ fn credit(
   correction: Correction,
 ) {
   proved require kind.is_made_by(correction, plot)
+  claim keeps_words(old landmarks, landmarks)
   claim every place: Place {
     if has_words_for(place, old landmarks) { has_words_for(place, landmarks) }
   }
@@ -140,6 +149,12 @@ pub fn Chronicle.places(self, soup: Bowl) -> List<Place> {
   }
 
   claim every place in result { place.is_borne_out(soup) }
+
+  // So `keeps_words` covers every place that has been on the map, and the word that it had there.
+  claim every place in result {
+    known = @landmarks[place.id]
+    known.has_earned_a_name() and place.name.starts_with("{known.word()} ")
+  }
 
   // None is left out, or listed twice.
   claim every id, known in @landmarks {

@@ -133,7 +133,7 @@ pub fn Landmark.on_map(self, id: Size, soup: Bowl) -> Place? {
     == ((@corrections >= least_for_a_name or @kind == :guest_heap)
       and any plot, _ in @sites { @shows_at(plot, soup) })
 
-  if @corrections < least_for_a_name and @kind != :guest_heap { return none }
+  if not @has_earned_a_name() { return none }
   heart = try @heart(soup)
   Place {
     id,
@@ -161,7 +161,15 @@ fn Landmark.name_at(self, heart: Plot, soup: Bowl) -> Vec2 {
 }
 
 pub fn Landmark.name(self, soup: Bowl) -> Text {
-  "{if @kind == :guest_heap { "Your" } else { @namesake }} {title(@kind, @standing(soup))}"
+  claim result.starts_with("{@word()} ")
+
+  "{@word()} {title(@kind, @standing(soup))}"
+}
+
+pub fn Landmark.word(self) -> Text { if @kind == :guest_heap { "Your" } else { @namesake } }
+
+pub fn Landmark.has_earned_a_name(self) -> Bool {
+  @corrections >= least_for_a_name or @kind == :guest_heap
 }
 
 // How many corrections count toward its title. Letters that were scraped from a coast or a hill
