@@ -28,12 +28,14 @@ This browser keeps each table's meal. After a reload or Back, or on another day,
 - **With two tabs at one table,** the one that was opened or reloaded last is kept, and starts from the kept meal. The other plays on, and says that it's no longer being kept. Nothing done there changes what's kept, not even Fresh bowl or taking words back. Leaving that table and going Back to it counts as opening it.
 - **If the browser won't store the meal,** the card says so, and the soup goes on. The whole meal is kept as soon as there's room. Until then the browser has the meal as it was last stored, so a reload would bring back words that you've taken back since. If what's kept can't be read, the card says so until you write, and the table starts from 0:00 and is kept in its place.
 
-Four rules must always hold:
+These rules must always hold:
 
+- Your letter has just the words that you sent and didn't take back, once each and in order.
 - Your letter and the land agree. Each mended word in it is one recorded correction of yours, and each of those is in it once.
 - A meal that you come back to is, letter for letter, the one that you'd have had by staying.
 - A word that you take back never floats up, gets a remark or moves a letter.
 - A word that has had its turn is never taken back.
+- A place that has been on the map never changes its word.
 
 ## Its limits
 
@@ -42,7 +44,7 @@ Four rules must always hold:
 - **A very long letter slows the page.** With 2,000 words that have had their turn, no frame was seen to take over 50 ms. With 7,000, each new one holds the page up for about an eighth of a second.
 - **The diner may quarry your island,** like any other shore, so he can dig a small one right away.
 - **The dictionary is small, and stays so.** The soup can be sure and wrong, as the end of the next section shows.
-- **Small places may repeat or change their names** after three hours or more. A place whose word is taken by an older one tries its next word, and by then the words run short.
+- **Two places may share a name** when words run short. A place whose word is taken by an older one tries its next word, but only until its twelfth correction, which makes it large enough for the map. From then on it keeps its word, and only its title, such as Knoll or Hills, changes.
 - **An hour may move a little under 20,000 letters.** About one table in fifty does, and the average is near 23,700.
 - **A letter may run out,** and the soup then says so. The Es last the first hour, unless you dig far more than one a minute. No other letter is kept back, and at about one table in a hundred the Is run short within the hour.
 
@@ -64,6 +66,7 @@ These are proved:
 - **The gazetteer's totals are the record's.** They count every letter that was stranded or dug. Each such letter, and each swap, counts toward just one place of its kind, whether or not that's on the map (land/chronicle.stet, page/report.stet). The figure under a place's name, such as "60 Es dug out", is only tested.
 - **A touched spot adds up.** Its counts are the record's, and give its height. It lists the last six words that moved a letter to or from it, newest first. If none did, it lists the last six swaps if it's in the whirlpool, and otherwise nothing (land/provenance.stet).
 - **A named place lists words that made it.** They're the last six of its own words at one of its spots. Each is on the record, and dug or stranded the place's letter there. For your island that's any spare letter of yours, and for the whirlpool it's a swap. Once a place has been on the map, its list is never empty in that meal. While it's on the map, the list has the same name as the map does (land/provenance.stet, meal.stet).
+- **A place that has been on the map keeps its word** as the meal plays on, whatever anyone writes. Its name starts with that word whenever it's on the map (land/chronicle.stet, meal.stet). That it has the same word after a reload is only tested.
 - **A named hill has been raised, and a named bay has been dug.** A hill of any size leads to a spot that's higher than it was served, with the hill's own letter on top. Your island leads to a raised spot too. A bay of any size leads to a spot that it dug, which is a deep (at least 12 letters lower than it was served) or an inlet (at least 6 lower, wet, and with land on both sides) (land/landmark.stet, page/report.stet). That a title such as "Mountains" or "Fjord" suits its place, and where the name is written, are only tested.
 - **Parsley grows only on dry land that has been raised** (land/chronicle.stet).
 
@@ -80,7 +83,7 @@ These are only tested:
 - That in the first hour some shore always has an E, that no word goes without one, and that the hour leaves mountains and a fjord of dug Es. The gate looks after every tick at tables 143, 26, 77, 83, 50007 and 50009 with nobody typing. At 143 and 26, it checks that a guest gets an E a minute, each from the nearest shore. `slow/tables.sh FIRST COUNT` watches any range of tables, both with that guest and without, and has passed at tables 0 to 499 and 50,000 to 50,299. Other tables have the same rule, but haven't been tried.
 - That the soup is sure of the usual slips, and that it never turns a word of the diner's into one that he didn't mean.
 - That it leaves alone some 6,000 more everyday words, abbreviations and first names, and the real words that its main list's nouns, verbs and adjectives make with -s, -ed, -ing, -er, -est, -less, -ful and -ness. Its other words and lookalikes, but for their list of names, are tried with the first five. No word that it knows has a letter three times running.
-- Where spare letters land, which nearby corrections make one place, the names of places, and when parsley does grow.
+- Where spare letters land, which nearby corrections make one place, which word a place gets, and when parsley does grow.
 - That a place whose ground bears it out does get on the map, and its title. A bay takes a humbler title if less than half of what a title needs is missing from its deeps. That a fjord's name is written by dark water, and never on open shallows, is tested at six tables, each minute for 75 minutes.
 - That the whirlpool reaches as far to a touch as it does in the picture.
 - That a meal that you come back to is the one that you'd have had by staying. Its piles, record, names, faults and letter are compared with those of one that stayed, for generated seeds, frames, lines, words taken back and returns, and for an hour at table 143 and ten minutes more.

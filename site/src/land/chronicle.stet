@@ -134,9 +134,9 @@ fn credit(
   ) else landmarks.size
   if id == landmarks.size { landmarks.push(Landmark.new(kind, namesake, at)) }
 
-  // If an older place already has its name, it tries the next word.
+  // If an older place already has its name, it's offered the next word.
   is_taken = landmarks[..id].any(older => older.namesake == landmarks[id].namesake)
-  if is_taken { landmarks[id].rename(namesake) }
+  if is_taken { landmarks[id].offer_namesake(namesake) }
   landmarks[id].add(correction, plot)
 }
 

@@ -93,7 +93,10 @@ pub fn Landmark.new(kind: Kind, namesake: Str, at: Vec2) -> Landmark {
   Landmark { kind, namesake, at }
 }
 
-pub fn Landmark.rename(edit self, namesake: Str) { @namesake = namesake }
+// Once it's large enough for the map, it keeps its word. The guest's never shows its namesake.
+pub fn Landmark.offer_namesake(edit self, namesake: Str) {
+  if @corrections < least_for_a_name or @kind == :guest_heap { @namesake = namesake }
+}
 
 pub fn Landmark.add(edit self, correction: Correction, plot: Plot) {
   proved require @kind.is_made_by(correction, plot)
