@@ -238,6 +238,28 @@ test "a tab that hasn't heard of a newer one still saves nothing over it" {
   expect tab.stored(:local, "meal/143") == kept and tab.texts(role(:alert)) == [displaced]
 }
 
+test "after a full storage, the tab that was opened last is kept, whichever finds room first" {
+  set_time_limit(480s)
+  (first, second) = (open_blank_tab(), open_blank_tab())
+  for (tab, word) in [(first, "older"), (second, "newer")] {
+    tab.set_frame_rate(4)
+    tab.set_storage_full(true)
+    tab.visit("/")
+    send(tab, word)
+    wait(250ms)
+  }
+
+  expect first.texts(role(:alert)) == [not_kept] and second.texts(role(:alert)) == [not_kept]
+  for tab in [first, second] { tab.set_storage_full(false) }
+
+  // A change of pace is saved at once.
+  each(first, second).click("Pause")
+  wait(3s)
+  expect first.texts(role(:alert)) == [displaced] and second.count(role(:alert)) == 0
+  reload(second)
+  expect letter_in(second) == "newer"
+}
+
 test "two tabs at different tables are both kept" {
   set_time_limit(240s)
   (first, second) = (sit_down(), sit_down())
