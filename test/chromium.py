@@ -25,17 +25,13 @@ class QuietHandler(http.server.SimpleHTTPRequestHandler):
         pass
 
 
-class Tab:
-    def __init__(self, address, commands, replies):
-        self.address, self.commands, self.replies = address, commands, replies
-        self.last_id, self.unread, self.session = 0, b"", {}
-        target = self.call("Target.createTarget", url="about:blank")
-        self.session = self.call("Target.attachToTarget", flatten=True, **target)
-        self.call("Emulation.setFocusEmulationEnabled", enabled=True)
+class Connection:
+    def __init__(self, commands, replies):
+        self.commands, self.replies, self.last_id, self.unread = commands, replies, 0, b""
 
-    def call(self, method, **params):
+    def call(self, method, params, **session):
         self.last_id += 1
-        command = dict(id=self.last_id, method=method, params=params, **self.session)
+        command = dict(id=self.last_id, method=method, params=params, **session)
         self.commands.write(json.dumps(command).encode() + b"\0")
         self.commands.flush()
         while True:
@@ -49,6 +45,20 @@ class Tab:
             if reply.get("id") == self.last_id:
                 assert "error" not in reply, reply
                 return reply["result"]
+
+
+class Tab:
+    def __init__(self, address, connection):
+        self.address, self.connection = address, connection
+        target = connection.call("Target.createTarget", dict(url="about:blank"))
+        self.session = connection.call("Target.attachToTarget", dict(target, flatten=True))
+        self.call("Emulation.setFocusEmulationEnabled", enabled=True)
+
+    def open_another(self):
+        return Tab(self.address, self.connection)
+
+    def call(self, method, **params):
+        return self.connection.call(method, params, **self.session)
 
     def run(self, script):
         reply = self.call("Runtime.evaluate", expression=script, returnByValue=True)
@@ -107,7 +117,8 @@ def sit_down():
              "--no-sandbox", "--remote-debugging-pipe", f"--user-data-dir={profile}"],
             stdin=subprocess.PIPE, stdout=subprocess.PIPE)
         try:
-            tab = Tab(f"http://127.0.0.1:{server.server_port}", browser.stdin, browser.stdout)
+            tab = Tab(
+                f"http://127.0.0.1:{server.server_port}", Connection(browser.stdin, browser.stdout))
             tab.visit("/")
             tab.wait_until("window.line && localStorage['meal/143']")
             tab.run("line.focus()")

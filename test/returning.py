@@ -26,6 +26,31 @@ def the_letter_has_no_word_chosen(tab):
     expect(tab.text_of('.word[tabindex="0"]'), "soup")
 
 
-for test in [the_letter_has_no_word_chosen]:
+def it_counts_as_opening_the_table_even_with_the_storage_full(first):
+    # This fills the storage to the last byte.
+    first.run("""
+        localStorage.filler = ""
+        for (let size = 1 << 23; size > 0; size >>= 1)
+            try { localStorage.filler += "x".repeat(size) } catch {}
+    """)
+    second = first.open_another()
+    for tab in [first, second]:
+        tab.visit("/?seed=7")
+        tab.wait_until("location.search && document.body?.innerText.includes('won’t store it')")
+        if tab is first:
+            leave(first)
+
+    go_back(first)
+
+    # A change of pace is saved at once, so the second finds the room first.
+    second.run("delete localStorage.filler; document.querySelector('.stove button').click()")
+    second.wait_until("document.body.innerText.includes('no longer being kept')")
+    first.wait_until("!document.querySelector('.guest [role=alert]')")
+
+
+for test in [
+    the_letter_has_no_word_chosen,
+    it_counts_as_opening_the_table_even_with_the_storage_full,
+]:
     with sit_down() as tab:
         test(tab)
