@@ -25,7 +25,7 @@ This browser keeps each table's meal. After a reload or Back, or on another day,
 - **An hour takes about 10 seconds to restore,** as measured in Chromium on a four-core server, and a longer meal takes longer. Only the clock, your words with the times that you sent them, and his waits for any that you took back are stored, and the meal is run again from those. Meanwhile the page says so, and holds what you type until it's ready.
 - **Your letter starts with no word chosen,** however you come to a table. It follows its own words, and is one stop for Tab.
 - **Words that you take back are erased** from what's kept, at once. All that's left is when the diner began and stopped waiting for them, since his land depends on that.
-- **With two tabs at one table,** the one that was opened or reloaded last is kept, and starts from the kept meal. The other plays on, and says that it's no longer being kept. Nothing done there changes what's kept, not even Fresh bowl or taking words back. Leaving that table and going Back to it counts as opening it.
+- **With two tabs at one table,** the one that was opened or reloaded last is kept, and starts from the kept meal. The other plays on, and says that it's no longer being kept. Nothing done there changes what's kept, not even Fresh bowl or taking words back. Leaving that table and going Back to it counts as opening it. If both were opened while the storage was full, the older only finds out once there's room, and it may be kept if the newer has closed by then.
 - **If the browser won't store the meal,** the card says so, and the soup goes on. The whole meal is kept as soon as there's room. Until then the browser has the meal as it was last stored, so a reload would bring back words that you've taken back since. If what's kept can't be read, the card says so until you write, and the table starts from 0:00 and is kept in its place.
 
 These rules must always hold:
@@ -36,10 +36,12 @@ These rules must always hold:
 - A word that you take back never floats up, gets a remark or moves a letter.
 - A word that has had its turn is never taken back.
 - A place that has been on the map never changes its word.
+- Of two open tabs at one table, the one that was opened last is the one that's kept.
 
 ## Its limits
 
 - **A meal is kept in the browser's local storage,** which holds about 100,000 words for all tables together. A browser that's killed may not have put its last minute on disk. The zoom, the pin and text that's still in the field aren't kept.
+- **Tabs that open a new table while the storage is full are put in order by the device's clock.** If that's set back between the two, the older tab may be kept.
 - **A kept meal depends on this release's diner, dictionary and land.** If those change, an old meal comes back with the same words but another country. A test in diary.tests is there to notice that.
 - **A very long letter slows the page.** With 2,000 words that have had their turn, no frame was seen to take over 50 ms. With 7,000, each new one holds the page up for about an eighth of a second.
 - **The diner may quarry your island,** like any other shore, so he can dig a small one right away.
@@ -87,7 +89,7 @@ These are only tested:
 - That a place whose ground bears it out does get on the map, and its title. A bay takes a humbler title if less than half of what a title needs is missing from its deeps. That a fjord's name is written by dark water, and never on open shallows, is tested at six tables, each minute for 75 minutes.
 - That the whirlpool reaches as far to a touch as it does in the picture.
 - That a meal that you come back to is the one that you'd have had by staying. Its piles, record, names, faults and letter are compared with those of one that stayed, for generated seeds, frames, lines, words taken back and returns, and for an hour at table 143 and ten minutes more.
-- All that's done with the browser's storage: reloads, Back, Fresh bowl, erasing the words that you take back, two tabs, a storage that's full, and rubbish in it. A script tries coming Back to a page in Chromium's own cache.
+- All that's done with the browser's storage: reloads, Back, Fresh bowl, erasing the words that you take back, two tabs, a storage that's full, and rubbish in it. Which tab is kept is tried for generated runs of three tabs, as the storage fills and gets room. A script tries coming Back to a page in Chromium's own cache.
 - Where the marks fall in your words, the keys in your letter, its signs of more, that it follows the word whose turn it is, and how it starts after each way of coming to a table. That the diner carries on after words are taken back, and where your next one comes up.
 - That a seed gives the same corrections at any frame rate, for generated seeds and frames.
 - That words don't come up under each other, and that all of yours come up in order, for generated lengths and pauses. That each gets its remark, for generated lines in six scripts.

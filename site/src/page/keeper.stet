@@ -16,6 +16,7 @@ pub type Keeper {
   pub readonly seed: Int,
   pub readonly standing: Standing = :kept,
   pub readonly words_kept: Int = 0,
+  opened_at: Int,
   mark: Text,
   last_mark: Text?,
 }
@@ -26,19 +27,38 @@ fn Keeper.meal_key(self) -> Text { "meal/{@seed}" }
 
 fn mark_key(seed: Int) -> Text { "{marks}{seed}" }
 
+// A mark starts with when its tab opened the table, in milliseconds. Earlier releases left a UUID.
+fn time_of(mark: Str) -> Int? { mark.cut(' ').0.to_int() }
+
+// Every mark is as long as a UUID, so that even a full storage has room for one in place of another.
+const mark_size = 36
+
 pub fn Keeper.new(seed: Int) -> Keeper {
-  var keeper = Keeper { seed, mark: page.uuid(), last_mark: Storage.get(:local, mark_key(seed)) }
+  last_mark = Storage.get(:local, mark_key(seed))
+
+  // It comes after the last mark, even if the clock has been set back since.
+  opened_at = max(Int(Clock.now().ms()), time_of(last_mark else "")?.checked_add(1) else 0)
+  mark = "{opened_at} {page.uuid()}".first_bytes(mark_size)
+  var keeper = Keeper { seed, opened_at, mark, last_mark }
   keeper.hold_the_table()
   keeper
 }
 
-// If the storage is too full for its mark, it tries again at each save.
+// Counts as opening the table again, with the meal that this tab has.
+pub fn Keeper.renew(edit self) { self = Keeper { ..Keeper.new(@seed), words_kept: @words_kept } }
+
+fn Keeper.opened_after(self, mark: Str) -> Bool {
+  mark == @last_mark or (time_of(mark) is some(time) and time < @opened_at)
+}
+
+// If the storage is too full for its mark, it tries again at each save. By then an older tab may
+// have found room for its own.
 fn Keeper.hold_the_table(edit self) {
   if @standing == :displaced { return }
   found = Storage.get(:local, mark_key(@seed))
   @standing = if found == @mark {
     :kept
-  } else if found is not none and found != @last_mark {
+  } else if found is some(other) and not @opened_after(other) {
     :displaced
   } else if Storage.set(:local, mark_key(@seed), @mark) {
     :kept

@@ -156,6 +156,10 @@ fn come_back() {
   if @keeping?.standing is some(:displaced) {
     open_table()
     @bowl_number += 1
+  } else if edit @keeping is some(ready) {
+    // Another tab may have opened the table meanwhile, and be waiting for room to say so.
+    ready.renew()
+    save()
   }
 }
 
