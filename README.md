@@ -41,6 +41,8 @@ These rules must always hold:
 ## Its limits
 
 - **A meal is kept in the browser's local storage,** which holds about 100,000 words for all tables together. A browser that's killed may not have put its last minute on disk. The zoom, the pin and text that's still in the field aren't kept.
+- **A word that's taken back may linger in the browser's own files on disk.** It leaves local storage at once, but a page can't erase those files.
+- **Clearing the site's data doesn't forget a meal that's still open,** since its tab stores it again within seconds. Use Fresh bowl.
 - **Tabs that open a new table while the storage is full are put in order by the device's clock.** If that's set back between the two, the older tab may be kept.
 - **A kept meal depends on this release's diner, dictionary and land.** If those change, an old meal comes back with the same words but another country. A test in diary.tests is there to notice that.
 - **A very long letter slows the page.** With 2,000 words that have had their turn, no frame was seen to take over 50 ms. With 7,000, each new one holds the page up for about an eighth of a second.
