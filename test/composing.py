@@ -1,5 +1,5 @@
 #!/usr/bin/env python3
-"""Writes in the guest's field with an input method."""
+"""Writes in the guest's field with an input method, and undoes as an extension might."""
 import random
 
 from chromium import expect, sit_down
@@ -54,6 +54,13 @@ def a_commit_goes_in_once_if_its_edit_is_reported_after_it(tab):
         edit("dear mum soon", false)
     """)
     expect((tab.letter(), tab.field()), (["dear", "mum"], "soon"))
+
+
+def an_undo_that_cannot_be_prevented_changes_nothing(tab):
+    tab.insert("dear mum soon")
+    for command in ["undo", "undo", "redo", "redo"]:
+        tab.run(f"document.execCommand('{command}')")
+        expect((tab.letter(), tab.field()), (["dear", "mum"], "soon"))
 
 
 class Model:
@@ -117,6 +124,7 @@ for test in [
     only_what_is_committed_goes_in_and_not_its_spelling,
     a_commit_has_the_limit_of_a_paste,
     a_commit_goes_in_once_if_its_edit_is_reported_after_it,
+    an_undo_that_cannot_be_prevented_changes_nothing,
     through_any_run_of_edits_a_commit_counts_as_a_paste,
 ]:
     with sit_down() as tab:
