@@ -1,5 +1,7 @@
 # Reviews
 
+The five bugs below have been fixed. The owner has settled all twelve questions, and the program stays as it was on each.
+
 ## 2027-01-08, at c88d196
 
 Three bugs were found. Each was seen in Chromium, on the site that `stet build` makes, at table 143 with nothing kept beforehand.
