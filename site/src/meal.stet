@@ -109,7 +109,9 @@ pub type Meal {
     }
   }
   // A place that has been on the map never changes its word, whatever anyone writes.
-  claim every method { keeps_words(old @country.chronicle.landmarks, @country.chronicle.landmarks) }
+  claim every method {
+    keeps_words(old @country.chronicle.landmarks, @country.chronicle.landmarks)
+  }
   // The soup is served just once, and its record only grows.
   claim every method {
     @country.bowl.served == old @country.bowl.served

@@ -47,7 +47,8 @@ pub type Chronicle {
 // Each landmark that could be on the map still could be, under the same word.
 pub spec fn keeps_words(before: [Landmark], after: [Landmark]) -> Bool {
   before.size <= after.size and every id, known in before {
-    if known.has_earned_a_name() { after[id].has_earned_a_name() and after[id].word() == known.word() }
+    later = after[id]
+    if known.has_earned_a_name() { later.has_earned_a_name() and later.word() == known.word() }
   }
 }
 

@@ -169,7 +169,9 @@ pub fn Landmark.name(self, soup: Bowl) -> Text {
   "{@word()} {title(@kind, @standing(soup))}"
 }
 
-pub fn Landmark.word(self) -> Text { if @kind == :guest_heap { "Your" } else { @namesake } }
+pub fn Landmark.word(self) -> Text {
+  if @kind == :guest_heap { "Your" } else { @namesake }
+}
 
 pub fn Landmark.has_earned_a_name(self) -> Bool {
   @corrections >= least_for_a_name or @kind == :guest_heap

@@ -30,7 +30,7 @@ fn mark_key(seed: Int) -> Text { "{marks}{seed}" }
 // A mark starts with when its tab opened the table, in milliseconds. Earlier releases left a UUID.
 fn time_of(mark: Str) -> Int? { mark.cut(' ').0.to_int() }
 
-// Every mark is as long as a UUID, so that even a full storage has room for one in place of another.
+// Each mark is as long as a UUID, so that a full storage has room for one in place of another.
 const mark_size = 36
 
 pub fn Keeper.new(seed: Int) -> Keeper {
@@ -45,7 +45,9 @@ pub fn Keeper.new(seed: Int) -> Keeper {
 }
 
 // Counts as opening the table again, with the meal that this tab has.
-pub fn Keeper.renew(edit self) { self = Keeper { ..Keeper.new(@seed), words_kept: @words_kept } }
+pub fn Keeper.renew(edit self) {
+  self = Keeper { ..Keeper.new(@seed), words_kept: @words_kept }
+}
 
 fn Keeper.opened_after(self, mark: Str) -> Bool {
   mark == @last_mark or (time_of(mark) is some(time) and time < @opened_at)
