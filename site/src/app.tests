@@ -1,11 +1,11 @@
 import shading { Vec2, direction, vec2 }
 import test_tabs { css, open_tab, wait }
-import ./land/grid { Plot }
-import ./land/serving { guest_shoal }
-import ./looking {
+import ./helpers/picture {
   color_at, is_blue, is_china, is_deep, is_parsley, is_pasta, is_soup, open_page, shows_near, skip,
 }
-
+import ./helpers/steps { field }
+import ./land/grid { Plot }
+import ./land/serving { guest_shoal }
 import ./meal { Meal }
 import ./page/session
 import ./paint/glyphs { shape_of }
@@ -85,7 +85,7 @@ test "the guest's spare letters raise a blue island, which outlasts the loss of 
   tab = open_page("/")
   skip(tab, 500ms)
   expect not shows_near(tab, guest_shoal, is_blue)
-  tab.type("Add a line of your own", "verry ".repeat(20))
+  tab.type(field, "verry ".repeat(20))
   tab.lose_gpu()
   skip(tab, 30s)
   expect shows_near(tab, guest_shoal, is_blue)
@@ -95,7 +95,7 @@ test "the guest's island is in the picture again after a reload" {
   set_time_limit(1920s)
   tab = open_page("/")
   tab.set_gpu_drawing(false)
-  tab.paste("Add a line of your own", "verry ".repeat(20))
+  tab.paste(field, "verry ".repeat(20))
   tab.click("Boil")
   wait(1s)
   tab.click("Pause")
@@ -116,7 +116,7 @@ test "the title and all other writing have a paper or a ribbon behind them" {
   tab = open_tab("/")
   tab.resize(1280, 680)
   tab.set_frame_rate(4)
-  tab.type("Add a line of your own", "verry ")
+  tab.type(field, "verry ")
   wait(2s)
   if each(false, true) { tab.click(css(".gazetteer button")) }
   wait(1s)

@@ -1,3 +1,5 @@
+import ./helpers/meals { to_mum }
+
 type Milliseconds = Int where 0 <= it <= 7500
 type Slice = Int where 1 <= it <= 30
 
@@ -65,12 +67,11 @@ test "a meal that's left and come back to is the one that stayed" (seed: Int, st
 
 test "an hour comes back pile for pile, and ten minutes on it has the record of one that stayed" {
   set_time_limit(960s)
-  line = "Dear Mum, I recieved your lovly parcell. Definately home tommorow at 10"
   var stayed = Meal.new(143), diary = Diary.new()
   for frame in 0..7000 {
     if frame % 3000 == 1 {
-      stayed.take_dictation(line)
-      diary.write(line)
+      stayed.take_dictation(to_mum)
+      diary.write(to_mum)
     }
 
     stayed.advance(3600.0 / 7000)

@@ -1,11 +1,8 @@
 // A place keeps its word for the whole meal.
 import test_tabs { becomes_true, css, open_blank_tab, wait }
-import ./land/landmark { Place }
+import ./helpers/meals { charted }
+import ./helpers/steps { reload, send }
 import ./meal { Meal }
-import ./page/keeper { reload }
-import ./page/your_letter { send }
-
-fn charted(dinner: Meal) -> List<Place> { dinner.country.chronicle.places(dinner.country.bowl) }
 
 test "Otterr Mountains keep their name when the guest sends “otterr”" with test_tabs {
   set_time_limit(480s)

@@ -1,7 +1,8 @@
 // The guest's letter, as it is on coming to a table.
 import test_tabs { BrowserTab, css, role, wait }
-import ./keeper { letter_in, reload, sit_down }
-import ./your_letter { choose, field, send, shows_latest, to_mum }
+import ../helpers/meals { to_mum }
+import ../helpers/reading { letter_in, shows_latest }
+import ../helpers/steps { choose, field, reload, send, sit_down }
 
 with test_tabs
 

@@ -1,4 +1,5 @@
 import test_tabs { BoundingBox, BrowserTab, css, open_tab, wait }
+import ../helpers/steps { field }
 import ../meal { Meal }
 
 with test_tabs
@@ -166,9 +167,7 @@ test "with no zoom, no paper covers any soup, in any window from 360 by 500 up" 
 
   tab = open_tab("/")
   tab.set_frame_rate(4)
-  if each(false, true) {
-    tab.paste("Add a line of your own", "a verry long letter ".repeat(20))
-  }
+  if each(false, true) { tab.paste(field, "a verry long letter ".repeat(20)) }
 
   tab.click("Boil")
   wait(6s)
@@ -214,8 +213,8 @@ test "after Show all, the soup is clear, and the field and the pace buttons can 
     expect tab.attribute(pace, "aria-pressed") == "true"
   }
 
-  tab.click("Add a line of your own")
-  tab.type("Add a line of your own", "verry ")
+  tab.click(field)
+  tab.type(field, "verry ")
   wait(2s)
   expect tab.has_text(css(".guest"), "“very”, surely.")
 }

@@ -1,8 +1,7 @@
 import test_tabs { becomes_true, css, open_tab, role, wait }
+import ../helpers/steps { field }
 
 with test_tabs
-
-const field = "Add a line of your own"
 
 test "the soup answers each word as it's finished" {
   set_time_limit(240s)

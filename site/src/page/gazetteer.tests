@@ -1,4 +1,5 @@
 import test_tabs { BrowserTab, css, open_tab, wait }
+import ../helpers/steps { field }
 
 with test_tabs
 
@@ -6,7 +7,7 @@ test "the guest's rock is listed, and traces back to the word that raised it" {
   set_time_limit(240s)
   tab = open_tab("/")
   tab.set_frame_rate(4)
-  tab.type("Add a line of your own", "verry ")
+  tab.type(field, "verry ")
   wait(2s)
   expect tab.texts(css(".gazetteer button")) == ["Your Rock 1 letter of yours"]
   expect tab.texts(css(".totals")) == ["1 stranded and 0 dug out, in all."]
@@ -89,7 +90,7 @@ test "a chosen place is forgotten on a touch elsewhere, or when the next diner c
   tab = open_tab("/")
   tab.resize(1100, 580)
   tab.set_frame_rate(4)
-  tab.type("Add a line of your own", "verry ")
+  tab.type(field, "verry ")
   wait(2s)
   tab.click(css(".gazetteer button"))
   wait(1s)
@@ -106,7 +107,7 @@ test "a chosen place is forgotten on a touch elsewhere, or when the next diner c
   expect not tab.is_visible("Words that made Your Rock")
 
   // The soup is still running.
-  tab.type("Add a line of your own", "untill ")
+  tab.type(field, "untill ")
   wait(2s)
   expect tab.has_text(css(".guest"), "“until”, surely.")
 }
@@ -115,7 +116,7 @@ test "the totals, a bay and the whirlpool show the counts of what was typed" {
   set_time_limit(240s)
   tab = open_tab("/")
   tab.set_frame_rate(4)
-  tab.type("Add a line of your own", "verry verry {"lovly ".repeat(60)}{"teh ".repeat(13)}")
+  tab.type(field, "verry verry {"lovly ".repeat(60)}{"teh ".repeat(13)}")
   wait(66s)
   tab.click("Pause")
   expect tab.texts(css(".totals")) == ["2 stranded and 60 dug out, in all."]
@@ -144,7 +145,7 @@ test "on a phone, a chosen place's words come into view" {
   tab = open_tab("/")
   tab.resize(390, 700)
   tab.set_frame_rate(4)
-  tab.type("Add a line of your own", "verry ")
+  tab.type(field, "verry ")
   wait(2s)
   tab.click("Your Rock 1 letter of yours")
   wait(1s)
@@ -177,11 +178,11 @@ test "the heading over a chosen place's words follows its title" {
   set_time_limit(240s)
   tab = open_tab("/")
   tab.set_frame_rate(4)
-  tab.type("Add a line of your own", "verry ")
+  tab.type(field, "verry ")
   wait(2s)
   tab.click("Your Rock 1 letter of yours")
   wait(1s)
-  tab.type("Add a line of your own", "verry ".repeat(4))
+  tab.type(field, "verry ".repeat(4))
   wait(6s)
   expect tab.texts(css(".place")) == ["Your Skerries"]
   expect tab.texts(css(".sounding h3")) == ["Words that made Your Skerries"]

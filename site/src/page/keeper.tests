@@ -1,32 +1,9 @@
-import test_tabs { BrowserTab, becomes_true, css, open_blank_tab, role, wait }
-import ./your_letter { field, send, to_mum }
+import test_tabs { becomes_true, css, open_blank_tab, role, wait }
+import ../helpers/meals { to_mum }
+import ../helpers/reading { displaced, letter_in, not_kept, seconds_in }
+import ../helpers/steps { field, reload, send, sit_down }
 
 with test_tabs
-
-pub const not_kept = "This meal isn’t being kept. The browser won’t store it."
-pub const displaced = "This meal is no longer being kept. Its table was opened in another tab."
-
-pub fn sit_down() -> BrowserTab {
-  tab = open_blank_tab()
-  tab.set_frame_rate(4)
-  tab.visit("/")
-  tab
-}
-
-pub fn reload(tab: BrowserTab) {
-  tab.reload()
-  expect becomes_true(1m, () => not tab.is_visible(css(".restoring")))
-  wait(500ms)
-}
-
-pub fn letter_in(tab: BrowserTab) -> Text { tab.texts(css(".words")).join("") }
-
-fn seconds_in(tab: BrowserTab) -> Int {
-  clock = tab.texts(role(:timer))[0]
-  (minutes, some(seconds)) = clock.cut(':') else panic("that's the clock's form")
-  (minutes.to_int() else panic("they're digits")) * 60
-    + (seconds.to_int() else panic("so are these"))
-}
 
 // diary.tests compares the piles, and the record ten minutes on.
 test "a meal that's paused at the hour comes back paused, with all that it showed" {

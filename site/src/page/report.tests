@@ -1,4 +1,5 @@
 import shading { Vec2 }
+import ../helpers/meals { charted }
 import ../land/bowl { Bowl, Correction }
 import ../land/grid
 import ../land/provenance { Provenance }
@@ -9,8 +10,6 @@ import ./viewport { Viewport }
 fn chosen(place: Place, dinner: Meal) -> Provenance {
   Provenance.of_place(place, dinner.country) else panic("it was on this meal's map")
 }
-
-fn charted(dinner: Meal) -> List<Place> { Report.of(dinner).places }
 
 test "at table 77 at the hour, each bay lists a word that lacked its letter" {
   set_time_limit(240s)

@@ -1,8 +1,11 @@
 // Taking back the words that are waiting, as the guest does it.
 import json
-import test_tabs { BrowserTab, TabStorageArea, becomes_true, css, open_blank_tab, role, wait }
-import ./keeper { displaced, letter_in, not_kept, reload, sit_down }
-import ./your_letter { choose, expect_pin_at, field, send, to_mum }
+import test_tabs { BrowserTab, becomes_true, css, open_blank_tab, role, wait }
+import ../helpers/meals { to_mum }
+import ../helpers/reading {
+  all_that_is_kept, displaced, expect_pin_at, letter_in, not_kept, tally_in,
+}
+import ../helpers/steps { choose, field, reload, send, sit_down }
 
 with test_tabs
 
@@ -18,14 +21,6 @@ fn three_seconds_after(line: Str) -> BrowserTab {
   send(tab, line)
   wait(3s)
   tab
-}
-
-pub fn tally_in(tab: BrowserTab) -> Text { tab.texts(css(".tally")).join("") }
-
-pub fn all_that_is_kept(tab: BrowserTab) -> Text {
-  TabStorageArea.all
-    .flat_map(area => tab.stored_keys(area).map(key => "{key} {tab.stored(area, key) else ""}"))
-    .join("\n")
 }
 
 test "eight words are taken back at once, and never come up" {

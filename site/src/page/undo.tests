@@ -1,9 +1,8 @@
 // What Undo and Redo may do in the guest's field.
 import random
 import test_tabs { css, wait }
-import ./keeper { letter_in, sit_down }
-import ./session { all_that_is_kept, tally_in }
-import ./your_letter { field }
+import ../helpers/reading { all_that_is_kept, letter_in, tally_in }
+import ../helpers/steps { field, sit_down }
 
 with test_tabs
 

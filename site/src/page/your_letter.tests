@@ -1,16 +1,11 @@
 import test_tabs { BrowserTab, css, open_tab, wait }
-import ../land/grid { Plot }
+import ../helpers/meals { to_mum }
+import ../helpers/reading { expect_pin_at, shows, shows_latest }
+import ../helpers/steps { choose, field, send }
+import ../land/grid
 import ../meal { Meal }
 
 with test_tabs
-
-pub const field = "Add a line of your own"
-pub const to_mum = "Dear Mum, I recieved your lovly parcell. Definately home tommorow at 10"
-
-pub fn send(tab: BrowserTab, line: Str) {
-  tab.paste(field, line)
-  tab.press_in(field, "enter")
-}
 
 // A tab at the first table, in which this line was sent 20 seconds ago.
 fn after_sending(line: Str) -> BrowserTab {
@@ -85,23 +80,6 @@ fn twin_after(line: Str) -> Meal {
   twin.take_dictation(line)
   twin.advance(20)
   twin
-}
-
-pub fn choose(tab: BrowserTab, position: Int) {
-  tab.click(css("#word-{position}"))
-  wait(500ms)
-}
-
-// The map should have moved to the pin. With no zoom, a plot is five pixels wide.
-pub fn expect_pin_at(tab: BrowserTab, plot: Plot?) {
-  spot = grid.center(plot else panic("that mend has such a spot")).to_f64()
-  near = tab.bounding_box(css(".pin"))
-  expect (near.x + near.width / 2).is_near(550, 260)
-    and (near.y + near.height / 2).is_near(290, 130)
-  tab.click("Show all")
-  far = tab.bounding_box(css(".pin"))
-  expect (far.x + far.width / 2).is_near(550 + spot.x * 5, 1)
-  expect (far.y + far.height / 2).is_near(290 + spot.y * 5, 1)
 }
 
 test "a mended word leads to its spot, and a trade to both of its own" {
@@ -221,13 +199,6 @@ test "in any window, a mended word that's chosen shows its pin and its note" {
     expect not tab.bounding_box(css(".traced .note")).overlaps(tab.bounding_box(css(".stove")))
   }
 }
-
-fn shows(tab: BrowserTab, target: Str) -> Bool {
-  (box, word) = (tab.bounding_box(css(".words")), tab.bounding_box(css(target)))
-  box.y - 1 <= word.y and word.y + word.height <= box.y + box.height + 1
-}
-
-pub fn shows_latest(tab: BrowserTab) -> Bool { shows(tab, "#word-{tab.count(css(".word")) - 1}") }
 
 test "a long letter follows the word whose turn it is, except while it's scrolled away" {
   set_time_limit(480s)

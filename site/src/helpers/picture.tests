@@ -1,4 +1,4 @@
-// Helpers for the tests that open the page and look at the picture.
+// Looks at the picture that the GPU draws.
 import shading { Vec2, vec2 }
 import test_tabs { BrowserTab, TestColor, css, open_blank_tab, wait }
 
