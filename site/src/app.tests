@@ -1,9 +1,9 @@
 import shading { Vec2, direction, vec2 }
-import test_tabs { css, open_tab, wait }
+import test_tabs { css, wait }
 import ./helpers/picture {
-  color_at, is_blue, is_china, is_deep, is_parsley, is_pasta, is_soup, open_page, shows_near, skip,
+  color_at, is_blue, is_china, is_deep, is_parsley, is_pasta, is_soup, shows_near, skip,
 }
-import ./helpers/steps { field }
+import ./helpers/steps { boil, field, plain_window, sit_down }
 import ./land/grid { Plot }
 import ./land/serving { guest_shoal }
 import ./meal { Meal }
@@ -33,7 +33,7 @@ fn places_where(count: Int, is_wanted: fn(Plot) -> Bool) -> List<Vec2> {
 
 test "the first screen has land and sea where they were served, in a bowl on a blue cloth" {
   set_time_limit(1920s)
-  tab = open_page("/")
+  tab = sit_down(window: plain_window, has_gpu: true)
   skip(tab, 500ms)
   served = Meal.new(session.first_seed).country.bowl
   inland = places_where(10, plot => grid.neighbors(plot).all(near => served.is_dry(near)))
@@ -47,7 +47,7 @@ test "the first screen has land and sea where they were served, in a bowl on a b
 
 test "a word floats up in pasta, a letter crosses the sea, and the word sinks" {
   set_time_limit(1920s)
-  tab = open_page("/")
+  tab = sit_down(window: plain_window, has_gpu: true)
   skip(tab, 6s)
   cast = words.cast(twin_at(6))
   stem = cast.pieces.first_where(piece => piece.shape == shape_of('i')) else panic("he wrote I")
@@ -67,7 +67,7 @@ test "a word floats up in pasta, a letter crosses the sea, and the word sinks" {
 
 test "some minutes on, there are hills, a fjord, a whirlpool and parsley" {
   set_time_limit(1920s)
-  tab = open_page("/")
+  tab = sit_down(window: plain_window, has_gpu: true)
   skip(tab, 8m)
   twin = twin_at(480).country
   soup = twin.bowl
@@ -82,7 +82,7 @@ test "some minutes on, there are hills, a fjord, a whirlpool and parsley" {
 
 test "the guest's spare letters raise a blue island, which outlasts the loss of the GPU" {
   set_time_limit(1920s)
-  tab = open_page("/")
+  tab = sit_down(window: plain_window, has_gpu: true)
   skip(tab, 500ms)
   expect not shows_near(tab, guest_shoal, is_blue)
   tab.type(field, "verry ".repeat(20))
@@ -93,12 +93,10 @@ test "the guest's spare letters raise a blue island, which outlasts the loss of 
 
 test "the guest's island is in the picture again after a reload" {
   set_time_limit(1920s)
-  tab = open_page("/")
+  tab = sit_down(window: plain_window, has_gpu: true)
   tab.set_gpu_drawing(false)
   tab.paste(field, "verry ".repeat(20))
-  tab.click("Boil")
-  wait(1s)
-  tab.click("Pause")
+  boil(tab, 30s)
   tab.reload()
   skip(tab, 1s)
   expect tab.is_visible(css("canvas")) and shows_near(tab, guest_shoal, is_blue)
@@ -106,16 +104,14 @@ test "the guest's island is in the picture again after a reload" {
 
 test "without a GPU, the page says what it needs" {
   set_time_limit(240s)
-  expect open_tab("/").is_visible("This page needs WebGPU.")
+  expect sit_down().is_visible("This page needs WebGPU.")
 }
 
 // Anything can be dragged behind the text, from the dark cloth to the white rim. A test can't read
 // the colors of what lies over the canvas, so this goes by the classes that have a background.
 test "the title and all other writing have a paper or a ribbon behind them" {
   set_time_limit(240s)
-  tab = open_tab("/")
-  tab.resize(1280, 680)
-  tab.set_frame_rate(4)
+  tab = sit_down(window: (1280, 680))
   tab.type(field, "verry ")
   wait(2s)
   if each(false, true) { tab.click(css(".gazetteer button")) }
@@ -127,8 +123,7 @@ test "the title and all other writing have a paper or a ribbon behind them" {
 
 test "at 900 by 600, the picture has only rim and cloth under the papers" {
   set_time_limit(1920s)
-  tab = open_page("/")
-  tab.resize(900, 600)
+  tab = sit_down(window: (900, 600), has_gpu: true)
   skip(tab, 750ms)
   for paper in tab.bounding_boxes(css(".paper")) {
     x = F64(450).clamp(paper.x, paper.x + paper.width)

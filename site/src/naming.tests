@@ -1,16 +1,12 @@
 // A place keeps its word for the whole meal.
-import test_tabs { becomes_true, css, open_blank_tab, wait }
-import ./helpers/meals { charted }
-import ./helpers/steps { reload, send }
+import test_tabs { becomes_true, css, wait }
+import ./helpers/meals { charted, kept_meal }
+import ./helpers/steps { reload, send, sit_down }
 import ./meal { Meal }
 
 test "Otterr Mountains keep their name when the guest sends “otterr”" with test_tabs {
   set_time_limit(480s)
-  tab = open_blank_tab()
-  tab.set_frame_rate(4)
-  kept = `{"diary":{"words":[{"second":60,"text":"untill"}],"seconds":480},"is_paused":true}`
-  tab.store(:local, "meal/143", kept)
-  tab.visit("/")
+  tab = sit_down(kept: kept_meal(480, words: [(60, "untill")]))
   expect becomes_true(1m, () => tab.is_visible("Gazetteer"))
   expect tab.texts(css(".gazetteer button")).has("Otterr Mountains 692 Rs stranded")
 

@@ -1,20 +1,7 @@
-// Looks at the picture that the GPU draws.
+// Looks at the picture that the GPU draws, in the plain window.
 import shading { Vec2, vec2 }
-import test_tabs { BrowserTab, TestColor, css, open_blank_tab, wait }
-
-// The window is as high as this so that a plot is five pixels wide.
-const width = 1100
-const height = 580
-const frames_a_second = 4
-
-pub fn open_page(address: Str) -> BrowserTab {
-  tab = open_blank_tab()
-  tab.add_gpu()
-  tab.resize(width, height)
-  tab.set_frame_rate(frames_a_second)
-  tab.visit(address)
-  tab
-}
+import test_tabs { BrowserTab, TestColor, css, wait }
+import ./steps { frames_a_second, plain_window }
 
 // Drawing in software is slow, so only the last frame is drawn.
 pub fn skip(tab: BrowserTab, time: Duration) {
@@ -26,6 +13,7 @@ pub fn skip(tab: BrowserTab, time: Duration) {
 }
 
 pub fn pixel_of(place: Vec2) -> (F64, F64) {
+  (width, height) = plain_window
   (F64(width) / 2 + F64(place.x) * 5, F64(height) / 2 + F64(place.y) * 5)
 }
 

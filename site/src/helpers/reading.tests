@@ -1,6 +1,9 @@
 // Reads back what a tab shows, and what its browser keeps.
+import json
 import test_tabs { BrowserTab, TabStorageArea, css, role }
+import ../diary { Diary }
 import ../land/grid { Plot }
+import ../page/keeper { Kept }
 
 pub const not_kept = "This meal isn’t being kept. The browser won’t store it."
 pub const displaced = "This meal is no longer being kept. Its table was opened in another tab."
@@ -39,4 +42,8 @@ pub fn all_that_is_kept(tab: BrowserTab) -> Text {
   TabStorageArea.all
     .flat_map(area => tab.stored_keys(area).map(key => "{key} {tab.stored(area, key) else ""}"))
     .join("\n")
+}
+
+pub fn kept_diary(tab: BrowserTab) -> Diary {
+  json.decode<Kept>(tab.stored(:local, "meal/143") else panic("it's being kept")).diary
 }

@@ -1,20 +1,11 @@
-import ../spelling/alphabet { word_of }
-import ../spelling/mend { Fix }
+import ../helpers/bank { bank_of_es, dig }
 
-// A bay that has dug each of these depths, in turn, along the edge of a flat bank of Es.
+// A bay that has dug each of these depths, in turn, along the edge of the bank.
 fn bay(depths: [Int]) -> Place? {
-  piles =
-    List.filled_by(grid.plot_count, plot => word_of("e".repeat(if plot < 700 { 27 } else { 0 })))
-  var soup = Bowl.serve(piles) else panic("there are enough")
-  var pit = Landmark.new(:pit('e'), "Lovly", grid.center(600))
-  fix = Fix { written: word_of("lovly"), mend: :insert(3, 'e') }
+  var soup = bank_of_es(), pit = Landmark.new(:pit('e'), "Lovly", grid.center(600))
   for along, depth in depths {
     plot = 600 + along
-    correction = Correction { fix, writer: :diner, second: 0, stranded_at: none, quarried_at: plot }
-    for _ in 0..depth {
-      expect soup.correct(correction)
-      pit.add(correction, plot)
-    }
+    for _ in 0..depth { pit.add(dig(edit soup, plot), plot) }
   }
 
   pit.on_map(0, soup)

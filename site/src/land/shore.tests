@@ -1,15 +1,11 @@
+import ../helpers/bank { bank_of_es, dig }
 import ../spelling/alphabet { word_of }
-import ../spelling/mend { Fix }
 
-// A flat bank of Es fills the top seven rows, and some of its plots have lost `depth` letters.
+// Each of these plots has lost `depth` letters.
 fn dug_bank(plots: [Plot], depth: Int) -> Bowl {
-  piles =
-    List.filled_by(grid.plot_count, plot => word_of("e".repeat(if plot < 700 { 27 } else { 0 })))
-  var soup = Bowl.serve(piles) else panic("there are enough")
-  fix = Fix { written: word_of("lovly"), mend: :insert(3, 'e') }
+  var soup = bank_of_es()
   for plot in plots {
-    correction = Correction { fix, writer: :diner, second: 0, stranded_at: none, quarried_at: plot }
-    for _ in 0..depth { expect soup.correct(correction) }
+    for _ in 0..depth { _ = dig(edit soup, plot) }
   }
 
   soup

@@ -2,14 +2,13 @@
 import test_tabs { BrowserTab, css, role, wait }
 import ../helpers/meals { to_mum }
 import ../helpers/reading { letter_in, shows_latest }
-import ../helpers/steps { choose, field, reload, send, sit_down }
+import ../helpers/steps { choose, field, reload, send, sit_down, start_again }
 
 with test_tabs
 
 // The table that's behind this one has a meal of a second, and a letter of one word.
 fn at_second_table() -> BrowserTab {
-  tab = sit_down()
-  tab.resize(900, 600)
+  tab = sit_down(window: (900, 600))
   send(tab, "untill")
   wait(1s)
   tab.click("Next diner")
@@ -55,8 +54,7 @@ fn handle_a_long_letter(tab: BrowserTab) {
 test "however a table is come to, its letter has no word chosen, one stop, and follows its words" {
   set_time_limit(960s)
   (way, own) = (each(Way.all), each("soup", "the ".repeat(30)))
-  tab = sit_down()
-  tab.resize(900, 600)
+  tab = sit_down(window: (900, 600))
   if way is :back | :forward {
     if way == :forward { tab.click("Next diner") }
     send(tab, own)
@@ -69,7 +67,7 @@ test "however a table is come to, its letter has no word chosen, one stop, and f
     :back => tab.back()
     :forward => tab.forward()
     :next_diner => tab.click("Next diner")
-    :fresh_bowl => for button in ["Fresh bowl", "Start again"] { tab.click(button) }
+    :fresh_bowl => start_again(tab)
     :reload => reload(tab)
   }
 

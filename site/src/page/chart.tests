@@ -1,5 +1,5 @@
-import test_tabs { BoundingBox, BrowserTab, css, open_tab, wait }
-import ../helpers/steps { field }
+import test_tabs { BoundingBox, BrowserTab, css, wait }
+import ../helpers/steps { boil, field, plain_window, sit_down, touch }
 import ../meal { Meal }
 
 with test_tabs
@@ -11,12 +11,8 @@ fn middle_of(tab: BrowserTab, name: Str) -> (F64, F64) {
 
 test "a name lies just below its place, clear of the others, and follows a zoom and a drag" {
   set_time_limit(480s)
-  tab = open_tab("/")
-  tab.resize(1100, 580)
-  tab.set_frame_rate(4)
-  tab.click("Boil")
-  wait(6s)
-  tab.click("Pause")
+  tab = sit_down(window: plain_window)
+  boil(tab, 3m)
   boxes = tab.bounding_boxes(css(".place"))
   expect boxes.size >= 3
   for k, box in boxes { expect not boxes[..k].any(other => box.overlaps(other)) }
@@ -36,23 +32,17 @@ test "a name lies just below its place, clear of the others, and follows a zoom 
 
 test "the soup that shows below the gazetteer can be touched" {
   set_time_limit(240s)
-  tab = open_tab("/")
-  tab.resize(1280, 680)
-  tab.set_frame_rate(4)
+  tab = sit_down(window: (1280, 680))
   wait(1s)
   for _ in 0..2 { tab.click("Zoom in") }
-  tab.point_at(css("canvas"), 1100, 400)
-  tab.pointer_down()
-  tab.pointer_up()
+  touch(tab, 1100, 400)
   expect tab.count(css(".pin")) == 1
 }
 
 test "a pointer reaches the bowl wherever nothing is seen to cover it" {
   set_time_limit(480s)
   (width, height) = each((390, 700), (1280, 680), (1920, 1080))
-  tab = open_tab("/")
-  tab.resize(width, height)
-  tab.set_frame_rate(4)
+  tab = sit_down(window: (width, height))
   wait(1s)
   (picture, covers) = (tab.bounding_box(css("canvas")), tab.bounding_boxes(css(".paper, .zoom *")))
   var tried = 0
@@ -70,8 +60,7 @@ test "a pointer reaches the bowl wherever nothing is seen to cover it" {
 
 test "a spot can be sounded from the keyboard" {
   set_time_limit(240s)
-  tab = open_tab("/")
-  tab.set_frame_rate(4)
+  tab = sit_down()
   wait(1s)
   tab.press_in(css("canvas"), "enter")
   wait(1s)
@@ -83,15 +72,9 @@ test "a spot can be sounded from the keyboard" {
 test "the keys find out what a touch does, anywhere in the bowl, and keep the pin in sight" {
   set_time_limit(960s)
   (across, down) = each((48, 0), (-49, 0), (0, 48), (0, -49), (-7, 21), (7, -11))
-  tab = open_tab("/")
-  tab.resize(1100, 580)
-  tab.set_frame_rate(4)
-  tab.click("Boil")
-  wait(6s)
-  tab.click("Pause")
-  tab.point_at(css("canvas"), 552 + F64(across) * 5, 292 + F64(down) * 5)
-  tab.pointer_down()
-  tab.pointer_up()
+  tab = sit_down(window: plain_window)
+  boil(tab, 3m)
+  touch(tab, 552 + F64(across) * 5, 292 + F64(down) * 5)
   wait(500ms)
   [touched] = tab.texts(css(".sounding")) else panic("that spot is in the bowl")
   tab.click("Close")
@@ -118,9 +101,7 @@ test "the keys find out what a touch does, anywhere in the bowl, and keep the pi
 
 test "the keys can't take the pin out of the bowl, and a plain arrow moves only the map" {
   set_time_limit(240s)
-  tab = open_tab("/")
-  tab.resize(1100, 580)
-  tab.set_frame_rate(4)
+  tab = sit_down(window: plain_window)
   wait(1s)
   tab.press_in(css("canvas"), "enter")
   for _ in 0..52 { tab.press("shift+down") }
@@ -165,13 +146,10 @@ test "with no zoom, no paper covers any soup, in any window from 360 by 500 up" 
     }
   }
 
-  tab = open_tab("/")
-  tab.set_frame_rate(4)
+  tab = sit_down()
   if each(false, true) { tab.paste(field, "a verry long letter ".repeat(20)) }
 
-  tab.click("Boil")
-  wait(6s)
-  tab.click("Pause")
+  boil(tab, 3m)
 
   // First with a spot's words and the note on the keys, and then with a full gazetteer.
   tab.press_in(css("canvas"), "enter")
@@ -196,9 +174,7 @@ test "with no zoom, no paper covers any soup, in any window from 360 by 500 up" 
 test "after Show all, the soup is clear, and the field and the pace buttons can be reached" {
   set_time_limit(480s)
   (width, height) = each((900, 600), (960, 640), (1280, 540), (360, 500))
-  tab = open_tab("/")
-  tab.resize(width, height)
-  tab.set_frame_rate(4)
+  tab = sit_down(window: (width, height))
   wait(1s)
   tab.press_in(css("canvas"), "enter")
   tab.click("Zoom in")

@@ -1,12 +1,11 @@
-import test_tabs { becomes_true, css, open_tab, role, wait }
-import ../helpers/steps { field }
+import test_tabs { becomes_true, css, role, wait }
+import ../helpers/steps { field, sit_down }
 
 with test_tabs
 
 test "the soup answers each word as it's finished" {
   set_time_limit(240s)
-  tab = open_tab("/")
-  tab.set_frame_rate(4)
+  tab = sit_down()
   answers = [
     ("untill", "“until”, surely. Your spare L goes to your shoal."),
     ("lovly", "“lovely”, surely. Your E is dug from the nearest shore."),
@@ -30,8 +29,7 @@ test "the soup answers each word as it's finished" {
 
 test "the clock stops for Pause, races for Boil, and goes back to normal for a typed word" {
   set_time_limit(240s)
-  tab = open_tab("/")
-  tab.set_frame_rate(4)
+  tab = sit_down()
   wait(3500ms)
   tab.click("Pause")
   wait(5s)
@@ -46,8 +44,7 @@ test "the clock stops for Pause, races for Boil, and goes back to normal for a t
 
 test "the next diner starts afresh, at an address of his own" {
   set_time_limit(240s)
-  tab = open_tab("/?seed=7")
-  tab.set_frame_rate(4)
+  tab = sit_down(address: "/?seed=7")
   wait(5s)
   expect tab.screen().contains("at table 7")
   tab.click("Next diner")
@@ -58,8 +55,7 @@ test "the next diner starts afresh, at an address of his own" {
 
 test "the soup comes off the boil on the hour" {
   set_time_limit(480s)
-  tab = open_tab("/")
-  tab.set_frame_rate(4)
+  tab = sit_down()
   tab.click("Boil")
   wait(118s)
   expect tab.attribute("Boil", "aria-pressed") == "true"
@@ -69,16 +65,14 @@ test "the soup comes off the boil on the hour" {
 
 test "on a phone, the field lies just below the bowl, and nothing spills sideways" {
   set_time_limit(240s)
-  tab = open_tab("/")
-  tab.resize(390, 800)
+  tab = sit_down(window: (390, 800))
   expect 390 < tab.bounding_box(field).y < 500
   expect not tab.overflows_horizontally(css("html"))
 }
 
 test "a paste of 409 characters goes in whole, and only its one mistake is corrected" {
   set_time_limit(480s)
-  tab = open_tab("/")
-  tab.set_frame_rate(4)
+  tab = sit_down()
   tab.paste(field, "{"the ".repeat(98)}committee untill ")
   tab.press_in(field, "enter")
   expect becomes_true(2m, () => tab.has_text(role(:status), "surely"))
@@ -91,8 +85,7 @@ test "a paste of 409 characters goes in whole, and only its one mistake is corre
 test "the field cuts nothing, and up to 1,000 characters go in whole, but of more none does" {
   set_time_limit(960s)
   (character, ending) = (each("x", "я", "🍅"), each("", " "))
-  tab = open_tab("/")
-  tab.set_frame_rate(4)
+  tab = sit_down()
   for length in [3, 400, 401, 1000, 1001, 5000] {
     word = "q" + character.repeat(length - 1 - ending.size)
     remark = tab.texts(role(:status))
@@ -112,8 +105,7 @@ test "the field cuts nothing, and up to 1,000 characters go in whole, but of mor
 
 test "a paste of 1,000 characters goes in, and so does one of 1,001 once it's been cut down" {
   set_time_limit(960s)
-  tab = open_tab("/")
-  tab.set_frame_rate(4)
+  tab = sit_down()
   if each(false, true) {
     tab.paste(field, "{"the ".repeat(248)}untill. ")
   } else {
@@ -138,8 +130,7 @@ test "a paste of 1,000 characters goes in, and so does one of 1,001 once it's be
 
 test "a word that's half changed as a text is cut down doesn't go in until it's finished" {
   set_time_limit(240s)
-  tab = open_tab("/")
-  tab.set_frame_rate(4)
+  tab = sit_down()
   rest = " {"the ".repeat(247)}end"
   tab.paste(field, "committee{rest}")
   tab.press("home")
@@ -155,9 +146,7 @@ test "a word that's half changed as a text is cut down doesn't go in until it's 
 
 test "a remark on a word of 1,000 letters leaves the field in the window" {
   set_time_limit(240s)
-  tab = open_tab("/")
-  tab.resize(900, 500)
-  tab.set_frame_rate(4)
+  tab = sit_down(window: (900, 500))
   tab.paste(field, "w".repeat(1000))
   tab.press("enter")
   wait(2s)
@@ -173,8 +162,7 @@ test "a word with no letter from A to Z gets a remark in its turn" {
     ("untill привет ", [on_until, "The soup has no pasta for “привет”."]),
     ("42 untill ", ["The soup has no pasta for “42”.", on_until]),
   )
-  tab = open_tab("/")
-  tab.set_frame_rate(4)
+  tab = sit_down()
   tab.type(field, line)
   for remark in remarks {
     expect becomes_true(2s, () => tab.texts(role(:status)) == [remark])
@@ -188,8 +176,7 @@ test "a word with no letter from A to Z gets a remark in its turn" {
 
 test "the guest is told of waiting words that couldn't be kept when the diner changed" {
   set_time_limit(480s)
-  tab = open_tab("/")
-  tab.set_frame_rate(4)
+  tab = sit_down()
   tab.click("Next diner")
   wait(1s)
   expect tab.count(role(:alert)) == 0

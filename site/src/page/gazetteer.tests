@@ -1,12 +1,11 @@
-import test_tabs { BrowserTab, css, open_tab, wait }
-import ../helpers/steps { field }
+import test_tabs { css, wait }
+import ../helpers/steps { boil, field, plain_window, sit_down, touch }
 
 with test_tabs
 
 test "the guest's rock is listed, and traces back to the word that raised it" {
   set_time_limit(240s)
-  tab = open_tab("/")
-  tab.set_frame_rate(4)
+  tab = sit_down()
   tab.type(field, "verry ")
   wait(2s)
   expect tab.texts(css(".gazetteer button")) == ["Your Rock 1 letter of yours"]
@@ -22,13 +21,9 @@ test "the guest's rock is listed, and traces back to the word that raised it" {
 
 test "a touch on the sea pins that plot and sounds it, and one on the cloth takes the pin away" {
   set_time_limit(240s)
-  tab = open_tab("/")
-  tab.resize(1100, 580)
-  tab.set_frame_rate(4)
+  tab = sit_down(window: plain_window)
   wait(1s)
-  tab.point_at(css("canvas"), 652, 462)
-  tab.pointer_down()
-  tab.pointer_up()
+  touch(tab, 652, 462)
   wait(1s)
   expect tab.texts(css(".sounding h2")).map(text => text.lower_ascii())
     == ["3 letters below soup level"]
@@ -36,9 +31,7 @@ test "a touch on the sea pins that plot and sounds it, and one on the cloth take
   pin = tab.bounding_box(css(".pin"))
   expect (pin.x + pin.width / 2).is_near(652.5, 1) and (pin.y + pin.height / 2).is_near(462.5, 1)
 
-  tab.point_at(css("canvas"), 300, 30)
-  tab.pointer_down()
-  tab.pointer_up()
+  touch(tab, 300, 30)
   expect tab.count(css(".pin")) == 0
 }
 
@@ -55,20 +48,13 @@ fn bears_out(line: Str, origin: Str) -> Bool {
 
 fn copies(letter: u8, word: Str) -> Int { word.bytes.count(other => other == letter) }
 
-fn boil(tab: BrowserTab, time: Duration) {
-  tab.click("Boil")
-  wait(time / 30)
-  tab.click("Pause")
-  wait(500ms)
-}
-
 test "each place in the gazetteer, when it's chosen, lists a word that made it" {
   set_time_limit(960s)
   (seed, great_fjord) = each((143, "Dearst Fjord"), (77, "Mothr Fjord"))
-  tab = open_tab("/?seed={seed}")
-  tab.set_frame_rate(4)
+  tab = sit_down(address: "/?seed={seed}")
   for time in [10m, 50m] {
     boil(tab, time)
+    wait(500ms)
     origins = tab.texts(css(".gazetteer button small"))
     expect origins.size == 7
     for k, name in tab.texts(css(".gazetteer button span")) {
@@ -87,21 +73,13 @@ test "each place in the gazetteer, when it's chosen, lists a word that made it" 
 
 test "a chosen place is forgotten on a touch elsewhere, or when the next diner comes" {
   set_time_limit(240s)
-  tab = open_tab("/")
-  tab.resize(1100, 580)
-  tab.set_frame_rate(4)
+  tab = sit_down(window: plain_window)
   tab.type(field, "verry ")
   wait(2s)
   tab.click(css(".gazetteer button"))
   wait(1s)
   expect tab.is_visible("Words that made Your Rock")
-  if each(true, false) {
-    tab.click("Next diner")
-  } else {
-    tab.point_at(css("canvas"), 550, 100)
-    tab.pointer_down()
-    tab.pointer_up()
-  }
+  if each(true, false) { tab.click("Next diner") } else { touch(tab, 550, 100) }
 
   wait(1s)
   expect not tab.is_visible("Words that made Your Rock")
@@ -114,8 +92,7 @@ test "a chosen place is forgotten on a touch elsewhere, or when the next diner c
 
 test "the totals, a bay and the whirlpool show the counts of what was typed" {
   set_time_limit(240s)
-  tab = open_tab("/")
-  tab.set_frame_rate(4)
+  tab = sit_down()
   tab.type(field, "verry verry {"lovly ".repeat(60)}{"teh ".repeat(13)}")
   wait(66s)
   tab.click("Pause")
@@ -142,9 +119,7 @@ test "the totals, a bay and the whirlpool show the counts of what was typed" {
 
 test "on a phone, a chosen place's words come into view" {
   set_time_limit(240s)
-  tab = open_tab("/")
-  tab.resize(390, 700)
-  tab.set_frame_rate(4)
+  tab = sit_down(window: (390, 700))
   tab.type(field, "verry ")
   wait(2s)
   tab.click("Your Rock 1 letter of yours")
@@ -155,10 +130,9 @@ test "on a phone, a chosen place's words come into view" {
 test "in any window, choosing any place shows its pin and its heading, and keeps the focus" {
   set_time_limit(960s)
   (width, height) = each((320, 568), (390, 700), (800, 360), (820, 1100), (900, 600), (1280, 400))
-  tab = open_tab("/")
-  tab.resize(width, height)
-  tab.set_frame_rate(4)
+  tab = sit_down(window: (width, height))
   boil(tab, 2m)
+  wait(500ms)
   entries = tab.texts(css(".gazetteer button"))
   expect entries.size == 6
   for entry in entries {
@@ -176,8 +150,7 @@ test "in any window, choosing any place shows its pin and its heading, and keeps
 
 test "the heading over a chosen place's words follows its title" {
   set_time_limit(240s)
-  tab = open_tab("/")
-  tab.set_frame_rate(4)
+  tab = sit_down()
   tab.type(field, "verry ")
   wait(2s)
   tab.click("Your Rock 1 letter of yours")

@@ -1,7 +1,7 @@
-import test_tabs { becomes_true, css, open_blank_tab, role, wait }
-import ../helpers/meals { to_mum }
+import test_tabs { becomes_true, css, role, wait }
+import ../helpers/meals { kept_meal, to_mum }
 import ../helpers/reading { displaced, letter_in, not_kept, seconds_in }
-import ../helpers/steps { field, reload, send, sit_down }
+import ../helpers/steps { boil, field, reload, send, sit_down, start_again, wait_for_meal }
 
 with test_tabs
 
@@ -10,9 +10,7 @@ test "a meal that's paused at the hour comes back paused, with all that it showe
   set_time_limit(960s)
   tab = sit_down()
   send(tab, to_mum)
-  tab.click("Boil")
-  wait(121s)
-  tab.click("Pause")
+  boil(tab, 1h + 30s)
   wait(500ms)
   before = tab.screen()
   expect seconds_in(tab) >= 3600 and tab.has_text(css(".tally"), "4 mended")
@@ -70,17 +68,14 @@ test "through two reloads, each of 250 words has one turn" {
 
 test "while a long meal is restored the page says so, and holds what's typed, even over a reload" {
   set_time_limit(480s)
-  tab = open_blank_tab()
-  tab.set_frame_rate(4)
-  tab.store(:local, "meal/143", `{"diary":{"words":[],"seconds":900},"is_paused":true}`)
-  tab.visit("/")
+  tab = sit_down(kept: kept_meal(900))
   expect tab.has_text(css(".restoring"), "Bringing your meal back")
   expect tab.texts(role(:status)) == ["What you write will wait until your meal is back."]
   send(tab, "untill")
   expect tab.is_visible(css(".restoring")) and tab.value(field) == ""
   if each(false, true) { tab.reload() }
 
-  expect becomes_true(1m, () => not tab.is_visible(css(".restoring")))
+  wait_for_meal(tab)
   wait(1s)
   tab.click(css("#word-0"))
   wait(500ms)
@@ -108,10 +103,7 @@ test "Next diner keeps the table that's left, even a word that was sent just bef
 
 test "with the storage full, a word is mended as usual, and the card says that it isn't kept" {
   set_time_limit(240s)
-  tab = open_blank_tab()
-  tab.set_frame_rate(4)
-  tab.set_storage_full(true)
-  tab.visit("/")
+  tab = sit_down(is_storage_full: true)
   send(tab, "untill")
   wait(2s)
   expect tab.texts(css(".words del")) == ["l"] and tab.has_text(role(:status), "“until”, surely.")
@@ -143,10 +135,7 @@ test "only the waiting words that couldn't be kept are said to have been taken a
 
 test "with rubbish in place of the meal, the page starts from 0:00, says so, and works as usual" {
   set_time_limit(240s)
-  tab = open_blank_tab()
-  tab.set_frame_rate(4)
-  tab.store(:local, "meal/143", each("rubbish", "", "\{}", `{"diary":{"words":[],"seconds":9`))
-  tab.visit("/")
+  tab = sit_down(kept: each("rubbish", "", "\{}", `{"diary":{"words":[],"seconds":9`))
   wait(750ms)
   expect seconds_in(tab) == 0
   expect tab.texts(role(:alert)) == ["The kept meal couldn’t be read, so this one starts afresh."]
@@ -193,7 +182,7 @@ test "nothing that's done in the older tab changes what's kept, even once the ne
   first.click("Pause")
   wait(2s)
   if each(false, true) {
-    for button in ["Fresh bowl", "Start again"] { first.click(button) }
+    start_again(first)
     wait(500ms)
     expect letter_in(first) == "" and first.texts(role(:alert)) == [displaced]
     first.paste(field, "1 2 3 4 ")
@@ -217,15 +206,12 @@ test "a tab that hasn't heard of a newer one still saves nothing over it" {
 
 test "after a full storage, the tab that was opened last is kept, whichever finds room first" {
   set_time_limit(480s)
-  (first, second) = (open_blank_tab(), open_blank_tab())
-  for (tab, word) in [(first, "older"), (second, "newer")] {
-    tab.set_frame_rate(4)
-    tab.set_storage_full(true)
-    tab.visit("/")
-    send(tab, word)
-    wait(250ms)
-  }
-
+  first = sit_down(is_storage_full: true)
+  send(first, "older")
+  wait(250ms)
+  second = sit_down(is_storage_full: true)
+  send(second, "newer")
+  wait(250ms)
   expect first.texts(role(:alert)) == [not_kept] and second.texts(role(:alert)) == [not_kept]
   for tab in [first, second] { tab.set_storage_full(false) }
 
@@ -270,7 +256,7 @@ test "Fresh bowl asks first, and then forgets this table's meal and no other" {
   expect letter_in(tab) == "untill" and tab.count(css(".gazetteer button")) == 1
 
   tab.set_storage_full(each(false, true))
-  for button in ["Fresh bowl", "Start again"] { tab.click(button) }
+  start_again(tab)
   wait(750ms)
   expect seconds_in(tab) == 0 and tab.attribute("Simmer", "aria-pressed") == "true"
   expect not tab.is_visible("Your letter") and tab.count(css(".gazetteer button")) == 0
@@ -284,10 +270,7 @@ test "Fresh bowl asks first, and then forgets this table's meal and no other" {
 
 test "Fresh bowl doesn't ask if you haven't written, and works on a meal that would never be back" {
   set_time_limit(240s)
-  tab = open_blank_tab()
-  tab.set_frame_rate(4)
-  tab.store(:local, "meal/143", `{"diary":{"words":[],"seconds":1e300},"is_paused":false}`)
-  tab.visit("/")
+  tab = sit_down(kept: `{"diary":{"words":[],"seconds":1e300},"is_paused":false}`)
   expect tab.is_visible(css(".restoring"))
   tab.click("Fresh bowl")
   wait(750ms)

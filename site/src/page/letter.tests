@@ -1,11 +1,11 @@
-import test_tabs { css, open_tab, wait }
+import test_tabs { css, wait }
+import ../helpers/steps { sit_down }
 
 with test_tabs
 
 test "his letter shows what the soup took out, put in and turned round" {
   set_time_limit(240s)
-  tab = open_tab("/")
-  tab.set_frame_rate(4)
+  tab = sit_down()
   wait(4s)
   expect tab.has_text(
     css(".letter"),
@@ -20,8 +20,7 @@ test "his letter shows what the soup took out, put in and turned round" {
 
 test "a lesson crosses out one fault and adds another" {
   set_time_limit(480s)
-  tab = open_tab("/")
-  tab.set_frame_rate(4)
+  tab = sit_down()
   wait(169s)
   expect tab.texts(css(".faults li"))[4..]
     == ["Muddling I and E", "Leaving out Es", "Doubling his Ls"]

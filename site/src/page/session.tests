@@ -1,11 +1,10 @@
 // Taking back the words that are waiting, as the guest does it.
-import json
-import test_tabs { BrowserTab, becomes_true, css, open_blank_tab, role, wait }
-import ../helpers/meals { to_mum }
+import test_tabs { becomes_true, css, role, wait }
+import ../helpers/meals { kept_meal, to_mum }
 import ../helpers/reading {
-  all_that_is_kept, displaced, expect_pin_at, letter_in, not_kept, tally_in,
+  all_that_is_kept, displaced, expect_pin_at, kept_diary, letter_in, not_kept, tally_in,
 }
-import ../helpers/steps { choose, field, reload, send, sit_down }
+import ../helpers/steps { after_sending, choose, field, reload, send, sit_down, wait_for_meal }
 
 with test_tabs
 
@@ -15,17 +14,9 @@ const what_stayed = "Dear Mum, I recieved"
 const its_tally =
   "4 words, none waiting, 1 mended. 0 letters stranded, 0 dug out and 1 pair turned round."
 
-fn three_seconds_after(line: Str) -> BrowserTab {
-  tab = sit_down()
-  tab.resize(1100, 580)
-  send(tab, line)
-  wait(3s)
-  tab
-}
-
 test "eight words are taken back at once, and never come up" {
   set_time_limit(240s)
-  tab = three_seconds_after(to_mum)
+  tab = after_sending(to_mum, time: 3s)
   if each(false, true) { tab.tap("Take back 8 words") } else { tab.click("Take back 8 words") }
   for time in [0s, 20s] {
     wait(time)
@@ -39,7 +30,7 @@ test "eight words are taken back at once, and never come up" {
 
 test "a word that's sent afterward follows those that stayed, and leads to its own spot" {
   set_time_limit(240s)
-  tab = three_seconds_after(to_mum)
+  tab = after_sending(to_mum, time: 3s)
   tab.click("Take back 8 words")
   wait(20s)
   send(tab, "untill")
@@ -49,9 +40,9 @@ test "a word that's sent afterward follows those that stayed, and leads to its o
     == "5 words, none waiting, 2 mended. 1 letter stranded, 0 dug out and 1 pair turned round."
   expect tab.has_text(css(".gazetteer"), "Your Rock")
 
-  kept = json.decode<keeper.Kept>(tab.stored(:local, "meal/143") else panic("it's being kept"))
+  kept = kept_diary(tab)
   var twin = Meal.new(143)
-  while not kept.diary.replay(edit twin, 8) {}
+  while not kept.replay(edit twin, 8) {}
   twin.advance(2)
   choose(tab, 4)
   expect_pin_at(tab, twin.turns[4].correction()?.stranded_at)
@@ -60,7 +51,7 @@ test "a word that's sent afterward follows those that stayed, and leads to its o
 
 test "words that were taken back aren't kept, and don't return after a reload or Back" {
   set_time_limit(240s)
-  tab = three_seconds_after(to_mum)
+  tab = after_sending(to_mum, time: 3s)
   private = ["your", "lovly", "parcell", "Definately", "home", "tommorow"]
   expect private.all(word => all_that_is_kept(tab).contains(word))
   tab.click("Take back 8 words")
@@ -79,7 +70,7 @@ test "words that were taken back aren't kept, and don't return after a reload or
 
 test "a meal whose words were taken back comes back with all that it showed" {
   set_time_limit(240s)
-  tab = three_seconds_after("1 2 3 4 5 6 lovly")
+  tab = after_sending("1 2 3 4 5 6 lovly", time: 3s)
   tab.click(button)
   wait(5s)
   send(tab, to_mum)
@@ -143,12 +134,12 @@ test "on the boil, a word that had its turn since the letter was last drawn isn'
   expect tab.attribute("Boil", "aria-pressed") == "true"
 
   // Each of these has a second to itself, from the first tick on.
-  kept = json.decode<keeper.Kept>(tab.stored(:local, "meal/143") else panic("it's being kept"))
+  kept = kept_diary(tab)
   var twin = Meal.new(143)
   twin.take_dictation(line)
-  twin.advance(kept.diary.seconds)
+  twin.advance(kept.seconds)
   stayed = twin.turns.map(turn => turn.text())
-  expect 10 < stayed.size < 30 and kept.diary.words.map(word => word.text) == stayed
+  expect 10 < stayed.size < 30 and kept.words.map(word => word.text) == stayed
   wait(50ms)
   expect letter_in(tab) == stayed.join(" ") and tab.count(button) == 0
 }
@@ -166,7 +157,7 @@ test "as many words as were taken back can be sent within the same frame" {
 
 test "in a tab that's no longer being kept, words are taken back from that tab alone" {
   set_time_limit(240s)
-  first = three_seconds_after(to_mum)
+  first = after_sending(to_mum, time: 3s)
   first.click("Pause")
   second = sit_down()
   wait(500ms)
@@ -184,7 +175,7 @@ test "in a tab that's no longer being kept, words are taken back from that tab a
 
 test "if the browser won't store it, words are still taken back, and erased once there's room" {
   set_time_limit(240s)
-  tab = three_seconds_after(to_mum)
+  tab = after_sending(to_mum, time: 3s)
   tab.set_storage_full(true)
   tab.click("Take back 8 words")
   expect letter_in(tab) == what_stayed and tab.texts(role(:alert)) == [not_kept]
@@ -209,13 +200,9 @@ test "words that replace those taken back, and couldn't be kept, are said to be 
 
 test "there's no button until a meal is back, and a letter goes with the last of its words" {
   set_time_limit(240s)
-  tab = open_blank_tab()
-  tab.set_frame_rate(4)
-  kept = `{"diary":{"words":[{"second":900,"text":"untill"}],"seconds":900},"is_paused":true}`
-  tab.store(:local, "meal/143", kept)
-  tab.visit("/")
+  tab = sit_down(kept: kept_meal(900, words: [(900, "untill")]))
   expect tab.is_visible(css(".restoring")) and tab.count(button) == 0
-  expect becomes_true(1m, () => not tab.is_visible(css(".restoring")))
+  wait_for_meal(tab)
   tab.click("Take back 1 word")
   expect not tab.is_visible("Your letter") and tab.is_focused(field)
 
@@ -227,7 +214,7 @@ test "there's no button until a meal is back, and a letter goes with the last of
 test "in any window, the button can be touched beside a chosen word, and leads to the field" {
   set_time_limit(960s)
   (width, height) = each((320, 568), (800, 360), (900, 560), (1280, 400))
-  tab = three_seconds_after(to_mum)
+  tab = after_sending(to_mum, time: 3s)
   tab.click("Pause")
   tab.resize(width, height)
   choose(tab, 0)

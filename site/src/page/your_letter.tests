@@ -1,26 +1,15 @@
-import test_tabs { BrowserTab, css, open_tab, wait }
+import test_tabs { BrowserTab, css, wait }
 import ../helpers/meals { to_mum }
 import ../helpers/reading { expect_pin_at, shows, shows_latest }
-import ../helpers/steps { choose, field, send }
+import ../helpers/steps { after_sending, boil, choose, field, send, sit_down }
 import ../land/grid
 import ../meal { Meal }
 
 with test_tabs
 
-// A tab at the first table, in which this line was sent 20 seconds ago.
-fn after_sending(line: Str) -> BrowserTab {
-  tab = open_tab("/")
-  tab.resize(1100, 580)
-  tab.set_frame_rate(4)
-  send(tab, line)
-  wait(20s)
-  tab
-}
-
 test "there's no letter of yours until you've written" {
   set_time_limit(240s)
-  tab = open_tab("/")
-  tab.set_frame_rate(4)
+  tab = sit_down()
   send(tab, " ")
   wait(2s)
   expect not tab.is_visible("Your letter")
@@ -57,8 +46,7 @@ test "brackets, quotes and capitals stay as they were typed, and the marks fall 
 
 test "a long paste is in the letter at once, and its words are gray until their turn" {
   set_time_limit(240s)
-  tab = open_tab("/")
-  tab.set_frame_rate(4)
+  tab = sit_down()
   paste = "{"the ".repeat(248)}untill. "
   tab.paste(field, paste)
   wait(500ms)
@@ -130,9 +118,7 @@ test "a word that wasn't mended gives its time and its remark, and moves neither
 test "a word is still shown at the whirlpool when the last six there are all his" {
   set_time_limit(480s)
   tab = after_sending(to_mum)
-  tab.click("Boil")
-  wait(20s)
-  tab.click("Pause")
+  boil(tab, 10m)
   choose(tab, 3)
   expect_pin_at(tab, grid.plot_at(Meal.new(143).country.whirlpool))
   history = tab.texts(css(".sounding li"))
@@ -248,9 +234,7 @@ test "beside a letter and a notice, the other papers can be scrolled to their en
   tab = after_sending(to_mum.repeat(3))
   tab.resize(width, height)
   tab.set_storage_full(true)
-  tab.click("Boil")
-  wait(6s)
-  tab.click("Pause")
+  boil(tab, 3m)
   choose(tab, 0)
   ends = [
     (".letter", ".faults", ".faults li:last-child", ".guest"),
@@ -276,9 +260,7 @@ fn signs(tab: BrowserTab) -> (Bool, Bool) {
 
 test "at 900 by 600, a sign shows on each side that has more of the letter" {
   set_time_limit(240s)
-  tab = open_tab("/")
-  tab.resize(900, 600)
-  tab.set_frame_rate(4)
+  tab = sit_down(window: (900, 600))
   send(tab, to_mum)
   wait(20s)
   for (distance, expected) in [(-500, (false, true)), (14, (true, true)), (500, (true, false))] {
