@@ -5,6 +5,7 @@ import ../helpers/reading {
   all_that_is_kept, displaced, expect_pin_at, kept_diary, letter_in, not_kept, tally_in,
 }
 import ../helpers/steps { after_sending, choose, field, reload, send, sit_down, wait_for_meal }
+import ../meal { Meal }
 
 with test_tabs
 

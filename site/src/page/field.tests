@@ -1,10 +1,84 @@
-// What Undo and Redo may do in the guest's field.
+// What the guest's field sends, and when. test/composing.py tries it with an input method.
 import random
-import test_tabs { css, wait }
+import test_tabs { becomes_true, css, role, wait }
 import ../helpers/reading { all_that_is_kept, letter_in, tally_in }
 import ../helpers/steps { field, sit_down }
 
 with test_tabs
+
+test "a paste of 409 characters goes in whole, and only its one mistake is corrected" {
+  set_time_limit(480s)
+  tab = sit_down()
+  tab.paste(field, "{"the ".repeat(98)}committee untill ")
+  tab.press_in(field, "enter")
+  expect becomes_true(2m, () => tab.has_text(role(:status), "surely"))
+  wait(2s)
+  expect tab.texts(role(:status)) == ["“until”, surely. Your spare L goes to your shoal."]
+  expect tab.texts(css(".totals")) == ["1 stranded and 0 dug out, in all."]
+}
+
+// The characters take one, two and four bytes, and the browser counts the last as two.
+test "the field cuts nothing, and up to 1,000 characters go in whole, but of more none does" {
+  set_time_limit(960s)
+  (character, ending) = (each("x", "я", "🍅"), each("", " "))
+  tab = sit_down()
+  for length in [3, 400, 401, 1000, 1001, 5000] {
+    word = "q" + character.repeat(length - 1 - ending.size)
+    remark = tab.texts(role(:status))
+    tab.type(field, "")
+    tab.paste(field, word + ending)
+    tab.press_in(field, "enter")
+    wait(4s)
+    if length <= 1000 {
+      expect tab.has_text(role(:status), "“{word}”")
+      expect tab.value(field) == "" and not tab.has_text(css(".guest"), "too long")
+    } else {
+      expect tab.value(field) == word + ending and tab.texts(role(:status)) == remark
+      expect tab.has_text(css(".guest"), "too long") and tab.has_text(css(".guest"), "1,000")
+    }
+  }
+}
+
+test "a paste of 1,000 characters goes in, and so does one of 1,001 once it's been cut down" {
+  set_time_limit(960s)
+  tab = sit_down()
+  if each(false, true) {
+    tab.paste(field, "{"the ".repeat(248)}untill. ")
+  } else {
+    tab.paste(field, "{"the ".repeat(248)}untill.. ")
+    tab.press_in(field, "enter")
+    wait(3s)
+    expect tab.value(field) == "{"the ".repeat(248)}untill.. "
+    expect tab.texts(role(:alert))
+      == ["That’s too long. The soup takes up to 1,000 characters at a time."]
+    expect tab.texts(role(:status)) == ["Try “untill”, “lovly” or “freind”."]
+    for key in ["left", "backspace"] { tab.press(key) }
+    expect tab.count(role(:alert)) == 0
+    tab.press("enter")
+  }
+
+  expect tab.value(field) == ""
+  tab.click("Boil")
+  wait(8s)
+  expect tab.texts(role(:status)) == ["“until”, surely. Your spare L goes to your shoal."]
+  expect tab.texts(css(".gazetteer button"))[0] == "Your Rock 1 letter of yours"
+}
+
+test "a word that's half changed as a text is cut down doesn't go in until it's finished" {
+  set_time_limit(240s)
+  tab = sit_down()
+  rest = " {"the ".repeat(247)}end"
+  tab.paste(field, "committee{rest}")
+  tab.press("home")
+  for _ in 0..9 { tab.press("right") }
+  tab.press("backspace")
+  expect tab.value(field) == "committe{rest}" and tab.count(role(:alert)) == 0
+  for key in ["backspace", "e"] { tab.press(key) }
+  expect tab.value(field) == "committe{rest}"
+
+  for key in ["backspace", "backspace", "space"] { tab.press(key) }
+  expect tab.value(field) == "end"
+}
 
 test "Undo and Redo don't bring back words that were taken back" {
   set_time_limit(240s)
