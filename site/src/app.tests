@@ -1,14 +1,17 @@
 import shading { Vec2, direction, vec2 }
 import test_tabs { css, wait }
+import ./helpers/meals { kept_meal }
 import ./helpers/picture {
   color_at, is_blue, is_china, is_deep, is_parsley, is_pasta, is_soup, shows_near, skip,
 }
-import ./helpers/steps { boil, field, plain_window, sit_down }
+import ./helpers/reading { kept_diary }
+import ./helpers/steps { boil, field, plain_window, sit_down, wait_for_meal }
 import ./land/grid { Plot }
 import ./land/serving { guest_shoal }
 import ./meal { Meal }
 import ./page/session
 import ./paint/glyphs { shape_of }
+import ./paint/pasta { Piece }
 import ./paint/words
 
 with test_tabs
@@ -63,6 +66,37 @@ test "a word floats up in pasta, a letter crosses the sea, and the word sinks" {
 
   skip(tab, 3s)
   expect is_soup(color_at(tab, stem.at))
+}
+
+// The middles of the Is and Ts that are plain to see, over open water and clear of the `others`.
+fn lone_stems(pieces: [Piece], others: [Piece], twin: Meal) -> List<Vec2> {
+  pieces
+    .filter(piece => piece.shape == shape_of('i') or piece.shape == shape_of('t'))
+    .filter(piece => piece.opacity == 1 and twin.country.is_open_water(piece.at))
+    .map(piece => piece.at)
+    .filter(place => others.all(other => (other.at - place).length() > 3))
+}
+
+test "on the boil, the picture has the letters that travel, and on Pause their words too" {
+  set_time_limit(1920s)
+  tab = sit_down(window: plain_window, kept: kept_meal(285), has_gpu: true)
+  tab.set_gpu_drawing(false)
+  wait_for_meal(tab)
+  wait(500ms)
+  tab.click("Boil")
+  skip(tab, 500ms)
+
+  twin = twin_at(300)
+  cast = words.cast(twin)
+  stems = lone_stems(cast.pieces, cast.travelers, twin)[..3]
+  traveling = lone_stems(cast.travelers, cast.pieces, twin)[..1]
+  expect traveling.all(place => is_pasta(color_at(tab, place)))
+  expect stems.all(place => is_soup(color_at(tab, place)))
+
+  tab.click("Pause")
+  skip(tab, 250ms)
+  expect kept_diary(tab).seconds == 300
+  expect (stems + traveling).all(place => is_pasta(color_at(tab, place)))
 }
 
 test "some minutes on, there are hills, a fjord, a whirlpool and parsley" {

@@ -1,4 +1,4 @@
-// A place keeps its word for the whole meal.
+// Which word a place gets, and that it keeps it for the whole meal.
 import test_tabs { becomes_true, css, wait }
 import ./helpers/meals { charted, kept_meal }
 import ./helpers/steps { reload, send, sit_down }
@@ -52,4 +52,36 @@ test "no place changes its word in four hours with nobody typing, or in one with
   }
 
   expect words.size > 10
+}
+
+fn entries(dinner: Meal) -> List<Text> {
+  charted(dinner).map(place => "{place.name}: {place.origin}")
+}
+
+test "the guest's island keeps its word from later places, though it never shows it" {
+  set_time_limit(240s)
+  (word, hills) = each(("verry", "Untill Hills"), ("untill", "Ceilling Hills"))
+  var dinner = Meal.new(143)
+  dinner.take_dictation(word)
+  dinner.advance_to(5 * 60)
+  expect entries(dinner).has("{hills}: 385 Ls stranded")
+}
+
+// An older hill is called Untill, so the island is still after a word at its thirteenth letter.
+test "the word that the guest's island keeps isn't settled at its twelfth correction" {
+  set_time_limit(240s)
+  (word, knoll) = each(("verry", "Vicarr Knoll"), ("vicarr", "Burried Knoll"))
+  var dinner = Meal.new(143)
+  dinner.advance_to(60)
+  dinner.take_dictation("untill ".repeat(12) + word)
+  dinner.advance_to(20 * 60)
+  expect entries(dinner).has("{knoll}: 152 Rs stranded")
+}
+
+test "at table 70048, two coves find no word of their own in time, and share one" {
+  set_time_limit(240s)
+  var dinner = Meal.new(70048)
+  dinner.advance_to(3600)
+  expect entries(dinner).filter(entry => entry.starts_with("Friters"))
+    == ["Friters Cove: 30 Ts dug out", "Friters Cove: 26 Ts dug out"]
 }

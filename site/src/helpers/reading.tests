@@ -5,6 +5,8 @@ import ../diary { Diary }
 import ../land/grid { Plot }
 import ../page/keeper { Kept }
 
+pub const too_long = "That’s too long. The soup takes up to 1,000 characters at a time."
+pub const unreadable = "The kept meal couldn’t be read, so this one starts afresh."
 pub const not_kept = "This meal isn’t being kept. The browser won’t store it."
 pub const displaced = "This meal is no longer being kept. Its table was opened in another tab."
 
@@ -18,6 +20,8 @@ pub fn seconds_in(tab: BrowserTab) -> Int {
   (minutes.to_int() else panic("they're digits")) * 60
     + (seconds.to_int() else panic("so are these"))
 }
+
+pub fn is_zoomed(tab: BrowserTab) -> Bool { tab.is_enabled("Zoom out") }
 
 pub fn shows(tab: BrowserTab, target: Str) -> Bool {
   (box, word) = (tab.bounding_box(css(".words")), tab.bounding_box(css(target)))

@@ -1,8 +1,8 @@
-// The guest's letter, as it is on coming to a table.
+// How the page is on coming to a table, and above all the guest's letter.
 import test_tabs { BrowserTab, css, role, wait }
 import ../helpers/meals { to_mum }
-import ../helpers/reading { letter_in, shows_latest }
-import ../helpers/steps { choose, field, reload, send, sit_down, start_again }
+import ../helpers/reading { is_zoomed, letter_in, shows_latest }
+import ../helpers/steps { after_sending, choose, field, reload, send, sit_down, start_again }
 
 with test_tabs
 
@@ -79,4 +79,38 @@ test "however a table is come to, its letter has no word chosen, one stop, and f
     expect tab.attribute(css(".word[tabindex='0']"), "id") == latest and shows_latest(tab)
     send(tab, "the ".repeat(30))
   }
+}
+
+test "a seed that can't be read is table 143, and a negative one is a table of its own" {
+  set_time_limit(240s)
+  tab = sit_down()
+  send(tab, "untill")
+  for seed in ["soup", "", "99999999999999999999", "0143"] {
+    tab.visit("/?seed={seed}")
+    wait(500ms)
+    expect tab.texts(css(".stove p"))[0].ends_with(" at table 143")
+    expect letter_in(tab) == "untill" and tab.count(role(:alert)) == 0
+  }
+
+  tab.visit("/?seed=-5")
+  wait(500ms)
+  expect tab.texts(css(".stove p")) == ["0:00 at table -5"] and not tab.is_visible("Your letter")
+}
+
+test "a new meal has no pin, zoom or letter, and is at Simmer, but the field keeps its text" {
+  set_time_limit(240s)
+  tab = after_sending("parcell", time: 1s)
+  choose(tab, 0)
+  tab.type(field, "frei")
+  tab.click("Pause")
+  expect tab.count(css(".pin")) == 1 and is_zoomed(tab)
+
+  if each(false, true) { start_again(tab) } else { tab.click("Next diner") }
+  wait(500ms)
+  expect tab.count(css(".pin")) == 0 and not is_zoomed(tab) and not tab.is_visible("Your letter")
+  expect tab.attribute("Simmer", "aria-pressed") == "true" and tab.value(field) == "frei"
+
+  for key in ["n", "d", "space"] { tab.press_in(field, key) }
+  wait(1s)
+  expect letter_in(tab) == "freind"
 }

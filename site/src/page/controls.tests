@@ -1,4 +1,5 @@
 import test_tabs { becomes_true, css, role, wait }
+import ../helpers/reading { not_kept, too_long, unreadable }
 import ../helpers/steps { field, sit_down }
 
 with test_tabs
@@ -119,4 +120,32 @@ test "the guest is told of waiting words that couldn't be kept when the diner ch
 
   tab.type(field, "soup ")
   expect tab.count(role(:alert)) == 0
+}
+
+test "three notices keep their order, and one on a text that's too long stands in for the first" {
+  set_time_limit(240s)
+  tab = sit_down()
+  tab.click("Next diner")
+  tab.store(:local, "meal/143", "rubbish")
+  tab.set_storage_full(true)
+  tab.paste(field, "1 2 3 4 ")
+  wait(500ms)
+  tab.back()
+  cut_short = "The last bowl was taken away with 3 words of yours still to come."
+  expect tab.texts(role(:alert)) == [cut_short, unreadable, not_kept]
+
+  tab.paste(field, "X".repeat(1001))
+  expect tab.texts(role(:alert)) == [too_long, unreadable, not_kept]
+  tab.press_in(field, "backspace")
+  expect tab.texts(role(:alert)) == [cut_short, unreadable, not_kept]
+  tab.click("Fresh bowl")
+  expect tab.texts(role(:alert)) == [not_kept]
+}
+
+test "a frame moves the clock by no more than a quarter of a second" {
+  set_time_limit(240s)
+  tab = sit_down(address: "/?seed=7")
+  tab.set_frame_rate(1)
+  wait(21s)
+  expect tab.texts(role(:timer)) == ["0:05"]
 }

@@ -1,7 +1,7 @@
 // What the guest's field sends, and when. test/composing.py tries it with an input method.
 import random
 import test_tabs { becomes_true, css, role, wait }
-import ../helpers/reading { all_that_is_kept, letter_in, tally_in }
+import ../helpers/reading { all_that_is_kept, letter_in, tally_in, too_long }
 import ../helpers/steps { field, sit_down }
 
 with test_tabs
@@ -49,8 +49,7 @@ test "a paste of 1,000 characters goes in, and so does one of 1,001 once it's be
     tab.press_in(field, "enter")
     wait(3s)
     expect tab.value(field) == "{"the ".repeat(248)}untill.. "
-    expect tab.texts(role(:alert))
-      == ["That’s too long. The soup takes up to 1,000 characters at a time."]
+    expect tab.texts(role(:alert)) == [too_long]
     expect tab.texts(role(:status)) == ["Try “untill”, “lovly” or “freind”."]
     for key in ["left", "backspace"] { tab.press(key) }
     expect tab.count(role(:alert)) == 0

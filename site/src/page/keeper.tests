@@ -1,6 +1,6 @@
 import test_tabs { becomes_true, css, role, wait }
 import ../helpers/meals { kept_meal, to_mum }
-import ../helpers/reading { displaced, letter_in, not_kept, seconds_in }
+import ../helpers/reading { displaced, letter_in, not_kept, seconds_in, unreadable }
 import ../helpers/steps { boil, field, reload, send, sit_down, start_again, wait_for_meal }
 
 with test_tabs
@@ -138,7 +138,7 @@ test "with rubbish in place of the meal, the page starts from 0:00, says so, and
   tab = sit_down(kept: each("rubbish", "", "\{}", `{"diary":{"words":[],"seconds":9`))
   wait(750ms)
   expect seconds_in(tab) == 0
-  expect tab.texts(role(:alert)) == ["The kept meal couldn’t be read, so this one starts afresh."]
+  expect tab.texts(role(:alert)) == [unreadable]
 
   send(tab, "untill")
   wait(1s)

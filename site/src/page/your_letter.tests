@@ -1,6 +1,6 @@
 import test_tabs { BrowserTab, css, wait }
 import ../helpers/meals { to_mum }
-import ../helpers/reading { expect_pin_at, shows, shows_latest }
+import ../helpers/reading { expect_pin_at, is_zoomed, shows, shows_latest }
 import ../helpers/steps { after_sending, boil, choose, field, send, sit_down }
 import ../land/grid
 import ../meal { Meal }
@@ -95,6 +95,20 @@ test "a mended word leads to its spot, and a trade to both of its own" {
   // A touch elsewhere is no longer about that word.
   tab.press_in(css("canvas"), "enter")
   expect tab.count(css(".traced")) == 0
+}
+
+test "Close takes the pin but not the zoom, and the chosen word's note moves to the letter" {
+  set_time_limit(240s)
+  tab = after_sending("parcell", time: 1s)
+  choose(tab, 0)
+  note = css(".yours .note:not(.sr-only)")
+  expect tab.count(css(".pin")) == 1 and not tab.is_visible("Gazetteer") and tab.count(note) == 0
+
+  tab.click("Close")
+  wait(500ms)
+  expect tab.count(css(".pin")) == 0 and tab.is_visible("Gazetteer") and is_zoomed(tab)
+  expect tab.texts(css(".word[aria-current=true]")) == ["parcell"]
+  expect tab.texts(note) == ["0:00 “parcel”, surely. Your spare L goes to your shoal."]
 }
 
 test "a word that wasn't mended gives its time and its remark, and moves neither map nor pin" {
