@@ -5,6 +5,7 @@ import ./page/chart { Chart }
 import ./page/controls { GuestCard, Stove }
 import ./page/gazetteer { Gazetteer, Sounding }
 import ./page/letter { Faults, LetterHome }
+import ./page/screen
 import ./page/session
 import ./page/your_letter { YourLetter }
 
@@ -13,7 +14,7 @@ view Page() {
 
   <main class="light">
     <Chart/>
-    <div class="papers left" on.mount={session.keep_clear_of(element)}>
+    <div class="papers left" on.mount={screen.keep_clear_of(element)}>
       <header class="paper">
         <h1>"Islands of Bad Spelling"</h1>
         <p>"A diner is writing home in his soup, and the soup can’t help correcting him."</p>

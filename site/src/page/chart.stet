@@ -5,6 +5,7 @@ import extra/gestures { Motion }
 import extra/zoomable/buttons { Buttons }
 import ../land/grid
 import ./labels
+import ./screen
 import ./session
 import ./viewport
 
@@ -18,25 +19,25 @@ table heading_of(key: Str) -> Vec2? {
 
 pub view Chart() {
   var pointers = gestures.Pointers.new()
-  live names = labels.arrange(session.news.places, session.sight)
+  live names = labels.arrange(session.news.places, screen.sight)
 
   fn zoom_by(scale: F64) {
-    session.look(Motion { x: session.sight.width / 2, y: session.sight.height / 2, scale })
+    screen.look(Motion { x: screen.sight.width / 2, y: screen.sight.height / 2, scale })
   }
 
   fn touch(x: F64, y: F64) {
-    plot = grid.plot_at(session.sight.place_at(x, y))
+    plot = grid.plot_at(screen.sight.place_at(x, y))
     if grid.is_in_bowl(plot) { session.pin(plot) } else { session.unpin() }
   }
 
   fn steer(event: KeyEvent) {
-    (width, height) = (session.sight.width, session.sight.height)
+    (width, height) = (screen.sight.width, screen.sight.height)
     if event.key == "Enter" {
       touch(width / 2, height / 2)
     } else if event.shift and heading_of(event.key) is some(step) and session.pinned is some(plot) {
       session.move_pin(grid.plot_at(grid.center(plot) + step))
     } else {
-      session.look(gestures.key(event, width, height) else return)
+      screen.look(gestures.key(event, width, height) else return)
     }
 
     event.prevent_default()
@@ -49,13 +50,13 @@ pub view Chart() {
       aria-describedby="keys"
       tabindex="0"
       class.unready={session.percent_restored is not none}
-      on.mount={session.draw_on(element)}
+      on.mount={screen.draw_on(element)}
       on.keydown={steer(event)}
       on.pointerdown={@pointers.press(event)}
-      on.pointermove={if @pointers.move(event) is some(motion) { session.look(motion) }}
+      on.pointermove={if @pointers.move(event) is some(motion) { screen.look(motion) }}
       on.pointerup={if @pointers.lift(event) { touch(event.x, event.y) }}
       on.pointercancel={@pointers.cancel(event)}
-      on.wheel.prevent={session.look(gestures.wheel(event, always_zooms: true))}
+      on.wheel.prevent={screen.look(gestures.wheel(event, always_zooms: true))}
     ></canvas>
     for label in @names {
       <span
@@ -68,19 +69,19 @@ pub view Chart() {
       </span>
     }
     if session.pinned is some(plot) {
-      (x, y) = session.sight.pixel_of(grid.center(plot))
+      (x, y) = screen.sight.pixel_of(grid.center(plot))
       <span class="pin" style.left="{x}px" style.top="{y}px"></span>
     }
     <div class="zoom">
       <Buttons
-        can_zoom_in={session.sight.lens.scale < viewport.closest}
-        can_zoom_out={session.sight.lens.scale > 1}
+        can_zoom_in={screen.sight.lens.scale < viewport.closest}
+        can_zoom_out={screen.sight.lens.scale > 1}
         on.zoom={zoom_by(value)}
       />
     </div>
     if session.percent_restored is some(percent) {
       <p class="paper notice restoring">"Bringing your meal back… {percent}%"</p>
-    } else if session.has_gpu == false {
+    } else if screen.lacks_gpu {
       <p class="paper notice">"This page needs WebGPU."</p>
     }
   </div>

@@ -1,20 +1,16 @@
 // Runs the meal, and draws it on each frame. The views ask for things here, and read the report.
 import browser
-import gpu
-import graphics
 import router
 import storage
-import extra/gestures { Motion }
 import ../diary { Diary }
 import ../land/grid { Plot }
 import ../land/landmark { Place }
 import ../land/provenance { Provenance }
 import ../meal { Meal }
-import ../paint/painter { Painter }
 import ./guest_letter { GuestLetter }
 import ./keeper { Keeper }
 import ./report { Report }
-import ./viewport { Viewport }
+import ./screen { Easel }
 
 // This diner doubles his Ls, leaves out his Es, and muddles I and E.
 pub const first_seed = 143
@@ -32,7 +28,6 @@ pub live seed = router.query("seed")?.to_int() else first_seed
 pub var pace = Pace.normal
 pub var news = Report {}
 pub var letter = GuestLetter {}
-pub var sight = Viewport {}
 pub var pinned: Plot? = none
 pub var visited: Place? = none  // This is none unless the gazetteer put the pin in.
 
@@ -43,13 +38,10 @@ pub var words_cut_short = 0  // These were waiting when the last meal ended, and
 pub var was_unreadable = false
 pub var percent_restored: Int? = none  // This is none once the meal is ready.
 pub var keeping: Keeper? = none
-pub var has_gpu: Bool? = none
 
 // This counts up whenever the guest comes to a table, or is given a fresh bowl.
 pub var sitting = 0
 
-var screen: HTMLCanvasElement? = none
-var column: HTMLElement? = none
 var diary = Diary.new()
 
 // `letter` may be a few frames behind the meal, but this count of its turns never is.
@@ -59,23 +51,13 @@ var is_report_due = false
 // This counts up whenever the meal has to be made again from its diary, at the same table.
 var bowl_number = 0
 
-// This counts up whenever the browser hands over a GPU, on which everything has to be made afresh.
-var gpu_number = 0
-
-pub fn draw_on(canvas: HTMLCanvasElement) { @screen = canvas }
-
-// The two columns of papers are alike. In a narrow window they take no room beside the bowl.
-pub fn keep_clear_of(papers: HTMLElement) { @column = papers }
-
-pub fn look(motion: Motion) { @sight.follow(motion) }
-
 pub fn pin(plot: Plot) { (@pinned, @visited, @traced) = (plot, none, none) }
 
 // The pin stops at the side of the bowl. The map follows it, unless it all shows anyway.
 pub fn move_pin(plot: Plot) {
   if not grid.is_in_bowl(plot) { return }
   pin(plot)
-  if @sight.lens.scale > 1 { @sight.center_on(grid.center(plot)) }
+  if screen.sight.lens.scale > 1 { screen.center_on(plot) }
 }
 
 pub fn unpin() {
@@ -94,7 +76,7 @@ pub fn trace_word(position: Size, plot: Plot) {
 
 fn go_to(plot: Plot) {
   pin(plot)
-  @sight.center_on(grid.center(plot), least_scale: 3)
+  screen.center_on(plot, least_scale: 3)
 }
 
 pub fn set_pace(chosen: Pace) {
@@ -174,33 +156,19 @@ fn open_table() {
   set_pace(if found?.is_paused == true { :paused } else { :normal })
 }
 
-// A browser may take its GPU away, as after a long sleep, and then have none for a while.
-task find_gpu {
-  loop {
-    @has_gpu = await gpu.start()
-    if @has_gpu == true {
-      @gpu_number += 1
-      await gpu.lost()
-      @has_gpu = none
-    }
-
-    await sleep(2s)
-  }
-}
-
 task play {
-  run while @screen is some(canvas)
+  run while screen.canvas is some(canvas)
   restart on @seed, @bowl_number
 
   if @keeping?.seed != @seed { open_table() }
   @sitting += 1
   (@news, @letter) = (Report { seconds: @diary.seconds.to_int_clamped() }, GuestLetter {})
-  @sight = Viewport { width: @sight.width, height: @sight.height, margin: @sight.margin }
+  screen.show_all()
   unpin()
 
   var dinner = await restore()
   report_on(dinner)
-  var artist: Painter? = none, artist_gpu = 0
+  var easel: Easel? = none
   var last_frame = await Window.next_frame(), reported_at = 0.0, ripple_time = 0.0
   loop {
     now = await Window.next_frame()
@@ -215,10 +183,10 @@ task play {
       reported_at = now
     }
 
-    measure(canvas)
-    if @has_gpu != true { continue }
-    if artist_gpu != @gpu_number { (artist, artist_gpu) = (Painter.new(), @gpu_number) }
-    if edit artist is some(ready) { draw(edit ready, canvas, dinner, F32(ripple_time)) }
+    screen.measure(canvas)
+
+    // On the boil, words would only flicker.
+    screen.draw(edit easel, canvas, dinner, F32(ripple_time), shows_words: @pace != :hurried)
   }
 }
 
@@ -259,22 +227,4 @@ fn move_on(edit dinner: Meal, seconds: F64) {
 fn sound(dinner: Meal) -> Provenance? {
   if @visited is some(place) { return Provenance.of_place(place, dinner.country) }
   Provenance.of(try @pinned, dinner.country)
-}
-
-fn measure(canvas: HTMLCanvasElement) {
-  measured = Viewport {
-    width: F64(max(canvas.client_width, 1)),
-    height: F64(max(canvas.client_height, 1)),
-    margin: F64(@column?.offset_width else 0),
-    lens: @sight.lens,
-  }
-
-  if measured != @sight { @sight = measured }
-}
-
-fn draw(edit artist: Painter, canvas: HTMLCanvasElement, dinner: Meal, time: F32) {
-  graphics.resize_to_display(canvas)
-
-  // On the boil, words would only flicker.
-  artist.draw(canvas, dinner, @sight.camera(), time, shows_words: @pace != :hurried)
 }
