@@ -5,6 +5,7 @@ import ./page/chart { Chart }
 import ./page/controls { GuestCard, Stove }
 import ./page/gazetteer { Gazetteer, Sounding }
 import ./page/letter { Faults, LetterHome }
+import ./page/pin
 import ./page/screen
 import ./page/session
 import ./page/your_letter { YourLetter }
@@ -27,7 +28,7 @@ view Page() {
     </div>
     <div class="papers right">
       if session.letter.word_count() > 0 { <YourLetter key={session.sitting}/> }
-      if session.sounding is some(found) {
+      if pin.sounding is some(found) {
         <Sounding found={found}/>
       } else if @is_ready {
         <Gazetteer/>

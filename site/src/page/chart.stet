@@ -5,6 +5,7 @@ import extra/gestures { Motion }
 import extra/zoomable/buttons { Buttons }
 import ../land/grid
 import ./labels
+import ./pin
 import ./screen
 import ./session
 import ./viewport
@@ -27,15 +28,15 @@ pub view Chart() {
 
   fn touch(x: F64, y: F64) {
     plot = grid.plot_at(screen.sight.place_at(x, y))
-    if grid.is_in_bowl(plot) { session.pin(plot) } else { session.unpin() }
+    if grid.is_in_bowl(plot) { pin.put_at(plot) } else { pin.remove() }
   }
 
   fn steer(event: KeyEvent) {
     (width, height) = (screen.sight.width, screen.sight.height)
     if event.key == "Enter" {
       touch(width / 2, height / 2)
-    } else if event.shift and heading_of(event.key) is some(step) and session.pinned is some(plot) {
-      session.move_pin(grid.plot_at(grid.center(plot) + step))
+    } else if event.shift and heading_of(event.key) is some(step) and pin.plot is some(plot) {
+      pin.move_to(grid.plot_at(grid.center(plot) + step))
     } else {
       screen.look(gestures.key(event, width, height) else return)
     }
@@ -68,7 +69,7 @@ pub view Chart() {
         {label.name}
       </span>
     }
-    if session.pinned is some(plot) {
+    if pin.plot is some(plot) {
       (x, y) = screen.sight.pixel_of(grid.center(plot))
       <span class="pin" style.left="{x}px" style.top="{y}px"></span>
     }

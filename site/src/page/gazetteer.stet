@@ -2,6 +2,7 @@
 import ../land/bowl { Correction }
 import ../land/provenance { Provenance }
 import ../spelling/alphabet { text_of }
+import ./pin
 import ./report { clock }
 import ./session
 import ./your_letter { TracedWord }
@@ -15,7 +16,7 @@ pub view Gazetteer() {
     <h2>"Gazetteer"</h2>
     if @places.is_empty() { <p>"Nothing has earned a name yet. Give him a minute."</p> }
     for place in @places[..min(@places.size, most_listed)] {
-      <button class="plain" on.click={session.visit(place)}>
+      <button class="plain" on.click={pin.visit(place)}>
         <span>{place.name}</span>" "<small>{place.origin}</small>
       </button>
     }
@@ -37,16 +38,16 @@ pub view Sounding(found: Provenance) {
     id="sounding"
     class="paper sounding"
     tabindex="-1"
-    on.mount={if session.visited is not none { show_chosen_place() }}
+    on.mount={if pin.is_at_chosen_place { show_chosen_place() }}
   >
-    if session.traced is some(position) { <TracedWord key={position} position={position}/> }
+    if pin.traced_word is some(position) { <TracedWord key={position} position={position}/> }
     <h2>{altitude(found.height)}</h2>
     <p>{account(found)}</p>
     if found.place_name is some(name) { <h3>"Words that made {name}"</h3> }
     <ol>
       for position, correction in found.latest key position { <Entry correction={correction}/> }
     </ol>
-    <button class="link" on.click={session.unpin()}>"Close"</button>
+    <button class="link" on.click={pin.remove()}>"Close"</button>
   </section>
 }
 

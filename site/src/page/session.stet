@@ -3,12 +3,10 @@ import browser
 import router
 import storage
 import ../diary { Diary }
-import ../land/grid { Plot }
-import ../land/landmark { Place }
-import ../land/provenance { Provenance }
 import ../meal { Meal }
 import ./guest_letter { GuestLetter }
 import ./keeper { Keeper }
+import ./pin
 import ./report { Report }
 import ./screen { Easel }
 
@@ -28,12 +26,6 @@ pub live seed = router.query("seed")?.to_int() else first_seed
 pub var pace = Pace.normal
 pub var news = Report {}
 pub var letter = GuestLetter {}
-pub var pinned: Plot? = none
-pub var visited: Place? = none  // This is none unless the gazetteer put the pin in.
-
-// If a word of the guest's put it in, this is its place in the letter.
-pub var traced: Size? = none
-pub var sounding: Provenance? = none
 pub var words_cut_short = 0  // These were waiting when the last meal ended, and couldn't be kept.
 pub var was_unreadable = false
 pub var percent_restored: Int? = none  // This is none once the meal is ready.
@@ -50,34 +42,6 @@ var is_report_due = false
 
 // This counts up whenever the meal has to be made again from its diary, at the same table.
 var bowl_number = 0
-
-pub fn pin(plot: Plot) { (@pinned, @visited, @traced) = (plot, none, none) }
-
-// The pin stops at the side of the bowl. The map follows it, unless it all shows anyway.
-pub fn move_pin(plot: Plot) {
-  if not grid.is_in_bowl(plot) { return }
-  pin(plot)
-  if screen.sight.lens.scale > 1 { screen.center_on(plot) }
-}
-
-pub fn unpin() {
-  (@pinned, @visited, @traced, @sounding) = (none, none, none, none)
-}
-
-pub fn visit(place: Place) {
-  go_to(place.heart)
-  @visited = place
-}
-
-pub fn trace_word(position: Size, plot: Plot) {
-  go_to(plot)
-  @traced = position
-}
-
-fn go_to(plot: Plot) {
-  pin(plot)
-  screen.center_on(plot, least_scale: 3)
-}
 
 pub fn set_pace(chosen: Pace) {
   @pace = chosen
@@ -133,7 +97,8 @@ task welcome_back {
 }
 
 fn come_back() {
-  (@sitting, @traced) = (@sitting + 1, none)
+  @sitting += 1
+  pin.forget_word()
   set_pace(if @pace == :paused { :paused } else { :normal })
   if @keeping?.standing is some(:displaced) {
     open_table()
@@ -164,7 +129,7 @@ task play {
   @sitting += 1
   (@news, @letter) = (Report { seconds: @diary.seconds.to_int_clamped() }, GuestLetter {})
   screen.show_all()
-  unpin()
+  pin.remove()
 
   var dinner = await restore()
   report_on(dinner)
@@ -211,8 +176,7 @@ fn catch_up(edit dinner: Meal) -> Bool {
 fn report_on(dinner: Meal) {
   (@news, @is_report_due) = (Report.of(dinner), false)
   if @letter.is_behind(dinner) { @letter = GuestLetter.of(dinner) }
-  @sounding = sound(dinner)
-  if @sounding is none { unpin() }
+  pin.sound(dinner.country)
 }
 
 fn move_on(edit dinner: Meal, seconds: F64) {
@@ -222,9 +186,4 @@ fn move_on(edit dinner: Meal, seconds: F64) {
 
   // The soup comes off the boil on the hour, so that it doesn't race on with nobody watching.
   if (dinner.seconds / 3600).floor() > hour { @pace = :normal }
-}
-
-fn sound(dinner: Meal) -> Provenance? {
-  if @visited is some(place) { return Provenance.of_place(place, dinner.country) }
-  Provenance.of(try @pinned, dinner.country)
 }

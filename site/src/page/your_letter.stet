@@ -4,6 +4,7 @@ import widgets/list_keys
 import ../land/grid { Plot }
 import ../meal { Turn }
 import ./letter { MarkedWord }
+import ./pin
 import ./report { clock, remark_for }
 import ./session
 
@@ -61,7 +62,11 @@ pub view YourLetter() {
       <button class="take-back" on.click={take_back()}>"Take back {words}"</button>
     }
     // While the note is shown at the word's spot, this copy is only for a screen reader.
-    <p class="note" class.sr-only={@chosen is none or @chosen == session.traced} aria-live="polite">
+    <p
+      class="note"
+      class.sr-only={@chosen is none or @chosen == pin.traced_word}
+      aria-live="polite"
+    >
       if @chosen is some(position) and session.letter.turns.get(position) is some(turn) {
         <Note turn={turn}/>
       }
@@ -144,7 +149,7 @@ pub view TracedWord(position: Size) {
     for spot in session.letter.traces_of(correction) key spot.label {
       <button
         class="link"
-        aria-pressed={session.pinned == spot.plot}
+        aria-pressed={pin.plot == spot.plot}
         on.click={go_to_spot(position, spot.plot)}
       >
         {spot.label}
@@ -154,7 +159,7 @@ pub view TracedWord(position: Size) {
 }
 
 fn go_to_spot(position: Size, plot: Plot) {
-  session.trace_word(position, plot)
+  pin.trace_word(position, plot)
   show_spot()
 }
 
