@@ -1,5 +1,6 @@
 // What the guest can do: write, set the pace, and send for a fresh bowl or another diner.
 import widgets/dialog
+import ./keeping
 import ./report { clock }
 import ./session { Pace }
 
@@ -61,14 +62,14 @@ pub view GuestCard() {
       <p role="alert">
         "That’s too long. The soup takes up to {most_characters.with_commas()} characters at a time."
       </p>
-    } else if session.words_cut_short > 0 {
-      words = session.words_cut_short.with_noun("word", "words")
+    } else if keeping.words_cut_short > 0 {
+      words = keeping.words_cut_short.with_noun("word", "words")
       <p role="alert">"The last bowl was taken away with {words} of yours still to come."</p>
     }
-    if session.was_unreadable {
+    if keeping.was_unreadable {
       <p role="alert">"The kept meal couldn’t be read, so this one starts afresh."</p>
     }
-    match session.keeping?.standing {
+    match keeping.standing {
       some(:refused) => <p role="alert">
         "This meal isn’t being kept. The browser won’t store it."
       </p>

@@ -5,7 +5,8 @@ import storage
 import ../diary { Diary }
 import ../meal { Meal }
 import ./guest_letter { GuestLetter }
-import ./keeper { Keeper }
+import ./keeper
+import ./keeping
 import ./pin
 import ./report { Report }
 import ./screen { Easel }
@@ -26,10 +27,7 @@ pub live seed = router.query("seed")?.to_int() else first_seed
 pub var pace = Pace.normal
 pub var news = Report {}
 pub var letter = GuestLetter {}
-pub var words_cut_short = 0  // These were waiting when the last meal ended, and couldn't be kept.
-pub var was_unreadable = false
 pub var percent_restored: Int? = none  // This is none once the meal is ready.
-pub var keeping: Keeper? = none
 
 // This counts up whenever the guest comes to a table, or is given a fresh bowl.
 pub var sitting = 0
@@ -53,8 +51,8 @@ pub fn next_diner() { router.push("?seed={Random.below(100_000)}") }
 pub fn has_written() -> Bool { not @diary.words.is_empty() }
 
 pub fn fresh_bowl() {
-  if edit @keeping is some(ready) { ready.forget() }
-  (@diary, @words_cut_short, @was_unreadable) = (Diary.new(), 0, false)
+  keeping.forget_meal()
+  @diary = Diary.new()
   @bowl_number += 1
   set_pace(:normal)
 }
@@ -62,7 +60,7 @@ pub fn fresh_bowl() {
 // Typing sets the usual pace, so that the guest can watch what becomes of the words.
 pub fn dictate(text: Str) {
   @diary.write(text)
-  (@words_cut_short, @was_unreadable) = (0, false)
+  keeping.clear_notices()
   set_pace(:normal)
 }
 
@@ -71,13 +69,10 @@ pub fn take_back() {
   @diary.take_back(@turns_had)
   @letter.waiting.truncate(@turns_had - @letter.turns.size)
   @is_report_due = true
-  if edit @keeping is some(ready) { ready.forget_words_after(@turns_had) }
   save()
 }
 
-fn save() {
-  if edit @keeping is some(ready) { ready.save(@diary, is_paused: @pace == :paused) }
-}
+fn save() { keeping.save(@diary, is_paused: @pace == :paused) }
 
 // A word or a change of pace is saved at once, so this is only for the clock.
 task keep_the_clock {
@@ -100,32 +95,28 @@ fn come_back() {
   @sitting += 1
   pin.forget_word()
   set_pace(if @pace == :paused { :paused } else { :normal })
-  if @keeping?.standing is some(:displaced) {
+  if keeping.standing == :displaced {
     open_table()
     @bowl_number += 1
-  } else if edit @keeping is some(ready) {
+  } else {
     // Another tab may have opened the table meanwhile, and be waiting for room to say so.
-    ready.renew()
+    keeping.retake_table()
     save()
   }
 }
 
 fn open_table() {
   save()
-  @words_cut_short = @diary.words.size - max(@letter.turns.size, @keeping?.words_kept else 0)
-
-  var next = Keeper.new(@seed)
-  found = next.open()
-  (@keeping, @was_unreadable) = (next, found is none)
-  @diary = found?.diary else Diary.new()
-  set_pace(if found?.is_paused == true { :paused } else { :normal })
+  kept = keeping.change_table(@seed, left: @diary, turns_seen: @letter.turns.size)
+  @diary = kept.diary
+  set_pace(if kept.is_paused { :paused } else { :normal })
 }
 
 task play {
   run while screen.canvas is some(canvas)
   restart on @seed, @bowl_number
 
-  if @keeping?.seed != @seed { open_table() }
+  if keeping.seed != @seed { open_table() }
   @sitting += 1
   (@news, @letter) = (Report { seconds: @diary.seconds.to_int_clamped() }, GuestLetter {})
   screen.show_all()
