@@ -10,7 +10,6 @@ var words_kept = 0
 
 pub var words_cut_short = 0  // These were waiting when the last meal ended, and couldn't be kept.
 pub var was_unreadable = false
-pub live seed = @current?.seed
 pub live standing = @current?.standing
 
 // Leaves a meal, whose letter showed that `turns_seen` words had had their turn, and returns the

@@ -5,7 +5,7 @@ import storage
 import ../diary { Diary }
 import ../meal { Meal }
 import ./guest_letter { GuestLetter }
-import ./keeper
+import ./keeper { Kept }
 import ./keeping
 import ./pin
 import ./report { Report }
@@ -38,24 +38,66 @@ var diary = Diary.new()
 var turns_had: Size = 0
 var is_report_due = false
 
-// This counts up whenever the meal has to be made again from its diary, at the same table.
-var bowl_number = 0
+// Every meal starts here, whether it's a new one or one that was kept.
+fn start_meal(kept: Kept) {
+  @diary = kept.diary
+  (@news, @letter) = (Report { seconds: @diary.seconds.to_int_clamped() }, GuestLetter {})
+  pin.remove()
+  screen.show_all()
+  start_sitting(is_paused: kept.is_paused)
+  play.restart()
+}
+
+// However the guest comes to a meal, its letter has no word chosen, and it's off the boil.
+fn start_sitting(is_paused: Bool) {
+  @sitting += 1
+  pin.forget_word()
+  set_pace(if is_paused { :paused } else { :normal })
+}
+
+pub fn fresh_bowl() {
+  keeping.forget_meal()
+  start_meal(Kept.fresh())
+}
+
+pub fn next_diner() { router.push("?seed={Random.below(100_000)}") }
+
+task follow_the_address {
+  restart on @seed
+
+  open_table()
+}
+
+fn open_table() {
+  save()
+  start_meal(keeping.change_table(@seed, left: @diary, turns_seen: @letter.turns.size))
+}
+
+// Back may bring the page out of the browser's cache just as it was, which is coming back too.
+task welcome_back {
+  window.on_pageshow(event => if event.persisted { come_back() })
+  await until false
+}
+
+fn come_back() {
+  start_sitting(is_paused: @pace == :paused)
+
+  // That saved the meal, so this tab has heard of any other that has taken the table.
+  if keeping.standing == :displaced {
+    open_table()
+  } else {
+    // Another may have opened it meanwhile, and be waiting for room to say so.
+    keeping.retake_table()
+    save()
+  }
+}
 
 pub fn set_pace(chosen: Pace) {
   @pace = chosen
   save()
 }
 
-pub fn next_diner() { router.push("?seed={Random.below(100_000)}") }
-
 pub fn has_written() -> Bool { not @diary.words.is_empty() }
-
-pub fn fresh_bowl() {
-  keeping.forget_meal()
-  @diary = Diary.new()
-  @bowl_number += 1
-  set_pace(:normal)
-}
 
 // Typing sets the usual pace, so that the guest can watch what becomes of the words.
 pub fn dictate(text: Str) {
@@ -85,42 +127,9 @@ task keep_the_clock {
 // A save is also how a tab finds out that another has opened its table.
 live other_tabs = storage.watch(keeper.marks, on.outside_change: save())
 
-// Back may bring the page out of the browser's cache just as it was, which is coming back too.
-task welcome_back {
-  window.on_pageshow(event => if event.persisted { come_back() })
-  await until false
-}
-
-fn come_back() {
-  @sitting += 1
-  pin.forget_word()
-  set_pace(if @pace == :paused { :paused } else { :normal })
-  if keeping.standing == :displaced {
-    open_table()
-    @bowl_number += 1
-  } else {
-    // Another tab may have opened the table meanwhile, and be waiting for room to say so.
-    keeping.retake_table()
-    save()
-  }
-}
-
-fn open_table() {
-  save()
-  kept = keeping.change_table(@seed, left: @diary, turns_seen: @letter.turns.size)
-  @diary = kept.diary
-  set_pace(if kept.is_paused { :paused } else { :normal })
-}
-
+// Makes the meal from its diary, and then moves it on and draws it at each frame.
 task play {
   run while screen.canvas is some(canvas)
-  restart on @seed, @bowl_number
-
-  if keeping.seed != @seed { open_table() }
-  @sitting += 1
-  (@news, @letter) = (Report { seconds: @diary.seconds.to_int_clamped() }, GuestLetter {})
-  screen.show_all()
-  pin.remove()
 
   var dinner = await restore()
   report_on(dinner)
