@@ -6,15 +6,17 @@ import ../meal { Meal, Turn }
 import ../spelling/alphabet { capital }
 
 // The words that have had their `turns` come first, and then those that are `waiting`.
-pub data GuestLetter {
-  turns: List<Turn> = [],
-  waiting: List<Text> = [],
-  mended: Int = 0,
-  stranded: Int = 0,
-  quarried: Int = 0,
-  swapped: Int = 0,
+pub type GuestLetter {
+  pub readonly turns: List<Turn> = [],
+  pub readonly waiting: List<Text> = [],
+  pub readonly mended: Int = 0,
+  pub readonly stranded: Int = 0,
+  pub readonly quarried: Int = 0,
+  pub readonly swapped: Int = 0,
   whirlpool: Vec2 = Vec2.zero(),
 }
+
+pub fn GuestLetter.new() -> GuestLetter { GuestLetter {} }
 
 pub fn GuestLetter.of(dinner: Meal) -> GuestLetter {
   claim identical(result.turns, dinner.turns) and result.waiting == dinner.guest_words.stand_in()
@@ -40,8 +42,13 @@ pub fn GuestLetter.of(dinner: Meal) -> GuestLetter {
 
 pub fn GuestLetter.word_count(self) -> Int { @turns.size + @waiting.size }
 
-// Words that are taken back leave this copy at once. Otherwise both lists only change by a word
-// that's sent or has its turn, so their sizes tell.
+// Keeps the words that have had their turn in the meal. The last few may still be waiting here.
+pub fn GuestLetter.take_back(edit self, turns_had: Size) {
+  @waiting.truncate(turns_had - @turns.size)
+}
+
+// Apart from `take_back`, which this copy and its meal both do, the two lists only change by a word
+// that's sent or has its turn. So their sizes tell.
 pub fn GuestLetter.is_behind(self, dinner: Meal) -> Bool {
   @turns.size != dinner.turns.size or @waiting.size != dinner.guest_words.size
 }

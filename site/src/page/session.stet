@@ -26,7 +26,7 @@ pub table Pace | label: Str | speed: F64 {
 pub live seed = router.query("seed")?.to_int() else first_seed
 pub var pace = Pace.normal
 pub var news = Report {}
-pub var letter = GuestLetter {}
+pub var letter = GuestLetter.new()
 pub var percent_restored: Int? = none  // This is none once the meal is ready.
 
 // This counts up whenever the guest comes to a table, or is given a fresh bowl.
@@ -41,7 +41,7 @@ var is_report_due = false
 // Every meal starts here, whether it's a new one or one that was kept.
 fn start_meal(kept: Kept) {
   @diary = kept.diary
-  (@news, @letter) = (Report { seconds: @diary.seconds.to_int_clamped() }, GuestLetter {})
+  (@news, @letter) = (Report { seconds: @diary.seconds.to_int_clamped() }, GuestLetter.new())
   pin.remove()
   screen.show_all()
   start_sitting(is_paused: kept.is_paused)
@@ -109,7 +109,7 @@ pub fn dictate(text: Str) {
 // The words leave the letter and the storage now, and the meal before its next tick.
 pub fn take_back() {
   @diary.take_back(@turns_had)
-  @letter.waiting.truncate(@turns_had - @letter.turns.size)
+  @letter.take_back(@turns_had)
   @is_report_due = true
   save()
 }
