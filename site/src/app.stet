@@ -1,14 +1,16 @@
 // The page: a bowl on a table, with papers on either side of it.
 import browser
 import widgets/dialog
-import ./page/chart { Chart }
-import ./page/controls { GuestCard, Stove }
-import ./page/gazetteer { Gazetteer, Sounding }
-import ./page/letter { Faults, LetterHome }
 import ./page/pin
 import ./page/screen
 import ./page/session
-import ./page/your_letter { YourLetter }
+import ./views/chart { Chart }
+import ./views/faults { Faults }
+import ./views/gazetteer { Gazetteer, Sounding }
+import ./views/guest_card { GuestCard }
+import ./views/letter_home { LetterHome }
+import ./views/stove { Stove }
+import ./views/your_letter { YourLetter }
 
 view Page() {
   live is_ready = session.percent_restored is none

@@ -1,12 +1,12 @@
-// The guest's letter, with the soup's marks on it. Each word can be traced to its spot.
+// Shows the guest's letter, with the soup's marks on it. Each word can be traced to its spot.
 import browser
 import widgets/list_keys
 import ../land/grid { Plot }
 import ../meal { Turn }
-import ./letter { MarkedWord }
-import ./pin
-import ./report { clock, remark_for }
-import ./session
+import ../page/pin
+import ../page/report { clock, remark_for }
+import ../page/session
+import ./marked_word { MarkedWord }
 
 // Its vars and its Scroller's are positions in one letter, so it needs a new key for each sitting.
 pub view YourLetter() {

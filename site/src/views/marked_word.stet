@@ -1,19 +1,6 @@
-// The diner's letter with the soup's marks on it, and a list of his faults.
+// A word with the soup's marks on it, as both the diner's letter and the guest's show it.
 import ../meal { Floater }
-import ../spelling/alphabet { Letter, capital, capitalized, text_of }
-import ./session
-
-pub view LetterHome() {
-  <section class="paper letter">
-    <h2>"From his letter"</h2>
-    <p>
-      for position, word in session.news.excerpt key position {
-        <MarkedWord word={word}/>
-        " "
-      }
-    </p>
-  </section>
-}
+import ../spelling/alphabet { Letter, capital, text_of }
 
 pub view MarkedWord(word: Floater) {
   text = word.text
@@ -41,20 +28,4 @@ pub view MarkedWord(word: Floater) {
 // A word that's all in capitals is mended with one.
 fn in_case_of(text: Str, letter: Letter) -> Text {
   if text == text.upper_ascii() { capital(letter) } else { text_of([letter]) }
-}
-
-pub view Faults() {
-  <section class="paper faults">
-    <h2>"His faults, at present"</h2>
-    <ul>
-      for position, habit in session.news.habits key position {
-        <li class.new={session.news.lesson?.picked_up == habit}>
-          {capitalized(habit.description())}
-        </li>
-      }
-      if session.news.lesson is some(lesson) {
-        <li class="cured"><s>{capitalized(lesson.learned.description())}</s>" (cured)"</li>
-      }
-    </ul>
-  </section>
 }

@@ -4,11 +4,11 @@ import shading { Vec2, vec2 }
 import extra/gestures { Motion }
 import extra/zoomable/buttons { Buttons }
 import ../land/grid
-import ./labels
-import ./pin
-import ./screen
-import ./session
-import ./viewport
+import ../page/labels
+import ../page/pin
+import ../page/screen
+import ../page/session
+import ../page/viewport
 
 table heading_of(key: Str) -> Vec2? {
   "ArrowLeft"  => vec2(-1, 0)

@@ -1,10 +1,10 @@
 // The list of places, and the history of whichever spot has been chosen.
 import ../land/bowl { Correction }
 import ../land/provenance { Provenance }
+import ../page/pin
+import ../page/report { clock }
+import ../page/session
 import ../spelling/alphabet { text_of }
-import ./pin
-import ./report { clock }
-import ./session
 import ./your_letter { TracedWord }
 
 const most_listed = 7
