@@ -6,6 +6,25 @@ import ../helpers/steps { field, sit_down }
 
 with test_tabs
 
+// What's sent and what's left, when a browser reports an edit that made "dear" into "dear mum so".
+fn after_input(input_type: Str, text: Str, is_composing: Bool) -> (Text?, Text) {
+  var draft = Draft { text: "dear" }
+  change = Change.of_input(TextEvent { input_type, text, is_composing })
+  sent = if change is some(known) { draft.change_to("dear mum so", known) } else { none }
+  (sent, draft.text)
+}
+
+test after_input {
+  "insertText", " ", false                  => ("dear mum", "so")
+  "insertText", "o", false                  => (none, "dear mum so")
+  "insertFromPaste", " mum so", false       => ("dear mum", "so")
+  "insertFromPaste", "", false              => ("dear mum", "so")
+  "deleteContentBackward", "", false        => (none, "dear mum so")
+  "insertCompositionText", " mum so", true  => (none, "dear mum so")
+  "insertCompositionText", " mum so", false => (none, "dear")
+  "historyUndo", "", false                  => (none, "dear")
+}
+
 test "a paste of 409 characters goes in whole, and only its one mistake is corrected" {
   set_time_limit(480s)
   tab = sit_down()
