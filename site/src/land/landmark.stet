@@ -4,7 +4,7 @@ import shading { Vec2, vec2 }
 import ../spelling/alphabet { Letter, capital }
 import ./bowl { Bowl, Correction }
 import ./grid { Plot }
-import ./provenance { is_last_few, most_listed }
+import ./last_few { is_last_few, most_words_listed }
 import ./shore
 
 const least_for_a_name = 12
@@ -105,7 +105,7 @@ pub fn Landmark.add(edit self, correction: Correction, plot: Plot) {
   edit site = @sites.get_or_insert(plot, Site { count: 0, latest: [] })
   site.count += 1
   site.latest.insert(0, correction)
-  site.latest.truncate(most_listed)
+  site.latest.truncate(most_words_listed)
   @corrections += 1
   @marks = proof_only(@marks + [Mark { correction, plot }])
   if @kind != :whirlpool { @at = @at.mix(grid.center(plot), 1 / F32(@corrections)) }

@@ -3,8 +3,7 @@ import ./bowl { Bowl, Correction, sea_level }
 import ./country { Country }
 import ./grid { Plot }
 import ./landmark { Place, made_at }
-
-pub const most_listed = 6
+import ./last_few { is_last_few, most_words_listed }
 
 // `swapped` counts the pairs that have gone round the whirlpool, if the plot is in it. `latest`
 // has the last few corrections of the plot's history, newest first. If they're a named place's own
@@ -34,12 +33,6 @@ spec fn history(plot: Plot, land: Country) -> [Correction] {
   own = land.bowl.corrections.filter(one => one.stranded_at == plot or one.quarried_at == plot)
   if own.size > 0 or not is_in_whirlpool(plot, land) { return own }
   land.bowl.corrections.filter(one => one.fix.mend is :swap(_))
-}
-
-// Whether `latest` has the last six corrections, newest first. The number is README.md's.
-pub spec fn is_last_few(latest: [Correction], all: [Correction]) -> Bool {
-  latest.size == min(all.size, 6)
-    and every age in 0..latest.size { latest[age] == all[all.size - 1 - age] }
 }
 
 fn is_in_whirlpool(plot: Plot, land: Country) -> Bool {
@@ -80,7 +73,7 @@ pub fn Provenance.of(plot: Plot, land: Country) -> Provenance {
     stranded: found.count(one => one.stranded_at == plot),
     quarried: found.count(one => one.quarried_at == plot),
     swapped: if is_stirred { land.chronicle.swaps } else { 0 },
-    latest: found[max(found.size - most_listed, 0)..].reversed(),
+    latest: found[max(found.size - most_words_listed, 0)..].reversed(),
   }
 }
 

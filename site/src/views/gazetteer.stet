@@ -7,7 +7,7 @@ import ../page/session
 import ../spelling/alphabet { text_of }
 import ./your_letter { TracedWord }
 
-const most_listed = 7
+const most_places_listed = 7
 
 pub view Gazetteer() {
   live places = session.news.places
@@ -15,7 +15,7 @@ pub view Gazetteer() {
   <section class="paper gazetteer">
     <h2>"Gazetteer"</h2>
     if @places.is_empty() { <p>"Nothing has earned a name yet. Give him a minute."</p> }
-    for place in @places[..min(@places.size, most_listed)] {
+    for place in @places[..min(@places.size, most_places_listed)] {
       <button class="plain" on.click={pin.visit(place)}>
         <span>{place.name}</span>" "<small>{place.origin}</small>
       </button>
