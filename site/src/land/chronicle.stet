@@ -4,7 +4,7 @@ import ../spelling/alphabet { capitalized, text_of }
 import ../spelling/mend { one_if }
 import ./bowl { Bowl, Correction }
 import ./grid { Plot }
-import ./landmark { Kind, Landmark, Place }
+import ./landmark { Kind, Landmark, Place, offer_word }
 
 // A correction that's within this many plots of a landmark of its kind adds to that one.
 const landmark_reach: F32 = 13
@@ -44,11 +44,15 @@ pub type Chronicle {
     every mark in known.marks { @noted.has(mark.correction) }
   }
 
-// Each landmark that could be on the map still could be, under the same word.
+// Each landmark that could be on the map still could be, with a name that starts as it did.
 pub spec fn keeps_words(before: [Landmark], after: [Landmark]) -> Bool {
   before.size <= after.size and every id, known in before {
     later = after[id]
-    if known.has_earned_a_name() { later.has_earned_a_name() and later.word() == known.word() }
+    if known.has_earned_a_name() {
+      later.has_earned_a_name()
+        and later.kind == known.kind
+        and (known.kind == :guest_heap or later.word == known.word)
+    }
   }
 }
 
@@ -96,6 +100,7 @@ pub fn Chronicle.note(edit self, correction: Correction, whirlpool: Vec2) {
   @noted = proof_only(@noted + [correction])
 }
 
+// Adds a correction to the landmark of its kind that it's near, or else to a new one.
 fn credit(
   edit landmarks: List<Landmark>,
   kind: Kind,
@@ -129,15 +134,12 @@ fn credit(
     }
   }
 
-  namesake = capitalized(text_of(correction.fix.written))
+  word = capitalized(text_of(correction.fix.written))
   id = landmarks.find_where(
     other => other.kind == kind and (other.at - at).length() < landmark_reach
   ) else landmarks.size
-  if id == landmarks.size { landmarks.push(Landmark.new(kind, namesake, at)) }
-
-  // If an older place already has its name, it's offered the next word.
-  is_taken = landmarks[..id].any(older => older.namesake == landmarks[id].namesake)
-  if is_taken { landmarks[id].offer_namesake(namesake) }
+  if id == landmarks.size { landmarks.push(Landmark.new(kind, word, at)) }
+  offer_word(edit landmarks, id, word)
   landmarks[id].add(correction, plot)
 }
 
@@ -154,7 +156,7 @@ pub fn Chronicle.places(self, soup: Bowl) -> List<Place> {
   // So `keeps_words` covers every place that has been on the map, and the word that it had there.
   claim every place in result {
     known = @landmarks[place.id]
-    known.has_earned_a_name() and place.name.starts_with("{known.word()} ")
+    known.has_earned_a_name() and known.is_named_for_its_word(place.name)
   }
 
   // None is left out, or listed twice.

@@ -152,7 +152,7 @@ test "one letter that's dug from two far coasts makes two bays, each with its ow
   }
 
   _ = country.proofread(word_of("sory"), vec2(-44, 0), :guest, 0)
-  expect country.chronicle.landmarks.map(known => "{known.namesake} {known.corrections}")
+  expect country.chronicle.landmarks.map(known => "{known.word} {known.corrections}")
     == ["Tomorow 4", "Sory 5"]
 }
 

@@ -1,5 +1,5 @@
-// A named place. It's called after one of the first misspellings that made it, and its title gets
-// grander as it grows.
+// A named place. Its name is a word, which is one of the first misspellings that made it, and a
+// title, which gets grander as it grows.
 import shading { Vec2, vec2 }
 import ../spelling/alphabet { Letter, capital }
 import ./bowl { Bowl, Correction }
@@ -40,10 +40,10 @@ data Site { count: Int, latest: List<Correction> }
 pub data Mark { correction: Correction, plot: Plot }
 
 // `at` is the average of the places that its `corrections` have touched. `marks` has every one of
-// them, which only proofs need.
+// them, which only proofs need. `offer_word` has the rule for its `word`.
 pub type Landmark {
   pub readonly kind: Kind,
-  pub readonly namesake: Text,
+  pub readonly word: Text,
   pub readonly at: Vec2,
   pub readonly corrections: Int = 0,
   pub readonly marks: ProofOnly<List<Mark>> = proof_only([]),
@@ -89,14 +89,21 @@ pub spec fn Place.is_borne_out(self, soup: Bowl) -> Bool {
   }
 }
 
-pub fn Landmark.new(kind: Kind, namesake: Str, at: Vec2) -> Landmark {
-  Landmark { kind, namesake, at }
+pub fn Landmark.new(kind: Kind, word: Str, at: Vec2) -> Landmark { Landmark { kind, word, at } }
+
+// A landmark starts with the word of its first correction. While an older landmark has the same
+// word, it tries that of each new correction, until its word is settled. So two may share one.
+//
+// The guest's island takes part like any other, though it's always called "Your". Its word is never
+// seen, but is still kept from later places.
+pub fn offer_word(edit landmarks: List<Landmark>, id: Size, word: Str) {
+  if landmarks[id].is_word_settled() { return }
+  is_taken = landmarks[..id].any(older => older.word == landmarks[id].word)
+  if is_taken { landmarks[id].word = word }
 }
 
-// Once it's large enough for the map, it keeps its word. The guest's never shows its namesake.
-pub fn Landmark.offer_namesake(edit self, namesake: Str) {
-  if @corrections < least_for_a_name or @kind == :guest_heap { @namesake = namesake }
-}
+// A word is settled once it could be seen on the map, which the island's never is.
+fn Landmark.is_word_settled(self) -> Bool { @kind != :guest_heap and @has_earned_a_name() }
 
 pub fn Landmark.add(edit self, correction: Correction, plot: Plot) {
   proved require @kind.is_made_by(correction, plot)
@@ -164,28 +171,29 @@ fn Landmark.name_at(self, heart: Plot, soup: Bowl) -> Vec2 {
 }
 
 pub fn Landmark.name(self, soup: Bowl) -> Text {
-  claim result.starts_with("{@word()} ")
+  claim @is_named_for_its_word(result)
 
-  "{@word()} {title(@kind, @standing(soup))}"
+  "{if @kind == :guest_heap { "Your" } else { @word }} {title(@kind, @stature(soup))}"
 }
 
-pub fn Landmark.word(self) -> Text {
-  if @kind == :guest_heap { "Your" } else { @namesake }
+pub spec fn Landmark.is_named_for_its_word(self, name: Str) -> Bool {
+  if @kind == :guest_heap { name.starts_with("Your ") } else { name.starts_with("{@word} ") }
 }
 
+// The guest's island is on the map from its first letter.
 pub fn Landmark.has_earned_a_name(self) -> Bool {
   @corrections >= least_for_a_name or @kind == :guest_heap
 }
 
 // How many corrections count toward its title. Letters that were scraped from a coast or a hill
 // leave no hole, so at least half of a pit's have to be missing from deep water.
-fn Landmark.standing(self, soup: Bowl) -> Int {
+fn Landmark.stature(self, soup: Bowl) -> Int {
   if @kind is not :pit(_) { return @corrections }
   deeps = @sites.keys().filter(plot => shore.is_deep(soup, plot))
   min(@corrections, 2 * deeps.sum(plot => @depth_at(plot, soup)))
 }
 
-table title(kind: Kind, corrections: Int) -> Str {
+table title(kind: Kind, stature: Int) -> Str {
   :heap(_)    | 0..=49    => "Shoal"
   :heap(_)    | 50..=249  => "Knoll"
   :heap(_)    | 250..=599 => "Hills"

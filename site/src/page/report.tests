@@ -34,7 +34,7 @@ test "at table 143 at the hour, the Es that were dug from a heap of Es have left
   names = charted(dinner).map(place => place.name)
   expect names.filter(name => name.ends_with("Fjord")) == ["Dearst Fjord", "Albrt Fjord"]
   expect dinner.country.chronicle.landmarks.any(
-    known => known.namesake == "Wilfrd" and known.kind == :pit('e') and known.corrections > 1000
+    known => known.word == "Wilfrd" and known.kind == :pit('e') and known.corrections > 1000
   )
 }
 
