@@ -60,15 +60,15 @@ test "an hour moves tens of thousands of letters, and leaves a country" {
   set_time_limit(480s)
   var meal = Meal.new(each(143, 1, 2))
   meal.advance(3600)
-  records = meal.country.chronicle
-  expect records.stranded + records.quarried > 20_000
+  chronicle = meal.country.chronicle
+  expect chronicle.stranded + chronicle.quarried > 20_000
   expect meal.diner.lessons.size == 21
 
-  names = records.places(meal.country.bowl).map(place => place.name)
+  names = chronicle.places(meal.country.bowl).map(place => place.name)
   expect names.any(name => name.ends_with("Mountains"))
   expect names.any(name => name.ends_with("Fjord"))
 
-  great = records.landmarks
+  great = chronicle.landmarks
     .filter(place => place.corrections >= 50)
     .map(place => place.name(meal.country.bowl))
   expect Set.of(great).size == great.size

@@ -77,15 +77,15 @@ test "parsley grows on raised land once it's old, and never on the flats or in t
     _ = country.proofread(word_of("untill"), vec2(30, 0), :diner, 1000)
   }
 
-  (records, soup) = (country.chronicle, country.bowl)
+  (chronicle, soup) = (country.chronicle, country.bowl)
   for plot in 0..grid.plot_count {
-    expect records.parsley(plot, soup, 1090) == 0
+    expect chronicle.parsley(plot, soup, 1090) == 0
     if soup.rise(plot) == 0 or not soup.is_dry(plot) {
-      expect records.parsley(plot, soup, 9000) == 0
+      expect chronicle.parsley(plot, soup, 9000) == 0
     }
   }
 
-  expect changed_plots(country).count(plot => records.parsley(plot, soup, 1400) == 0.5) > 10
+  expect changed_plots(country).count(plot => chronicle.parsley(plot, soup, 1400) == 0.5) > 10
 }
 
 test "a missing letter comes from the waterline that's nearest to its word" {

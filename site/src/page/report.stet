@@ -24,10 +24,10 @@ pub fn Report.of(dinner: Meal) -> Report {
   claim result.quarried == record.count(correction => correction.quarried_at is not none)
 
   // Each place has words to list, its true count, and ground that bears out its name.
-  spec records = dinner.country.chronicle
+  spec chronicle = dinner.country.chronicle
   claim every place in result.places {
-    records.accounts_for(place)
-      and place.corrections == records.landmarks[place.id].marks.size
+    chronicle.accounts_for(place)
+      and place.corrections == chronicle.landmarks[place.id].marks.size
       and place.is_borne_out(dinner.country.bowl)
   }
 

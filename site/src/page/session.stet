@@ -19,12 +19,12 @@ const seconds_a_slice = 8.0
 
 pub table Pace | label: Str | speed: F64 {
   paused       | "Pause"    | 0
-  normal       | "Simmer"   | 1
-  hurried      | "Boil"     | 30
+  simmering    | "Simmer"   | 1
+  boiling      | "Boil"     | 30
 }
 
 pub live seed = router.query("seed")?.to_int() else first_seed
-pub var pace = Pace.normal
+pub var pace = Pace.simmering
 pub var news = Report {}
 pub var letter = GuestLetter.new()
 pub var percent_restored: Int? = none  // This is none once the meal is ready.
@@ -52,7 +52,7 @@ fn start_meal(kept: Kept) {
 fn start_sitting(is_paused: Bool) {
   @sitting += 1
   pin.forget_word()
-  set_pace(if is_paused { :paused } else { :normal })
+  set_pace(if is_paused { :paused } else { :simmering })
 }
 
 pub fn fresh_bowl() {
@@ -103,7 +103,7 @@ pub fn has_written() -> Bool { not @diary.words.is_empty() }
 pub fn dictate(text: Str) {
   @diary.write(text)
   keeping.clear_notices()
-  set_pace(:normal)
+  set_pace(:simmering)
 }
 
 // The words leave the letter and the storage now, and the meal before its next tick.
@@ -151,7 +151,7 @@ task play {
     screen.measure(canvas)
 
     // On the boil, words would only flicker.
-    screen.draw(edit easel, canvas, dinner, F32(ripple_time), shows_words: @pace != :hurried)
+    screen.draw(edit easel, canvas, dinner, F32(ripple_time), shows_words: @pace != :boiling)
   }
 }
 
@@ -185,5 +185,5 @@ fn move_on(edit dinner: Meal, seconds: F64) {
   _ = catch_up(edit dinner)
 
   // The soup comes off the boil on the hour, so that it doesn't race on with nobody watching.
-  if (dinner.seconds / 3600).floor() > hour { @pace = :normal }
+  if (dinner.seconds / 3600).floor() > hour { @pace = :simmering }
 }
