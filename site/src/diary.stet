@@ -62,17 +62,12 @@ pub fn Diary.take_back(edit self, turns_had: Size) {
 
 // Runs the meal on by at most `most_seconds`, and returns true once it has caught up.
 pub fn Diary.replay(self, edit dinner: Meal, most_seconds: F64) -> Bool {
-  // However it's sliced, the meal is handed each word once and in order, and in the end has them
-  // all.
-  claim if (old dinner.letter()).is_prefix_of(@letter()) {
-    dinner.letter().is_prefix_of(@letter()) and (if result { dinner.letter() == @letter() })
-  }
+  claim if @leads(old dinner) { @leads(dinner) }
 
-  // That's still so after words were taken back, so only those in the diary ever have a turn.
-  claim if @leads(old dinner) {
-    @leads(dinner)
-      and dinner.letter().is_prefix_of(@letter())
-      and (if result { dinner.letter() == @letter() })
+  // However it's sliced, the meal is handed each word once and in order, and in the end has them
+  // all. That's so even after words were taken back, so only those in the diary ever have a turn.
+  claim if @leads(old dinner) or (old dinner.letter()).is_prefix_of(@letter()) {
+    dinner.letter().is_prefix_of(@letter()) and (if result { dinner.letter() == @letter() })
   }
 
   // Any words that have been sent since the last were taken back are handed over again below.
