@@ -1,10 +1,10 @@
 import shading { Vec2, direction, vec2 }
-import test_tabs { css, wait }
+import test_tabs { css, role, wait }
 import ./helpers/meals { kept_meal }
 import ./helpers/picture {
   color_at, is_blue, is_china, is_deep, is_parsley, is_pasta, is_soup, shows_near, skip,
 }
-import ./helpers/reading { kept_diary }
+import ./helpers/reading { is_zoomed, kept_diary }
 import ./helpers/steps { boil, field, plain_window, sit_down, wait_for_meal }
 import ./land/grid { Plot }
 import ./land/serving { guest_shoal }
@@ -134,6 +134,26 @@ test "the guest's island is in the picture again after a reload" {
   tab.reload()
   skip(tab, 1s)
   expect tab.is_visible(css("canvas")) and shows_near(tab, guest_shoal, is_blue)
+}
+
+test "README.md's example runs as shown" {
+  set_time_limit(480s)
+  tab = sit_down()
+  wait(3s)
+  tab.type(field, "untill ")
+  wait(500ms)
+  expect tab.texts(role(:status)) == ["“until”, surely. Your spare L goes to your shoal."]
+
+  wait(5s)
+  expect tab.texts(css(".gazetteer button"))[0] == "Your Rock 1 letter of yours"
+  tab.click("Your Rock 1 letter of yours")
+  wait(500ms)
+  expect is_zoomed(tab) and tab.texts(css(".sounding li")) == ["0:03 you wrote untill for until"]
+
+  for button in ["Close", "Show all", "Boil"] { tab.click(button) }
+  wait(2m)
+  expect tab.attribute("Simmer", "aria-pressed") == "true"
+  expect tab.has_text(css(".gazetteer"), "Mountains")
 }
 
 test "without a GPU, the page says what it needs" {
