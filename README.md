@@ -29,7 +29,7 @@ The table's number is the seed in the address, as in `?seed=143`. It decides his
 
 ### Writing
 
-A word goes in once there's a space after it, or on Enter, and the diner waits for you. A word with no letter from A to Z, such as "42", doesn't float up, and has the card to itself for a second.
+A word goes in once there's a space after it, or on Enter, and the diner waits for you. Your spare letters raise a blue island in the south. A word with no letter from A to Z, such as "42", doesn't float up, and has the card to itself for a second.
 
 - **The field takes up to 1,000 characters** (Unicode code points) at a time, and never cuts text. If it holds more, none goes in, and the card says so. Once you've cut it down, it waits for a space or Enter, so that no word goes in half deleted.
 - **Text from dictation or an input method** goes in only once it's committed, and then counts as pasted. If a keyboard passes Enter on while it's composing just one word, that commits the word and sends the line.
@@ -86,12 +86,12 @@ The proofs don't rule out a panic. They also take some definitions on trust, whi
 
 ## What else is only tested
 
-- **All that the page shows is only tested,** since the proofs end at the figures and lists that it's handed. The tests read its text and look at its picture, in windows of up to 3840 by 2160. They check that the keys find out what a touch does, that a chosen place comes into view, that all text has a paper or a ribbon behind it, and that the whirlpool reaches as far to a touch as in the picture. Their GPU is in software, so the frame rate on a real one hasn't been measured.
+- **All that the page shows is only tested,** since the proofs end at the figures and lists that it's handed. The tests read its text and look at its picture, in windows of up to 3840 by 2160. They check that the keys find out what a touch does, that a chosen place comes into view and is forgotten at the next diner, that all text has a paper or a ribbon behind it, and that the whirlpool reaches as far to a touch as in the picture. Their GPU is in software, so the frame rate on a real one hasn't been measured.
 - **The field** is tried with random runs of edits, and with pastes of up to 5,000 characters. Composing is done through Chromium's DevTools, and not by a real input method.
 - **All that's done with the browser's storage** is only tested, including erasing the words that you take back.
 - **The soup is sure of the usual slips,** and never turns a word of the diner's into one that he didn't mean. It leaves alone some 6,000 more everyday words, abbreviations and first names, and the real words that its main list's nouns, verbs and adjectives make with -s, -ed, -ing, -er, -est, -less, -ful and -ness. Its other words and lookalikes, but for their list of names, are tried with the first five. No word that it knows has a letter three times running.
-- **Words don't come up under each other,** each of yours gets its remark, and a seed gives the same corrections at any frame rate. These are tried on generated input.
-- **The shape of the land** is only tested: where spare letters land, which nearby corrections make one place, which word and title it gets, that it does get on the map, and when parsley does grow. A bay takes a humbler title if less than half of what a title needs is missing from its deeps. A fjord's name is written by dark water and never on open shallows, at the six tables that are tried.
+- **Words don't come up under each other,** each of yours gets its remark, and a seed gives the same corrections at any frame rate. These are tried on generated input. That the diner carries on after words are taken back, and where your next one comes up, are only tested too.
+- **The shape of the land** is only tested: where spare letters land, which nearby corrections make one place, which word and title it gets, that it gets on the map when its ground bears it out, and when parsley does grow. A bay takes a humbler title if less than half of what a title needs is missing from its deeps. A fjord's name is written by dark water and never on open shallows, at the six tables that are tried.
 - **The Es last the first hour.** Some shore always has one, no word goes without, and the hour leaves mountains and a fjord of dug Es. The tests watch six tables with nobody typing, and two with a guest who digs an E a minute. `slow/tables.sh FIRST COUNT` watches any range of tables in both ways. It has passed at tables 0 to 499 and 50,000 to 50,299, and the others haven't been tried.
 - **An hour moves over 20,000 letters,** for three seeds, and the diner is still writing after six hours, for one.
 
