@@ -66,7 +66,8 @@ pub fn Diary.replay(self, edit dinner: Meal, most_seconds: F64) -> Bool {
 
   // However it's sliced, the meal is handed each word once and in order, and in the end has them
   // all. That's so even after words were taken back, so only those in the diary ever have a turn.
-  claim if @leads(old dinner) or (old dinner.letter()).is_prefix_of(@letter()) {
+  spec can_catch_up = @leads(old dinner) or (old dinner.letter()).is_prefix_of(@letter())
+  claim if can_catch_up {
     dinner.letter().is_prefix_of(@letter()) and (if result { dinner.letter() == @letter() })
   }
 
@@ -75,6 +76,8 @@ pub fn Diary.replay(self, edit dinner: Meal, most_seconds: F64) -> Bool {
 
   until = min(@seconds, dinner.seconds + most_seconds)
   while @words.get(dinner.words_sent()) is some(word) and word.second <= until {
+    invariant if can_catch_up { dinner.letter().is_prefix_of(@letter()) }
+
     dinner.advance_to(word.second)
     dinner.take_dictation(word.text)
   }
